@@ -1,0 +1,3 @@
+# shapes
+
+Rebuilds a pattern of filled grid cells from its row and column counts.

@@ -1,0 +1,41 @@
+// shapes [FILE]
+import cli
+import io
+import system
+import ./parse
+import ./puzzle { Puzzle }
+import ./report
+
+// Rebuilds a pattern of filled cells from its row and column counts.
+//
+// A puzzle has a line such as "rows: 2 1" and one such as "columns: 1 1 1". If some cells are
+// known, add a line for each row, with # for filled, . for empty and ? for unknown.
+data Options {
+  file: cli.FileOrDash?,  // the puzzle (default: standard input)
+}
+
+Options is cli.Cli { file as "FILE" }
+
+const exit_bad_input: u8 = 2
+const exit_lost_output: u8 = 3
+
+fn load(file: cli.FileOrDash?) -> Puzzle {
+  bytes = io.reader_or_stdin(file?.path()).read_all()
+  parse.read_puzzle(bytes.utf8_lossy())
+}
+
+// Prints the message on standard error, with any control characters escaped, and returns the code.
+fn report_error(exit_code: u8, message: Str) -> u8 {
+  io.report(exit_code, "shapes: {system.unquoted_line(message)}")
+}
+
+fn main() -> u8 {
+  options = cli.read<Options>("shapes") catch e { return cli.report(e) }
+  puzzle = load(options.file) catch e { return report_error(exit_bad_input, "{e}") }
+  text = report.draw(puzzle, (row, column) => puzzle.known[row][column])
+  io.with_stdout(add => add(text)) catch e {
+    return report_error(exit_lost_output, "the output is incomplete: {e}")
+  }
+
+  0
+}

@@ -1,0 +1,43 @@
+// These tests run the real main on a simulated machine.
+import server/scenarios { CommandResult, run_command, start_command }
+
+const corner = "rows: 2 1\ncolumns: 2 1\n#?\n??\n"
+
+fn with_tool(scene: fn()) {
+  scenarios.run(main, autostart: false, files: [("corner", corner)], scene)
+}
+
+test "a puzzle comes from a file or from standard input" with scenarios {
+  expected = """
+         c1 c2
+      r1  #  ?  2
+      r2  ?  ?  1
+          2  1
+
+    """
+  with_tool(() => {
+    expect run_command("corner") == CommandResult { stdout: expected }
+    expect run_command(each("", "-"), input: corner) == CommandResult { stdout: expected }
+  })
+}
+
+test "input that can't be read exits with 2" with scenarios {
+  with_tool(() => {
+    expect run_command("x")
+      == CommandResult { exit_code: 2, stderr: "shapes: \"x\": no such file or folder\n" }
+    expect run_command("", input: "rows:")
+      == CommandResult { exit_code: 2, stderr: "shapes: line 1: expected at least one count\n" }
+  })
+}
+
+test "the help describes a puzzle" with scenarios {
+  with_tool(() => { expect run_command("--help").stdout.contains("rows: 2 1") })
+}
+
+test "a reader that goes away ends the tool with 141" with scenarios {
+  with_tool(() => {
+    process = start_command("corner")
+    process.close_output()
+    expect process.wait_for_exit(1m) == 141
+  })
+}

@@ -1,0 +1,104 @@
+// Reads a puzzle from text, such as:
+//
+//     rows: 2 1
+//     columns: 1 1 1
+//     # ? ?
+//     ? ? .
+import ./puzzle { Count, Mark, Puzzle }
+
+// The line number is none if the mistake is something that's missing.
+pub data Mistake { line_number: Int?, message: Text }
+
+pub Mistake is Shown {
+  fn text(self) -> Text {
+    if @line_number is some(number) { "line {number}: {@message}" } else { @message }
+  }
+}
+
+data KnownRow { line_number: Int, marks: List<Mark> }
+
+pub fn read_puzzle(text: Str) -> Puzzle {
+  var rows: List<Count>? = none, columns: List<Count>? = none, known = List<KnownRow>()
+  for index, whole_line in text.trim_prefix("\u{feff}").lines() {
+    line_number = index + 1
+    line = whole_line.cut_text("//").0.trim()
+    if line.is_empty() { continue }
+
+    if line.strip_prefix("rows:") is some(counts) {
+      if rows is not none {
+        fail Mistake { line_number, message: "the rows are given twice" }
+      }
+
+      rows = read_counts(counts, line_number)
+    } else if line.strip_prefix("columns:") is some(counts) {
+      if columns is not none {
+        fail Mistake { line_number, message: "the columns are given twice" }
+      }
+
+      columns = read_counts(counts, line_number)
+    } else {
+      known.push(KnownRow { line_number, marks: read_marks(line, line_number) })
+    }
+  }
+
+  row_counts = rows else fail Mistake { line_number: none, message: "there's no 'rows:' line" }
+  column_counts = columns
+    else fail Mistake { line_number: none, message: "there's no 'columns:' line" }
+  if known.is_empty() { return Puzzle.with_nothing_known(row_counts, column_counts) }
+
+  check_shape(known, row_counts.size, column_counts.size)
+  Puzzle { row_counts, column_counts, known: known.map(row => row.marks) }
+}
+
+fn read_counts(text: Str, line_number: Int) -> List<Count> {
+  var counts = List<Count>()
+  for word in text.words() {
+    if not word.bytes.all(byte => byte.is_digit()) {
+      fail Mistake {
+        line_number,
+        message: "'{word}' isn't a count, which is a whole number from 0 up",
+      }
+    }
+
+    number = word.to_int()
+      else fail Mistake { line_number, message: "the count {word} is too large" }
+    counts.push(number)
+  }
+
+  if counts.is_empty() {
+    fail Mistake { line_number, message: "expected at least one count" }
+  }
+
+  counts
+}
+
+fn read_marks(line: Str, line_number: Int) -> List<Mark> {
+  var marks = List<Mark>()
+  for symbol in line.chars {
+    if symbol.is_space() { continue }
+    mark = Mark.all.first_where(mark => mark.symbol == symbol) else fail Mistake {
+      line_number,
+      message: "expected 'rows:', 'columns:' or a row of the cells # . and ?, but found '{symbol}'",
+    }
+
+    marks.push(mark)
+  }
+
+  marks
+}
+
+fn check_shape(known: [KnownRow], height: Int, width: Int) {
+  if known.first_where(row => row.marks.size != width) is some(row) {
+    fail Mistake {
+      line_number: row.line_number,
+      message: "expected {width.with_noun("cell", "cells")}, but found {row.marks.size}",
+    }
+  }
+
+  if known.size != height {
+    fail Mistake {
+      line_number: known.get(height)?.line_number,
+      message: "expected {height.with_noun("row", "rows")} of cells, but found {known.size}",
+    }
+  }
+}

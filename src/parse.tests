@@ -1,0 +1,35 @@
+fn mistake_in(text: Str) -> Text {
+  _ = read_puzzle(text) catch mistake { return mistake.text() }
+  "no mistake"
+}
+
+test "counts alone leave every cell undecided" {
+  expect read_puzzle("rows: 2\ncolumns: 1 0")
+    == Puzzle { row_counts: [2], column_counts: [1, 0], known: [[:undecided, :undecided]] }
+}
+
+test "known cells are read row by row" {
+  expect read_puzzle("rows: 1 1\ncolumns: 1 1\n#?\n.?").known
+    == [[:filled, :undecided], [:empty, :undecided]]
+}
+
+test "order, spacing, comments and line endings don't matter" {
+  expect read_puzzle("\u{feff}// a lesson\r\n\r\n  columns:1\t1 // two\r\n# ?\r\nrows: 01\r\n")
+    == read_puzzle("rows: 1\ncolumns: 1 1\n#?")
+}
+
+test "each mistake is named, with its line" {
+  expect mistake_in("") == "there's no 'rows:' line"
+  expect mistake_in("rows: 1") == "there's no 'columns:' line"
+  expect mistake_in("rows: 1\nrows: 1") == "line 2: the rows are given twice"
+  expect mistake_in("columns: 1\n\ncolumns: 1") == "line 3: the columns are given twice"
+  expect mistake_in("rows:") == "line 1: expected at least one count"
+  expect mistake_in("rows: -1") == "line 1: '-1' isn't a count, which is a whole number from 0 up"
+  expect mistake_in("rows: 9223372036854775808")
+    == "line 1: the count 9223372036854775808 is too large"
+  expect mistake_in("#é")
+    == "line 1: expected 'rows:', 'columns:' or a row of the cells # . and ?, but found 'é'"
+  expect mistake_in("rows: 1\ncolumns: 1 0\n#") == "line 3: expected 2 cells, but found 1"
+  expect mistake_in("rows: 1 0\ncolumns: 1\n#") == "expected 2 rows of cells, but found 1"
+  expect mistake_in("rows: 1\ncolumns: 1\n#\n.") == "line 4: expected 1 row of cells, but found 2"
+}

@@ -1,0 +1,29 @@
+// What the instructor reveals about a hidden pattern.
+
+// A count may be more than its line can hold. That's a conflict to explain, and not a typing error.
+pub type Count = Int where 0 <= it
+
+// What's known about one cell. A puzzle and a report use the same symbols.
+pub table Mark | symbol: Char {
+  filled       | '#'
+  empty        | '.'
+  undecided    | '?'
+}
+
+// Rows and columns are numbered from 0 in the code, and from 1 for the user.
+pub data Puzzle {
+  row_counts: List<Count>,
+  column_counts: List<Count>,
+  known: List<List<Mark>>,  // by row, and then by column
+} where known.size == row_counts.size, every marks in known { marks.size == column_counts.size }
+
+pub fn Puzzle.with_nothing_known(
+  take row_counts: List<Count>,
+  take column_counts: List<Count>,
+) -> Puzzle {
+  known = List.filled(row_counts.size, List.filled(column_counts.size, Mark.undecided))
+  Puzzle { row_counts, column_counts, known }
+}
+
+pub fn Puzzle.height(self) -> Size { @row_counts.size }
+pub fn Puzzle.width(self) -> Size { @column_counts.size }
