@@ -2,8 +2,9 @@
 import cli
 import io
 import system
+import ./flow
 import ./parse
-import ./puzzle { Puzzle }
+import ./puzzle { Mark, Puzzle }
 import ./report
 
 // Rebuilds a pattern of filled cells from its row and column counts.
@@ -16,6 +17,7 @@ data Options {
 
 Options is cli.Cli { file as "FILE" }
 
+const exit_impossible: u8 = 1
 const exit_bad_input: u8 = 2
 const exit_lost_output: u8 = 3
 
@@ -32,7 +34,9 @@ fn report_error(exit_code: u8, message: Str) -> u8 {
 fn main() -> u8 {
   options = cli.read<Options>("shapes") catch e { return cli.report(e) }
   puzzle = load(options.file) catch e { return report_error(exit_bad_input, "{e}") }
-  text = report.draw(puzzle, (row, column) => puzzle.known[row][column])
+  pattern = flow.reconstruct(puzzle)
+    else return report_error(exit_impossible, "no pattern has these counts")
+  text = report.draw(puzzle, (row, column) => Mark.of(pattern[row][column]))
   io.with_stdout(add => add(text)) catch e {
     return report_error(exit_lost_output, "the output is incomplete: {e}")
   }

@@ -10,14 +10,20 @@ fn with_tool(scene: fn()) {
 test "a puzzle comes from a file or from standard input" with scenarios {
   expected = """
          c1 c2
-      r1  #  ?  2
-      r2  ?  ?  1
+      r1  #  #  2
+      r2  #  .  1
           2  1
 
     """
   with_tool(() => {
     expect run_command("corner") == CommandResult { stdout: expected }
     expect run_command(each("", "-"), input: corner) == CommandResult { stdout: expected }
+  })
+}
+
+test "impossible counts exit with 1" with scenarios {
+  with_tool(() => {
+    expect run_command("", input: "rows: 1\ncolumns: 0").exit_code == 1
   })
 }
 

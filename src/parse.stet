@@ -4,6 +4,7 @@
 //     columns: 1 1 1
 //     # ? ?
 //     ? ? .
+import graph
 import ./puzzle { Count, Mark, Puzzle }
 
 // The line number is none if the mistake is something that's missing.
@@ -44,6 +45,7 @@ pub fn read_puzzle(text: Str) -> Puzzle {
   row_counts = rows else fail Mistake { line_number: none, message: "there's no 'rows:' line" }
   column_counts = columns
     else fail Mistake { line_number: none, message: "there's no 'columns:' line" }
+  check_size(row_counts.size, column_counts.size)
   if known.is_empty() { return Puzzle.with_nothing_known(row_counts, column_counts) }
 
   check_shape(known, row_counts.size, column_counts.size)
@@ -85,6 +87,14 @@ fn read_marks(line: Str, line_number: Int) -> List<Mark> {
   }
 
   marks
+}
+
+// The flow network has an edge for each cell and each line, and the graph library holds only so
+// many.
+fn check_size(height: Size, width: Size) {
+  if graph.Count.of(i128(height) * width + height + width) is none {
+    fail Mistake { line_number: none, message: "a grid of {height} by {width} is too large" }
+  }
 }
 
 fn check_shape(known: [KnownRow], height: Int, width: Int) {

@@ -33,3 +33,8 @@ test "each mistake is named, with its line" {
   expect mistake_in("rows: 1 0\ncolumns: 1\n#") == "expected 2 rows of cells, but found 1"
   expect mistake_in("rows: 1\ncolumns: 1\n#\n.") == "line 4: expected 1 row of cells, but found 2"
 }
+
+test "a grid that no network can hold is refused before it's built" {
+  zeros = " 0".repeat(32_768)
+  expect mistake_in("rows:{zeros}\ncolumns:{zeros}") == "a grid of 32768 by 32768 is too large"
+}

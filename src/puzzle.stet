@@ -10,6 +10,10 @@ pub table Mark | symbol: Char {
   undecided    | '?'
 }
 
+pub fn Mark.of(is_filled: Bool) -> Mark {
+  if is_filled { :filled } else { :empty }
+}
+
 // Rows and columns are numbered from 0 in the code, and from 1 for the user.
 pub data Puzzle {
   row_counts: List<Count>,
@@ -27,3 +31,7 @@ pub fn Puzzle.with_nothing_known(
 
 pub fn Puzzle.height(self) -> Size { @row_counts.size }
 pub fn Puzzle.width(self) -> Size { @column_counts.size }
+
+// In the program's graphs, the first nodes are the rows, and the columns follow them.
+pub fn Puzzle.line_count(self) -> Size { @height() + @width() }
+pub fn Puzzle.column_node(self, column: Int) -> Int { @height() + column }

@@ -1,0 +1,91 @@
+// A slow, plain model of the spec, and the puzzles that tests compare the program with it on.
+// It calls none of the program's logic.
+import random
+import ./pattern { Pattern }
+import ./puzzle { Count, Mark, Puzzle }
+
+// Lists every matching pattern, by trying every way to fill each row.
+pub fn all_answers(puzzle: Puzzle) -> List<Pattern> {
+  width = puzzle.column_counts.size
+  var patterns: List<Pattern> = [[]]
+  for row, count in puzzle.row_counts {
+    choices = all_rows(width).filter(cells => {
+      cells.count(cell => cell) == count and agrees(puzzle.known[row], cells)
+    })
+
+    patterns = patterns.flat_map(above => choices.map(cells => above + [cells]))
+  }
+
+  patterns.filter(pattern => column_counts(pattern) == puzzle.column_counts)
+}
+
+fn all_rows(width: Int) -> List<List<Bool>> {
+  List.filled_by(1 << width, bits => List.filled_by(width, at => ((bits >> at) & 1) == 1))
+}
+
+fn agrees(marks: [Mark], cells: [Bool]) -> Bool {
+  for at, mark in marks {
+    if (mark == :filled and not cells[at]) or (mark == :empty and cells[at]) { return false }
+  }
+
+  true
+}
+
+fn column_counts(pattern: Pattern) -> List<Count> {
+  List.filled_by(pattern[0].size, column => Count(pattern.count(cells => cells[column])))
+}
+
+// The counts of a hidden pattern, with about one cell in `one_in` known.
+pub fn random_solvable(edit rng: random.Rng, height: Int, width: Int, one_in: Int) -> Puzzle {
+  tenths_filled = 2 + rng.below(7)
+  hidden = List.filled_by(height, _ => List.filled_by(width, _ => rng.below(10) < tenths_filled))
+  known = hidden.map(cells => cells.map(is_filled => {
+    if rng.below(one_in) > 0 {
+      Mark.undecided
+    } else if is_filled {
+      Mark.filled
+    } else {
+      Mark.empty
+    }
+  }))
+
+  row_counts = hidden.map(cells => Count(cells.count(cell => cell)))
+  Puzzle { row_counts, column_counts: column_counts(hidden), known }
+}
+
+// Most changes keep the totals equal, since otherwise a conflict is easy to see.
+fn tamper(edit rng: random.Rng, edit puzzle: Puzzle) {
+  row = rng.below(puzzle.row_counts.size)
+  column = rng.below(puzzle.column_counts.size)
+  match rng.below(8) {
+    0 => puzzle.row_counts[row] += 1
+    1 => puzzle.column_counts[column] += 1
+    2..=4 => puzzle.known[row][column] = Mark.all[rng.below(3)]
+    else => {
+      puzzle.row_counts[row] += 1
+      puzzle.column_counts[column] += 1
+    }
+  }
+}
+
+// The same puzzles on every run: up to 5 rows and 4 columns, or the reverse, and some impossible.
+pub fn small_puzzles() -> List<Puzzle> {
+  var rng = random.new(2027)
+  List.filled_by(1500, _ => {
+    height = 1 + max(rng.below(5), rng.below(5))
+    width = min(1 + max(rng.below(5), rng.below(5)), 9 - height)
+    one_in = 2 + rng.below(12)
+    var puzzle = random_solvable(edit rng, height, width, one_in)
+    for _ in 0..rng.below(3) { tamper(edit rng, edit puzzle) }
+    puzzle
+  })
+}
+
+test "the model finds the six ways to place three rooks" {
+  expect all_answers(Puzzle.with_nothing_known([1, 1, 1], [1, 1, 1])).size == 6
+}
+
+test "the small puzzles include many with no answer, one answer and several" {
+  sizes = small_puzzles().map(puzzle => min(all_answers(puzzle).size, 2))
+  for size in 0..=2 { expect sizes.count(each => each == size) >= 200 }
+}
