@@ -4,7 +4,7 @@ import io
 import system
 import ./flow
 import ./parse
-import ./puzzle { Mark, Puzzle }
+import ./puzzle { Puzzle }
 import ./report
 
 // Rebuilds a pattern of filled cells from its row and column counts.
@@ -34,12 +34,14 @@ fn report_error(exit_code: u8, message: Str) -> u8 {
 fn main() -> u8 {
   options = cli.read<Options>("shapes") catch e { return cli.report(e) }
   puzzle = load(options.file) catch e { return report_error(exit_bad_input, "{e}") }
-  pattern = flow.reconstruct(puzzle)
-    else return report_error(exit_impossible, "no pattern has these counts")
-  text = report.draw(puzzle, (row, column) => Mark.of(pattern[row][column]))
+  (text, exit_code) = match flow.reconstruct(puzzle) {
+    :found(pattern) => (report.describe_pattern(puzzle, pattern), u8(0))
+    :impossible(conflict) => (report.describe_conflict(puzzle, conflict), exit_impossible)
+  }
+
   io.with_stdout(add => add(text)) catch e {
     return report_error(exit_lost_output, "the output is incomplete: {e}")
   }
 
-  0
+  exit_code
 }

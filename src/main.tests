@@ -9,9 +9,11 @@ fn with_tool(scene: fn()) {
 
 test "a puzzle comes from a file or from standard input" with scenarios {
   expected = """
+    A matching pattern
+
          c1 c2
-      r1  #  #  2
-      r2  #  .  1
+      r1  #  #   2
+      r2  #  .   1
           2  1
 
     """

@@ -1,26 +1,81 @@
-// Words and draws what the user sees.
+// Words what the user sees.
+import ./conflict { Conflict, Lines, Side }
+import ./drawing { draw }
+import ./pattern { Pattern }
 import ./puzzle { Mark, Puzzle }
 
-// Draws a grid with row and column numbers at its left and top, and counts at its right and bottom.
-pub fn draw(puzzle: Puzzle, mark_at: fn(Int, Int) -> Mark) -> Text {
-  margin = "r{puzzle.height()}".size
-  cell_width = max("c{puzzle.width()}".size, "{puzzle.column_counts.max() else 0}".size) + 1
-  var text = draw_line(
-    margin,
-    cell_width,
-    "",
-    List.filled_by(puzzle.width(), column => "c{column + 1}"),
-  ) + "\n"
-  for row, count in puzzle.row_counts {
-    cells = List.filled_by(puzzle.width(), column => "{mark_at(row, column).symbol}")
-    text += "{draw_line(margin, cell_width, "r{row + 1}", cells)}  {count}\n"
-  }
-
-  text + draw_line(margin, cell_width, "", puzzle.column_counts.map(count => "{count}")) + "\n"
+pub fn describe_pattern(puzzle: Puzzle, pattern: Pattern) -> Text {
+  "A matching pattern\n\n"
+    + draw(puzzle, (row, column) => Mark.of(pattern[row][column]), (_, _) => false)
 }
 
-fn draw_line(margin: Int, cell_width: Int, label: Str, cells: [Text]) -> Text {
-  var line = "  " + label.pad_start(margin)
-  for cell in cells { line += cell.pad_start(cell_width) }
-  line
+pub fn describe_conflict(puzzle: Puzzle, conflict: Conflict) -> Text {
+  Lines { rows, columns } = conflict.lines
+  is_one_line = not rows.has(true) or not columns.has(true)
+  is_everything = not rows.has(false) and not columns.has(false)
+  picture = draw(
+    puzzle,
+    (row, column) => puzzle.known[row][column],
+    (row, column) => {
+      if is_one_line { rows[row] or columns[column] } else { rows[row] and columns[column] }
+    },
+  )
+  reason = if is_one_line {
+    explain_one_line(conflict)
+  } else if is_everything {
+    explain_totals(conflict)
+  } else {
+    explain_crossing(conflict)
+  }
+
+  "No pattern matches\n\n{picture}\n{reason}\n"
+}
+
+fn explain_one_line(conflict: Conflict) -> Text {
+  Conflict { lines, wanting, need, limit } = conflict
+  if flags_on(lines, wanting).has(true) {
+    "The count of {name_lines(lines, wanting)} is {need.total}, but it has room for only {need.room_elsewhere}."
+  } else {
+    "The count of {name_lines(lines, wanting.other())} is {limit.total}, but it already has {limit.known_elsewhere} known to be filled."
+  }
+}
+
+fn explain_totals(conflict: Conflict) -> Text {
+  Conflict { lines, wanting, need, limit } = conflict
+  "The same cells are counted as {need.total} by {name_lines(lines, wanting)}, but as {limit.total} by {name_lines(lines, wanting.other())}."
+}
+
+fn explain_crossing(conflict: Conflict) -> Text {
+  Conflict { lines, wanting, need, limit } = conflict
+  wanting_name = name_lines(lines, wanting)
+  other_name = name_lines(lines, wanting.other())
+  """
+    The conflict is in the brackets, where {wanting_name} and {other_name} cross.
+      At least {need.at_least()} must be filled there for {wanting_name}: {need.total} in all, with room for {need.room_elsewhere} elsewhere.
+      At most {limit.at_most()} can be filled there for {other_name}: {limit.total} in all, with {limit.known_elsewhere} known elsewhere.
+    """
+}
+
+fn flags_on(lines: Lines, side: Side) -> [Bool] {
+  match side {
+    :rows => lines.rows
+    :columns => lines.columns
+  }
+}
+
+// Returns a name such as "row 2" or "columns 1-3, 5".
+fn name_lines(lines: Lines, side: Side) -> Text {
+  flags = flags_on(lines, side)
+  var runs = List<Text>(), first = 1
+  for run in flags.chunks_by(flag => flag) {
+    last = first + run.size - 1
+    if run[0] {
+      runs.push(if first == last { "{first}" } else { "{first}-{last}" })
+    }
+
+    first = last + 1
+  }
+
+  noun = if flags.count(flag => flag) == 1 { side.name.trim_suffix("s") } else { side.name }
+  "{noun} {runs.join(", ")}"
 }

@@ -1,0 +1,31 @@
+// The ways to change a pattern, as a graph whose nodes are the rows and the columns.
+//
+// Each unknown cell is one edge. It leads from its row to its column if the pattern leaves it
+// empty, and back if the pattern fills it. So along a path, each line has one cell filled and one
+// emptied.
+import graph { Graph }
+import ./pattern { Pattern }
+import ./puzzle { Puzzle }
+
+pub fn exchange_graph(puzzle: Puzzle, pattern: Pattern) -> Graph {
+  var exchanges = Graph.new()
+  for row in 0..puzzle.height() {
+    for column in 0..puzzle.width() {
+      if puzzle.known[row][column] is :undecided and not pattern[row][column] {
+        exchanges.add(puzzle.column_node(column))
+      }
+    }
+
+    exchanges.end_node()
+  }
+
+  for column in 0..puzzle.width() {
+    for row in 0..puzzle.height() {
+      if puzzle.known[row][column] is :undecided and pattern[row][column] { exchanges.add(row) }
+    }
+
+    exchanges.end_node()
+  }
+
+  exchanges
+}
