@@ -2,10 +2,10 @@
 import cli
 import io
 import system
-import ./flow
 import ./parse
 import ./puzzle { Puzzle }
 import ./report
+import ./solver
 
 // Rebuilds a pattern of filled cells from its row and column counts.
 //
@@ -34,8 +34,8 @@ fn report_error(exit_code: u8, message: Str) -> u8 {
 fn main() -> u8 {
   options = cli.read<Options>("shapes") catch e { return cli.report(e) }
   puzzle = load(options.file) catch e { return report_error(exit_bad_input, "{e}") }
-  (text, exit_code) = match flow.reconstruct(puzzle) {
-    :found(pattern) => (report.describe_pattern(puzzle, pattern), u8(0))
+  (text, exit_code) = match solver.solve(puzzle) {
+    :solved(solution) => (report.describe_solution(puzzle, solution), u8(0))
     :impossible(conflict) => (report.describe_conflict(puzzle, conflict), exit_impossible)
   }
 

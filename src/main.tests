@@ -9,12 +9,14 @@ fn with_tool(scene: fn()) {
 
 test "a puzzle comes from a file or from standard input" with scenarios {
   expected = """
-    A matching pattern
+    The only matching pattern
 
          c1 c2
       r1  #  #   2
       r2  #  .   1
           2  1
+
+    Every cell is certain, so there's nothing left to measure.
 
     """
   with_tool(() => {

@@ -35,6 +35,19 @@ fn column_counts(pattern: Pattern) -> List<Count> {
   List.filled_by(pattern[0].size, column => Count(pattern.count(cells => cells[column])))
 }
 
+pub fn marks_of(answers: [Pattern]) -> List<List<Mark>> {
+  List.filled_by(answers[0].size, row => List.filled_by(answers[0][0].size, column => {
+    filled = answers.count(answer => answer[row][column])
+    if filled == answers.size {
+      Mark.filled
+    } else if filled == 0 {
+      Mark.empty
+    } else {
+      Mark.undecided
+    }
+  }))
+}
+
 // The counts of a hidden pattern, with about one cell in `one_in` known.
 pub fn random_solvable(edit rng: random.Rng, height: Int, width: Int, one_in: Int) -> Puzzle {
   tenths_filled = 2 + rng.below(7)

@@ -3,10 +3,37 @@ import ./conflict { Conflict, Lines, Side }
 import ./drawing { draw }
 import ./pattern { Pattern }
 import ./puzzle { Mark, Puzzle }
+import ./solver { Solution }
 
-pub fn describe_pattern(puzzle: Puzzle, pattern: Pattern) -> Text {
-  "A matching pattern\n\n"
-    + draw(puzzle, (row, column) => Mark.of(pattern[row][column]), (_, _) => false)
+pub fn describe_solution(puzzle: Puzzle, solution: Solution) -> Text {
+  if not solution.marks.any(marks => marks.has(:undecided)) {
+    picture = draw_pattern(puzzle, solution.pattern, (_, _) => false)
+    return "The only matching pattern\n\n{picture}\nEvery cell is certain, so there's nothing left to measure.\n"
+  }
+
+  [
+    "A matching pattern\n\n" + draw_pattern(puzzle, solution.pattern, (_, _) => false),
+    describe_marks(puzzle, solution.marks),
+  ].join("\n")
+}
+
+fn draw_pattern(puzzle: Puzzle, pattern: Pattern, is_bracketed: fn(Int, Int) -> Bool) -> Text {
+  draw(puzzle, (row, column) => Mark.of(pattern[row][column]), is_bracketed)
+}
+
+fn describe_marks(puzzle: Puzzle, marks: [List<Mark>]) -> Text {
+  picture = draw(puzzle, (row, column) => marks[row][column], (_, _) => false)
+  key = Mark.all.map(mark => {
+    "{marks.sum(row => row.count(each => each == mark))} {verdict(mark)} ({mark.symbol})"
+  })
+
+  "What's certain\n\n{picture}\n{key.join(", ")}\n"
+}
+
+table verdict(mark: Mark) -> Str {
+  :filled    => "certainly filled"
+  :empty     => "certainly empty"
+  :undecided => "undecided"
 }
 
 pub fn describe_conflict(puzzle: Puzzle, conflict: Conflict) -> Text {

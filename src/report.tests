@@ -1,10 +1,30 @@
-import ./flow
 import ./parse
+import ./solver
 
 fn conflict_report(text: Str) -> Text {
   puzzle = parse.read_puzzle(text)
-  :impossible(conflict) = flow.reconstruct(puzzle) else panic("a pattern was found")
+  :impossible(conflict) = solver.solve(puzzle) else panic("a pattern was found")
   describe_conflict(puzzle, conflict)
+}
+
+fn solution_report(text: Str) -> Text {
+  puzzle = parse.read_puzzle(text)
+  :solved(solution) = solver.solve(puzzle) else panic("no pattern was found")
+  describe_solution(puzzle, solution)
+}
+
+test "certain and undecided cells are drawn and counted" {
+  expect solution_report("rows: 3 1 1\ncolumns: 2 2 1").contains("""
+    What's certain
+
+         c1 c2 c3
+      r1  #  #  #   3
+      r2  ?  ?  .   1
+      r3  ?  ?  .   1
+          2  2  1
+
+    3 certainly filled (#), 2 certainly empty (.), 4 undecided (?)
+    """)
 }
 
 test "a line that's too short for its count" {

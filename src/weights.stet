@@ -9,14 +9,12 @@ pub spec data Weights { rows: List<Int>, columns: List<Int> }
 
 pub spec fn weight_of(weights: [Int], line: Int) -> Int { weights.get(line) else 0 }
 
+pub spec fn cell_weight(pattern: Pattern, weights: Weights, row: Int, column: Int) -> Int {
+  if_filled(pattern, row, column, weight_of(weights.rows, row) - weight_of(weights.columns, column))
+}
+
 pub spec fn weight_in_row(pattern: Pattern, weights: Weights, row: Int) -> Int {
-  range_list(0, weights.columns.size).sum(column => {
-    if is_filled(pattern, row, column) {
-      weight_of(weights.rows, row) - weight_of(weights.columns, column)
-    } else {
-      0
-    }
-  })
+  range_list(0, weights.columns.size).sum(column => cell_weight(pattern, weights, row, column))
 }
 
 pub spec fn total_weight(pattern: Pattern, weights: Weights) -> Int {

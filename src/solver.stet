@@ -1,0 +1,53 @@
+// Works out all that the report says about a puzzle. The claims of `solve` are the user's rules.
+import ./certainty
+import ./conflict { Conflict }
+import ./flow
+import ./pattern { Pattern, is_filled, matches }
+import ./puzzle { Mark, Puzzle }
+
+pub data Solution {
+  pattern: Pattern,
+  marks: List<List<Mark>>,  // whether each cell is certainly filled, certainly empty or undecided
+}
+
+pub type Outcome = solved(Solution) | impossible(Conflict)
+
+pub fn solve(puzzle: Puzzle) -> Outcome {
+  claim if result is :solved(solution) { matches(puzzle, solution.pattern) }
+
+  // No matching pattern differs at a cell that's called certain.
+  claim if result is :solved(solution) {
+    every other: Pattern {
+      if matches(puzzle, other) { agrees_where_certain(other, solution.marks) }
+    }
+  }
+
+  // A conflict's numbers are right, and a puzzle that has an answer is never called impossible.
+  claim if result is :impossible(found) { conflict.is_real(puzzle, found) }
+  claim if result is :impossible(_) {
+    every other: Pattern { not matches(puzzle, other) }
+  }
+
+  pattern = match take flow.reconstruct(puzzle) {
+    :found(found) => found
+    :impossible(found) => {
+      proof conflict.rules_out_every_pattern(puzzle, found)
+      return :impossible(found)
+    }
+  }
+
+  settled = certainty.settle(puzzle, pattern)
+  :solved(Solution { pattern, marks: settled.known })
+}
+
+pub spec fn agrees_where_certain(pattern: Pattern, marks: [List<Mark>]) -> Bool {
+  every row, row_marks in marks {
+    every column, mark in row_marks {
+      match mark {
+        :filled => is_filled(pattern, row, column)
+        :empty => not is_filled(pattern, row, column)
+        :undecided => true
+      }
+    }
+  }
+}
