@@ -29,3 +29,12 @@ pub fn exchange_graph(puzzle: Puzzle, pattern: Pattern) -> Graph {
 
   exchanges
 }
+
+// The nodes that a cell's edge leads from and to.
+pub fn edge_of(puzzle: Puzzle, pattern: Pattern, row: Int, column: Int) -> (Int, Int) {
+  if pattern[row][column] {
+    (puzzle.column_node(column), row)
+  } else {
+    (row, puzzle.column_node(column))
+  }
+}

@@ -1,4 +1,4 @@
-// shapes [FILE]
+// shapes [--loops N] [FILE]
 import cli
 import io
 import system
@@ -13,9 +13,12 @@ import ./solver
 // known, add a line for each row, with # for filled, . for empty and ? for unknown.
 data Options {
   file: cli.FileOrDash?,  // the puzzle (default: standard input)
+  loops: LoopLimit = 5,   // list at most N loops
 }
 
-Options is cli.Cli { file as "FILE" }
+type LoopLimit = Int where 1 <= it
+
+Options is cli.Cli { file as "FILE", loops as "--loops N" }
 
 const exit_impossible: u8 = 1
 const exit_bad_input: u8 = 2
@@ -34,7 +37,7 @@ fn report_error(exit_code: u8, message: Str) -> u8 {
 fn main() -> u8 {
   options = cli.read<Options>("shapes") catch e { return cli.report(e) }
   puzzle = load(options.file) catch e { return report_error(exit_bad_input, "{e}") }
-  (text, exit_code) = match solver.solve(puzzle) {
+  (text, exit_code) = match solver.solve(puzzle, options.loops) {
     :solved(solution) => (report.describe_solution(puzzle, solution), u8(0))
     :impossible(conflict) => (report.describe_conflict(puzzle, conflict), exit_impossible)
   }

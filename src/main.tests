@@ -25,6 +25,18 @@ test "a puzzle comes from a file or from standard input" with scenarios {
   })
 }
 
+test "--loops limits the list, which says how many cells it leaves out" with scenarios {
+  rooks = "rows: 1 1 1\ncolumns: 1 1 1\n"
+  with_tool(() => {
+    short = run_command("--loops 1", input: rooks).stdout
+    expect short.contains("Further loops pass through 5 more cells.")
+      and not short.contains("2. empty")
+    whole = run_command("", input: rooks).stdout
+    expect whole.contains("3. empty") and not whole.contains("Further loops")
+    expect run_command("--loops 0", input: rooks).exit_code == 2
+  })
+}
+
 test "impossible counts exit with 1" with scenarios {
   with_tool(() => {
     expect run_command("", input: "rows: 1\ncolumns: 0").exit_code == 1

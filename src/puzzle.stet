@@ -35,6 +35,7 @@ pub fn Puzzle.width(self) -> Size { @column_counts.size }
 // In the program's graphs, the first nodes are the rows, and the columns follow them.
 pub fn Puzzle.line_count(self) -> Size { @height() + @width() }
 pub fn Puzzle.column_node(self, column: Int) -> Int { @height() + column }
+pub fn Puzzle.column_of(self, node: Int) -> Int { node - @height() }
 
 pub spec fn Puzzle.has_mark(self, row: Int, column: Int, mark: Mark) -> Bool {
   0 <= row < @height() and 0 <= column < @width() and @known[row][column] == mark

@@ -1,18 +1,20 @@
 // Words what the user sees.
 import ./conflict { Conflict, Lines, Side }
 import ./drawing { draw }
+import ./loops { Loop }
 import ./pattern { Pattern }
 import ./puzzle { Mark, Puzzle }
 import ./solver { Solution }
 
 pub fn describe_solution(puzzle: Puzzle, solution: Solution) -> Text {
-  if not solution.marks.any(marks => marks.has(:undecided)) {
+  if count_marks(solution.marks, :undecided) == 0 {
     picture = draw_pattern(puzzle, solution.pattern, (_, _) => false)
     return "The only matching pattern\n\n{picture}\nEvery cell is certain, so there's nothing left to measure.\n"
   }
 
   [
-    "A matching pattern\n\n" + draw_pattern(puzzle, solution.pattern, (_, _) => false),
+    describe_pattern(puzzle, solution),
+    describe_loops(solution),
     describe_marks(puzzle, solution.marks),
   ].join("\n")
 }
@@ -21,11 +23,49 @@ fn draw_pattern(puzzle: Puzzle, pattern: Pattern, is_bracketed: fn(Int, Int) -> 
   draw(puzzle, (row, column) => Mark.of(pattern[row][column]), is_bracketed)
 }
 
+fn describe_pattern(puzzle: Puzzle, solution: Solution) -> Text {
+  first_loop = cells_on(solution.loops[..1])
+  picture = draw_pattern(puzzle, solution.pattern, (row, column) => first_loop.has((row, column)))
+  "A matching pattern, with loop 1 in brackets\n\n{picture}"
+}
+
+fn describe_loops(solution: Solution) -> Text {
+  var text = "Exchanging any one of these loops keeps every count\n\n"
+  for at, moves in solution.loops {
+    steps = moves.map(
+      move => "empty {name_cell(move.row, move.emptied)}, fill {name_cell(move.row, move.filled)}"
+    )
+    text += "  {at + 1}. {steps.join(", ")}\n"
+  }
+
+  left_out = count_marks(solution.marks, :undecided) - cells_on(solution.loops).size
+  if left_out > 0 {
+    text += "  Further loops pass through {left_out.with_noun("more cell", "more cells")}. Raise --loops to list them.\n"
+  }
+
+  text
+}
+
+fn cells_on(loops: [Loop]) -> Set<(Int, Int)> {
+  var cells = Set<(Int, Int)>()
+  for moves in loops {
+    for move in moves {
+      cells.extend([(move.row, move.emptied), (move.row, move.filled)])
+    }
+  }
+
+  cells
+}
+
+fn name_cell(row: Int, column: Int) -> Text { "r{row + 1}c{column + 1}" }
+
+fn count_marks(marks: [List<Mark>], wanted: Mark) -> Int {
+  marks.sum(row => row.count(mark => mark == wanted))
+}
+
 fn describe_marks(puzzle: Puzzle, marks: [List<Mark>]) -> Text {
   picture = draw(puzzle, (row, column) => marks[row][column], (_, _) => false)
-  key = Mark.all.map(mark => {
-    "{marks.sum(row => row.count(each => each == mark))} {verdict(mark)} ({mark.symbol})"
-  })
+  key = Mark.all.map(mark => "{count_marks(marks, mark)} {verdict(mark)} ({mark.symbol})")
 
   "What's certain\n\n{picture}\n{key.join(", ")}\n"
 }

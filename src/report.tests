@@ -3,13 +3,13 @@ import ./solver
 
 fn conflict_report(text: Str) -> Text {
   puzzle = parse.read_puzzle(text)
-  :impossible(conflict) = solver.solve(puzzle) else panic("a pattern was found")
+  :impossible(conflict) = solver.solve(puzzle, 5) else panic("a pattern was found")
   describe_conflict(puzzle, conflict)
 }
 
 fn solution_report(text: Str) -> Text {
   puzzle = parse.read_puzzle(text)
-  :solved(solution) = solver.solve(puzzle) else panic("no pattern was found")
+  :solved(solution) = solver.solve(puzzle, 5) else panic("no pattern was found")
   describe_solution(puzzle, solution)
 }
 
@@ -24,6 +24,23 @@ test "certain and undecided cells are drawn and counted" {
           2  2  1
 
     3 certainly filled (#), 2 certainly empty (.), 4 undecided (?)
+    """)
+}
+
+test "a loop is bracketed and spelled out" {
+  expect solution_report("rows: 1 1 1\ncolumns: 1 1 1\n??.\n.??\n?.?").starts_with("""
+    A matching pattern, with loop 1 in brackets
+
+         c1 c2 c3
+      r1 [#][.] .   1
+      r2  . [#][.]  1
+      r3 [.] . [#]  1
+          1  1  1
+
+    Exchanging any one of these loops keeps every count
+
+      1. empty r1c1, fill r1c2, empty r2c2, fill r2c3, empty r3c3, fill r3c1
+
     """)
 }
 

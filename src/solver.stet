@@ -2,23 +2,33 @@
 import ./certainty
 import ./conflict { Conflict }
 import ./flow
+import ./loops { Loop }
 import ./pattern { Pattern, is_filled, matches }
 import ./puzzle { Mark, Puzzle }
 
 pub data Solution {
   pattern: Pattern,
   marks: List<List<Mark>>,  // whether each cell is certainly filled, certainly empty or undecided
+  loops: List<Loop>,        // each applies to `pattern` by itself
 }
 
 pub type Outcome = solved(Solution) | impossible(Conflict)
 
-pub fn solve(puzzle: Puzzle) -> Outcome {
+pub fn solve(puzzle: Puzzle, max_loops: Int) -> Outcome {
   claim if result is :solved(solution) { matches(puzzle, solution.pattern) }
 
   // No matching pattern differs at a cell that's called certain.
   claim if result is :solved(solution) {
     every other: Pattern {
       if matches(puzzle, other) { agrees_where_certain(other, solution.marks) }
+    }
+  }
+
+  // Exchanging any one loop gives another matching pattern.
+  claim if result is :solved(solution) {
+    every moves in solution.loops {
+      loops.is_loop(puzzle, solution.pattern, moves)
+        and matches(puzzle, loops.exchange(puzzle, solution.pattern, moves))
     }
   }
 
@@ -37,7 +47,11 @@ pub fn solve(puzzle: Puzzle) -> Outcome {
   }
 
   settled = certainty.settle(puzzle, pattern)
-  :solved(Solution { pattern, marks: settled.known })
+  :solved(Solution {
+    pattern,
+    marks: settled.known,
+    loops: loops.find_loops(settled, pattern, max_loops),
+  })
 }
 
 pub spec fn agrees_where_certain(pattern: Pattern, marks: [List<Mark>]) -> Bool {

@@ -1,0 +1,124 @@
+// Loops of cells that can be exchanged without changing the counts.
+import graph { Graph }
+import ./exchanges
+import ./pattern { Pattern, fits, is_filled, matches }
+import ./puzzle { Puzzle }
+
+part proofs/loops
+
+// Moves one of a row's filled cells to another column.
+pub data Move { row: Int, emptied: Int, filled: Int }
+
+// Each move empties a cell in the column that the move before it filled, and the first follows the
+// last.
+pub type Loop = List<Move>
+
+pub spec fn is_loop(puzzle: Puzzle, pattern: Pattern, moves: Loop) -> Bool {
+  moves.size > 0 and every at, move in moves {
+    is_allowed(puzzle, pattern, move)
+      and move.emptied == moves[if at == 0 { moves.size - 1 } else { at - 1 }].filled
+      and every earlier in 0..at { moves[earlier].row != move.row }
+  }
+}
+
+pub spec fn is_allowed(puzzle: Puzzle, pattern: Pattern, move: Move) -> Bool {
+  puzzle.has_mark(move.row, move.emptied, :undecided)
+    and is_filled(pattern, move.row, move.emptied)
+    and puzzle.has_mark(move.row, move.filled, :undecided)
+    and not is_filled(pattern, move.row, move.filled)
+}
+
+// Returns the pattern with a loop's cells exchanged.
+pub fn exchange(puzzle: Puzzle, pattern: Pattern, moves: Loop) -> Pattern {
+  proved require matches(puzzle, pattern), is_loop(puzzle, pattern, moves)
+  claim matches(puzzle, result) and result != pattern
+
+  var changed = copy pattern
+  spec lender = moves[0].emptied
+  for at, move in moves {
+    invariant is_partway(
+      puzzle,
+      changed,
+      lender,
+      if at == 0 { lender } else { moves[at - 1].filled },
+    )
+    invariant every later in at..moves.size {
+      changed[moves[later].row] == pattern[moves[later].row]
+    }
+
+    invariant if at > 0 { is_filled(changed, moves[0].row, moves[0].filled) }
+
+    spec before = changed
+    changed[move.row][move.emptied] = false
+    changed[move.row][move.filled] = true
+    proof move_passes_the_surplus_on(puzzle, before, changed, move, lender)
+  }
+
+  changed
+}
+
+// Lists a shortest loop through each undecided cell that's on no earlier loop, up to the limit.
+// `settled` comes from `certainty.settle`, so that each of its unknown cells is on some loop.
+pub fn find_loops(settled: Puzzle, pattern: Pattern, limit: Int) -> List<Loop> {
+  claim every moves in result { is_loop(settled, pattern, moves) }
+
+  paths = exchanges.exchange_graph(settled, pattern)
+  var loops = List<Loop>()
+  var is_waiting = settled.known.map(marks => marks.map(mark => mark == :undecided))
+  for row in 0..settled.height() {
+    for column in 0..settled.width() {
+      if loops.size >= limit { return loops }
+      if not is_waiting[row][column] { continue }
+
+      moves = loop_through(settled, pattern, paths, row, column)
+      for move in moves {
+        is_waiting[move.row][move.emptied] = false
+        is_waiting[move.row][move.filled] = false
+      }
+
+      loops.push(moves)
+    }
+  }
+
+  loops
+}
+
+// Returns a shortest loop that's made of this cell and edges of `paths`. There has to be one.
+pub fn loop_through(
+  puzzle: Puzzle,
+  pattern: Pattern,
+  paths: Graph,
+  row: Size,
+  column: Size,
+) -> Loop {
+  claim is_loop(puzzle, pattern, result)
+
+  (from, to) = exchanges.edge_of(puzzle, pattern, row, column)
+  var cycle = paths.shortest_path(to, node => node == from) else panic("a cell is on no loop")
+
+  // The path has the cell's row at one end. With that first, rows and columns alternate.
+  if from == row { cycle = [from] + cycle[..cycle.size - 1] }
+  moves = List.filled_by(cycle.size / 2, at => Move {
+    row: cycle[2 * at],
+    emptied: puzzle.column_of(cycle[(2 * at - 1).floor_mod(cycle.size)]),
+    filled: puzzle.column_of(cycle[2 * at + 1]),
+  })
+
+  if not check_loop(puzzle, pattern, moves) { panic("a cycle of exchanges isn't a loop") }
+  moves
+}
+
+fn check_loop(puzzle: Puzzle, pattern: Pattern, moves: Loop) -> Bool {
+  claim if result { is_loop(puzzle, pattern, moves) }
+
+  for at, move in moves {
+    marks = puzzle.known[move.row]
+    cells = pattern[move.row]
+    if marks[move.emptied] != :undecided or not cells[move.emptied] { return false }
+    if marks[move.filled] != :undecided or cells[move.filled] { return false }
+    if move.emptied != moves[if at == 0 { moves.size - 1 } else { at - 1 }].filled { return false }
+    if moves[..at].any(earlier => earlier.row == move.row) { return false }
+  }
+
+  not moves.is_empty()
+}
