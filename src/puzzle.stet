@@ -15,6 +15,8 @@ pub fn Mark.of(is_filled: Bool) -> Mark {
 }
 
 // Rows and columns are numbered from 0 in the code, and from 1 for the user.
+pub data Cell { row: Int, column: Int }
+
 pub data Puzzle {
   row_counts: List<Count>,
   column_counts: List<Count>,
