@@ -5,7 +5,7 @@
 // emptied.
 import graph { Graph }
 import ./pattern { Pattern }
-import ./puzzle { Puzzle }
+import ./puzzle { Cell, Puzzle }
 
 pub fn exchange_graph(puzzle: Puzzle, pattern: Pattern) -> Graph {
   var exchanges = Graph.new()
@@ -31,10 +31,11 @@ pub fn exchange_graph(puzzle: Puzzle, pattern: Pattern) -> Graph {
 }
 
 // The nodes that a cell's edge leads from and to.
-pub fn edge_of(puzzle: Puzzle, pattern: Pattern, row: Int, column: Int) -> (Int, Int) {
-  if pattern[row][column] {
-    (puzzle.column_node(column), row)
-  } else {
-    (row, puzzle.column_node(column))
-  }
+pub fn edge_of(puzzle: Puzzle, pattern: Pattern, cell: Cell) -> (Int, Int) {
+  column = puzzle.column_node(cell.column)
+  if pattern[cell.row][cell.column] { (column, cell.row) } else { (cell.row, column) }
+}
+
+pub fn cell_of(puzzle: Puzzle, from: Int, to: Int) -> Cell {
+  Cell { row: min(from, to), column: puzzle.column_of(max(from, to)) }
 }

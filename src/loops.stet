@@ -2,7 +2,7 @@
 import graph { Graph }
 import ./exchanges
 import ./pattern { Pattern, fits, is_filled, matches }
-import ./puzzle { Puzzle }
+import ./puzzle { Cell, Puzzle }
 
 part proofs/loops
 
@@ -65,39 +65,31 @@ pub fn find_loops(settled: Puzzle, pattern: Pattern, limit: Int) -> List<Loop> {
   paths = exchanges.exchange_graph(settled, pattern)
   var loops = List<Loop>()
   var is_waiting = settled.known.map(marks => marks.map(mark => mark == :undecided))
-  for row in 0..settled.height() {
-    for column in 0..settled.width() {
-      if loops.size >= limit { return loops }
-      if not is_waiting[row][column] { continue }
+  for cell in settled.unknown_cells() {
+    if loops.size >= limit { break }
+    if not is_waiting[cell.row][cell.column] { continue }
 
-      moves = loop_through(settled, pattern, paths, row, column)
-      for move in moves {
-        is_waiting[move.row][move.emptied] = false
-        is_waiting[move.row][move.filled] = false
-      }
-
-      loops.push(moves)
+    moves = loop_through(settled, pattern, paths, cell)
+    for move in moves {
+      is_waiting[move.row][move.emptied] = false
+      is_waiting[move.row][move.filled] = false
     }
+
+    loops.push(moves)
   }
 
   loops
 }
 
 // Returns a shortest loop that's made of this cell and edges of `paths`. There has to be one.
-pub fn loop_through(
-  puzzle: Puzzle,
-  pattern: Pattern,
-  paths: Graph,
-  row: Size,
-  column: Size,
-) -> Loop {
+pub fn loop_through(puzzle: Puzzle, pattern: Pattern, paths: Graph, cell: Cell) -> Loop {
   claim is_loop(puzzle, pattern, result)
 
-  (from, to) = exchanges.edge_of(puzzle, pattern, row, column)
+  (from, to) = exchanges.edge_of(puzzle, pattern, cell)
   var cycle = paths.shortest_path(to, node => node == from) else panic("a cell is on no loop")
 
   // The path has the cell's row at one end. With that first, rows and columns alternate.
-  if from == row { cycle = [from] + cycle[..cycle.size - 1] }
+  if from == cell.row { cycle = [from] + cycle[..cycle.size - 1] }
   moves = List.filled_by(cycle.size / 2, at => Move {
     row: cycle[2 * at],
     emptied: puzzle.column_of(cycle[(2 * at - 1).floor_mod(cycle.size)]),

@@ -48,6 +48,17 @@ pub fn marks_of(answers: [Pattern]) -> List<List<Mark>> {
   }))
 }
 
+pub fn all_cells(height: Int, width: Int) -> List<(Int, Int)> {
+  List.filled_by(height * width, at => (at / width, at % width))
+}
+
+// The cells of each diagonal, in both directions.
+pub fn all_diagonals(height: Int, width: Int) -> List<List<(Int, Int)>> {
+  cells = all_cells(height, width)
+  cells.group_by(cell => cell.0 - cell.1).values()
+    + cells.group_by(cell => cell.0 + cell.1).values()
+}
+
 // The counts of a hidden pattern, with about one cell in `one_in` known.
 pub fn random_solvable(edit rng: random.Rng, height: Int, width: Int, one_in: Int) -> Puzzle {
   tenths_filled = 2 + rng.below(7)
@@ -102,3 +113,16 @@ test "the small puzzles include many with no answer, one answer and several" {
   sizes = small_puzzles().map(puzzle => min(all_answers(puzzle).size, 2))
   for size in 0..=2 { expect sizes.count(each => each == size) >= 200 }
 }
+
+// Its two answers have the same count on every diagonal, which random puzzles hardly ever do.
+pub const twins = """
+  rows: 1 1 1 1 1 1 1
+  columns: 1 0 1 1 1 1 1 1
+  ..?...?.
+  ...?...?
+  ?....?..
+  ...??...
+  ?......?
+  .....??.
+  ..?.?...
+  """

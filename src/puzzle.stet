@@ -42,3 +42,21 @@ pub fn Puzzle.column_of(self, node: Int) -> Int { node - @height() }
 pub spec fn Puzzle.has_mark(self, row: Int, column: Int, mark: Mark) -> Bool {
   0 <= row < @height() and 0 <= column < @width() and @known[row][column] == mark
 }
+
+// In reading order.
+pub fn Puzzle.unknown_cells(self) -> List<Cell> {
+  claim every row in 0..@height() {
+    every column in 0..@width() {
+      if @has_mark(row, column, :undecided) { result.has(Cell { row, column }) }
+    }
+  }
+
+  var cells = List<Cell>()
+  for row in 0..@height() {
+    for column in 0..@width() {
+      if @known[row][column] is :undecided { cells.push(Cell { row, column }) }
+    }
+  }
+
+  cells
+}

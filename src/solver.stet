@@ -1,15 +1,18 @@
 // Works out all that the report says about a puzzle. The claims of `solve` are the user's rules.
 import ./certainty
 import ./conflict { Conflict }
+import ./diagonal { Diagonal }
 import ./flow
 import ./loops { Loop }
+import ./measurement { Measurement }
 import ./pattern { Pattern, is_filled, matches }
 import ./puzzle { Mark, Puzzle }
 
 pub data Solution {
   pattern: Pattern,
-  marks: List<List<Mark>>,  // whether each cell is certainly filled, certainly empty or undecided
-  loops: List<Loop>,        // each applies to `pattern` by itself
+  marks: List<List<Mark>>,    // whether each cell is certainly filled, certainly empty or undecided
+  loops: List<Loop>,          // each applies to `pattern` by itself
+  measurement: Measurement?,  // none if no diagonal would help
 }
 
 pub type Outcome = solved(Solution) | impossible(Conflict)
@@ -32,6 +35,14 @@ pub fn solve(puzzle: Puzzle, max_loops: Int) -> Outcome {
     }
   }
 
+  // The suggested diagonal tells two matching patterns apart, and there's one whenever any would.
+  claim if result is :solved(solution) {
+    match solution.measurement {
+      some(suggested) => measurement.tells_apart(puzzle, solution.pattern, suggested)
+      none => every line: Diagonal { diagonal.is_fixed(puzzle, solution.pattern, line) }
+    }
+  }
+
   // A conflict's numbers are right, and a puzzle that has an answer is never called impossible.
   claim if result is :impossible(found) { conflict.is_real(puzzle, found) }
   claim if result is :impossible(_) {
@@ -51,6 +62,7 @@ pub fn solve(puzzle: Puzzle, max_loops: Int) -> Outcome {
     pattern,
     marks: settled.known,
     loops: loops.find_loops(settled, pattern, max_loops),
+    measurement: measurement.suggest(settled, pattern),
   })
 }
 

@@ -1,5 +1,7 @@
 // Compares each part of a solution with the list of all answers.
 import ./model
+import ./parse
+import ./puzzle { Cell }
 
 fn for_each_solvable(check: fn(Solution, List<Pattern>)) {
   for puzzle in model.small_puzzles() {
@@ -30,4 +32,45 @@ test "each loop leads to another answer, and the loops cover just the undecided 
 
     expect on_loop == model.marks_of(answers).map(marks => marks.map(mark => mark == :undecided))
   })
+}
+
+fn check_measurement(solution: Solution, answers: [Pattern]) {
+  marks = model.marks_of(answers)
+  diagonals = model.all_diagonals(marks.size, marks[0].size)
+  useful = diagonals.filter(
+    cells => answers.any(answer => filled_among(answer, cells) != filled_among(answers[0], cells))
+  )
+  expect (solution.measurement is none) == useful.is_empty()
+
+  suggested = solution.measurement else return
+  chosen = model.all_cells(marks.size, marks[0].size)
+    .filter(((row, column)) => suggested.diagonal.has(Cell { row, column }))
+  expect useful.has(chosen) and answers.has(suggested.other)
+  expect suggested.count == filled_among(solution.pattern, chosen)
+  expect suggested.other_count == filled_among(suggested.other, chosen)
+  expect suggested.count != suggested.other_count
+
+  is_open = marks.map(row => row.map(mark => mark == :undecided))
+  expect useful.all(other => filled_among(is_open, other) <= filled_among(is_open, chosen))
+}
+
+fn filled_among(pattern: Pattern, cells: [(Int, Int)]) -> Int {
+  cells.count(((row, column)) => pattern[row][column])
+}
+
+test "the suggested diagonal is a useful one with the most undecided cells" {
+  for_each_solvable((solution, answers) => check_measurement(solution, answers))
+}
+
+test "no diagonal is suggested for twins, until another unknown cell allows a third answer" {
+  twins = parse.read_puzzle(model.twins)
+  :solved(solution) = solve(twins, 1) else panic("no pattern was found")
+  expect model.all_answers(twins).size == 2 and solution.measurement is none
+
+  for (row, column) in model.all_cells(twins.height(), twins.width()) {
+    var looser = copy twins
+    looser.known[row][column] = :undecided
+    :solved(loosened) = solve(looser, 1) else panic("no pattern was found")
+    check_measurement(loosened, model.all_answers(looser))
+  }
 }
