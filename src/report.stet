@@ -1,10 +1,14 @@
 // Words what the user sees.
 import ./conflict { Conflict, Lines, Side }
+import ./diagonal { Diagonal }
 import ./drawing { draw }
 import ./loops { Loop }
+import ./measurement { Measurement }
 import ./pattern { Pattern }
-import ./puzzle { Mark, Puzzle }
+import ./puzzle { Cell, Mark, Puzzle }
 import ./solver { Solution }
+
+const moves_per_line = 3
 
 pub fn describe_solution(puzzle: Puzzle, solution: Solution) -> Text {
   if count_marks(solution.marks, :undecided) == 0 {
@@ -16,6 +20,7 @@ pub fn describe_solution(puzzle: Puzzle, solution: Solution) -> Text {
     describe_pattern(puzzle, solution),
     describe_loops(solution),
     describe_marks(puzzle, solution.marks),
+    describe_next_measurement(puzzle, solution),
   ].join("\n")
 }
 
@@ -30,12 +35,14 @@ fn describe_pattern(puzzle: Puzzle, solution: Solution) -> Text {
 }
 
 fn describe_loops(solution: Solution) -> Text {
-  var text = "Exchanging any one of these loops keeps every count\n\n"
+  var text = "Loops, any one of which can be exchanged without changing a count\n\n"
   for at, moves in solution.loops {
     steps = moves.map(
       move => "empty {name_cell(move.row, move.emptied)}, fill {name_cell(move.row, move.filled)}"
     )
-    text += "  {at + 1}. {steps.join(", ")}\n"
+    number = "  {at + 1}. "
+    lines = steps.chunks(moves_per_line).map(chunk => chunk.join(", "))
+    text += number + lines.join(",\n" + " ".repeat(number.size)) + "\n"
   }
 
   left_out = count_marks(solution.marks, :undecided) - cells_on(solution.loops).size
@@ -74,6 +81,47 @@ table verdict(mark: Mark) -> Str {
   :filled    => "certainly filled"
   :empty     => "certainly empty"
   :undecided => "undecided"
+}
+
+fn describe_next_measurement(puzzle: Puzzle, solution: Solution) -> Text {
+  if solution.measurement is some(measurement) {
+    return describe_diagonal(puzzle, solution.pattern, measurement)
+  }
+
+  move = solution.loops[0][0]
+  """
+    No diagonal count would help, since all the matching patterns agree on every one.
+    Look at {name_cell(move.row, move.emptied)} instead, which loop 1 changes.
+
+    """
+}
+
+fn describe_diagonal(puzzle: Puzzle, pattern: Pattern, measurement: Measurement) -> Text {
+  Measurement { diagonal, count, other, other_count } = measurement
+  first = draw_pattern(puzzle, pattern, (row, column) => diagonal.has(Cell { row, column }))
+  second = draw_pattern(puzzle, other, (row, column) => diagonal.has(Cell { row, column }))
+  """
+    Next, count the filled cells on {name_diagonal(puzzle, diagonal)}
+
+    The pattern above has {count} there:
+
+    {first}
+    This one also matches, and has {other_count}:
+
+    {second}
+    """
+}
+
+fn name_diagonal(puzzle: Puzzle, diagonal: Diagonal) -> Text {
+  var names = List<Text>()
+  for row in 0..puzzle.height() {
+    for column in 0..puzzle.width() {
+      if diagonal.has(Cell { row, column }) { names.push(name_cell(row, column)) }
+    }
+  }
+
+  if names.size == 1 { return "the corner diagonal, which is just {names[0]}" }
+  "the diagonal from {names[0]} to {names[names.size - 1]}"
 }
 
 pub fn describe_conflict(puzzle: Puzzle, conflict: Conflict) -> Text {

@@ -1,3 +1,4 @@
+import ./model
 import ./parse
 import ./solver
 
@@ -37,9 +38,55 @@ test "a loop is bracketed and spelled out" {
       r3 [.] . [#]  1
           1  1  1
 
-    Exchanging any one of these loops keeps every count
+    Loops, any one of which can be exchanged without changing a count
 
       1. empty r1c1, fill r1c2, empty r2c2, fill r2c3, empty r3c3, fill r3c1
+
+    """)
+}
+
+test "a suggested diagonal is bracketed in two patterns" {
+  expect solution_report("rows: 3 1 1\ncolumns: 2 2 1").ends_with("""
+    Next, count the filled cells on the diagonal from r2c1 to r3c2
+
+    The pattern above has 2 there:
+
+         c1 c2 c3
+      r1  #  #  #   3
+      r2 [#] .  .   1
+      r3  . [#] .   1
+          2  2  1
+
+    This one also matches, and has 0:
+
+         c1 c2 c3
+      r1  #  #  #   3
+      r2 [.] #  .   1
+      r3  # [.] .   1
+          2  2  1
+
+    """)
+}
+
+test "a diagonal is named by its ends, or as a corner" {
+  puzzle = Puzzle.with_nothing_known([0, 0], [0, 0, 0])
+  expect name_diagonal(puzzle, Diagonal { slope: :leftward, top_column: 2 })
+    == "the diagonal from r1c3 to r2c2"
+  expect name_diagonal(puzzle, Diagonal { slope: :rightward, top_column: -1 })
+    == "the corner diagonal, which is just r2c1"
+}
+
+test "when no diagonal helps, a cell of the loop is suggested" {
+  report = solution_report(model.twins)
+  expect report.contains("""
+      1. empty r1c7, fill r1c3, empty r7c3, fill r7c5, empty r4c5, fill r4c4,
+         empty r2c4, fill r2c8, empty r5c8, fill r5c1, empty r3c1, fill r3c6,
+         empty r6c6, fill r6c7
+
+    """)
+  expect report.ends_with("""
+    No diagonal count would help, since all the matching patterns agree on every one.
+    Look at r1c7 instead, which loop 1 changes.
 
     """)
 }
