@@ -7,6 +7,7 @@ import graph { Graph }
 import ./pattern { Pattern }
 import ./puzzle { Cell, Puzzle }
 
+// Each node's successors are in ascending order.
 pub fn exchange_graph(puzzle: Puzzle, pattern: Pattern) -> Graph {
   var exchanges = Graph.new()
   for row in 0..puzzle.height() {
@@ -38,4 +39,10 @@ pub fn edge_of(puzzle: Puzzle, pattern: Pattern, cell: Cell) -> (Int, Int) {
 
 pub fn cell_of(puzzle: Puzzle, from: Int, to: Int) -> Cell {
   Cell { row: min(from, to), column: puzzle.column_of(max(from, to)) }
+}
+
+// `paths` is an exchange graph, perhaps with some of its edges filtered out.
+pub fn has_edge(paths: Graph, from: Int, to: Int) -> Bool {
+  successors = paths.successors(from)
+  successors.get(successors.partition_point(node => node < to)) is some(node) and node == to
 }

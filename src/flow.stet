@@ -103,8 +103,8 @@ fn stuck_lines(puzzle: Puzzle, partial: Pattern, needs: [u32], flow: graph.Flow)
     else panic("the totals are equal, so both a row and a column are short")
 
   paths = exchanges.exchange_graph(puzzle, partial)
-  from_row = paths.reached([row])
-  to_column = paths.reversed().reached([column])
+  from_row = paths.reached([row])                 // allow(slow-guard): it checks one start
+  to_column = paths.reversed().reached([column])  // allow(slow-guard): the same
   if from_row.count(flag => flag) <= to_column.count(flag => flag) { from_row } else { to_column }
 }
 

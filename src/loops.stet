@@ -86,10 +86,13 @@ pub fn loop_through(puzzle: Puzzle, pattern: Pattern, paths: Graph, cell: Cell) 
   claim is_loop(puzzle, pattern, result)
 
   (from, to) = exchanges.edge_of(puzzle, pattern, cell)
-  var cycle = paths.shortest_path(to, node => node == from) else panic("a cell is on no loop")
 
-  // The path has the cell's row at one end. With that first, rows and columns alternate.
-  if from == cell.row { cycle = [from] + cycle[..cycle.size - 1] }
+  // Stopping one edge short of `from` saves searching a whole layer of a dense graph.
+  path = paths.shortest_path(to, node => exchanges.has_edge(paths, node, from))
+    else panic("a cell is on no loop")
+
+  // With the cell's row first, rows and columns alternate.
+  cycle = if from == cell.row { [from] + path } else { path + [from] }
   moves = List.filled_by(cycle.size / 2, at => Move {
     row: cycle[2 * at],
     emptied: puzzle.column_of(cycle[(2 * at - 1).floor_mod(cycle.size)]),

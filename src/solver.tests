@@ -34,6 +34,19 @@ test "each loop leads to another answer, and the loops cover just the undecided 
   })
 }
 
+test "the first loop is the smallest change to the first undecided cell" {
+  for_each_solvable((solution, answers) => {
+    moves = solution.loops.first() else return
+    pattern = solution.pattern
+    cells = model.all_cells(pattern.size, pattern[0].size)
+    changes = answers.map(
+      other => cells.filter(((row, column)) => other[row][column] != pattern[row][column])
+    )
+    first = changes.flat_map(each => each).min() else panic("there's a loop, but only one answer")
+    expect changes.filter(each => each.has(first)).map(each => each.size).min() == 2 * moves.size
+  })
+}
+
 fn check_measurement(solution: Solution, answers: [Pattern]) {
   marks = model.marks_of(answers)
   diagonals = model.all_diagonals(marks.size, marks[0].size)
