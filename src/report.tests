@@ -140,3 +140,16 @@ test "a known cell elsewhere uses up a count" {
   expect conflict_report("rows: 1 1\ncolumns: 1 1\n?.\n#?")
     .ends_with("At most 0 can be filled there for column 1: 1 in all, with 1 known elsewhere.\n")
 }
+
+test "damaged input gives a mistake or a report" (position: u16, new_byte: u8?) {
+  var input = copy "rows: 2 1 1 // three\ncolumns: 1 2 1\n#??\n? ? .\n???\n".bytes
+  index = Int(position) % input.size
+  if new_byte is some(byte) { input[index] = byte } else { input.truncate(index) }
+  puzzle = parse.read_puzzle(input.utf8_lossy()) catch _ { return }
+  report = match solver.solve(puzzle, 5) {
+    :solved(solution) => describe_solution(puzzle, solution)
+    :impossible(conflict) => describe_conflict(puzzle, conflict)
+  }
+
+  expect report.ends_with("\n")
+}

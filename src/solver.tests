@@ -1,4 +1,5 @@
 // Compares each part of a solution with the list of all answers.
+import random
 import ./model
 import ./parse
 import ./puzzle { Cell }
@@ -86,4 +87,22 @@ test "no diagonal is suggested for twins, until another unknown cell allows a th
     :solved(loosened) = solve(looser, 1) else panic("no pattern was found")
     check_measurement(loosened, model.all_answers(looser))
   }
+}
+
+// These are too large for the model. Sparse unknown cells make long loops and many components.
+test "no run-time check fails on larger puzzles" (seed: u64) {
+  var rng = random.new(seed)
+  (height, width) = (1 + rng.below(16), 1 + rng.below(16))
+  var puzzle = model.random_solvable(edit rng, height, width, 1)
+  one_in = 1 + rng.below(4)
+  for (row, column) in model.all_cells(height, width) {
+    if rng.below(one_in) == 0 { puzzle.known[row][column] = :undecided }
+  }
+
+  expect solve(puzzle, Int.max_value()) is :solved(_)
+
+  // Keeping the totals equal leaves it to the flow to find any conflict.
+  puzzle.row_counts[rng.below(height)] += 1
+  puzzle.column_counts[rng.below(width)] += 1
+  _ = solve(puzzle, Int.max_value())
 }

@@ -20,7 +20,11 @@ expect_text() {
 
 printf 'rows: 2 1\ncolumns: 2 1\n' > corner
 expect_exit 0 "$PROGRAM" corner
-expect_text out 'c1 c2'
+expect_text out 'The only matching pattern'
+
+printf 'rows: 2 0\ncolumns: 2 0\n' > impossible
+expect_exit 1 "$PROGRAM" impossible
+expect_text out 'where row 1 and column 2 cross'
 
 expect_exit 2 "$PROGRAM" missing
 expect_text err 'no such file or folder'
