@@ -17,3 +17,22 @@
 4. Exchanging the cells of a loop that I'm shown changes no count and no known cell.
 5. A suggested diagonal has different counts in two matching patterns, and I'm told that no diagonal
    helps only if none does.
+
+## Other rules
+- Diagonals run at 45 degrees, in either direction, from edge to edge without wrapping. A corner
+  cell is a diagonal by itself.
+- Of the diagonals whose count can vary, the one with the most undecided cells is suggested. A tie
+  goes to the one that has the earliest undecided cell in reading order, and then to the one that
+  runs down to the right.
+- Each loop is a shortest one through the first undecided cell that's on no earlier loop. Loops may
+  overlap, so each applies by itself to the first pattern.
+- Known cells are counted among the certain ones.
+- If only one pattern matches, the report shows just that pattern.
+- One conflict is shown: a single line if there is one, or else totals that differ, or else a set of
+  rows and columns. That set isn't always the smallest.
+- A count that's more than its line can hold is a conflict, and not a mistake in the input. A count
+  that's negative, or above 2^63 - 1, is a mistake.
+- A puzzle has at least one row and one column. One whose cells and lines number more than 2^30 is
+  refused, since the graph library can't hold it. At about 60 bytes a cell, memory usually runs out
+  before that, which ends the program with exit code 102.
+- The same puzzle always gives the same report.

@@ -1,3 +1,91 @@
 # shapes
 
-Rebuilds a pattern of filled grid cells from its row and column counts.
+Rebuilds a pattern of filled grid cells from its row and column counts. It shows a matching pattern,
+loops of cells that can be exchanged, which cells are certain, and which diagonal to count next.
+
+## Running it
+
+`stet build` writes the program to `tmp/main`. It reads a puzzle from a file, or from standard input.
+
+    $ printf 'rows: 3 1 1\ncolumns: 2 2 1\n' | tmp/main
+    A matching pattern, with loop 1 in brackets
+
+         c1 c2 c3
+      r1  #  #  #   3
+      r2 [#][.] .   1
+      r3 [.][#] .   1
+          2  2  1
+
+    Loops, any one of which can be exchanged without changing a count
+
+      1. empty r2c1, fill r2c2, empty r3c2, fill r3c1
+
+    What's certain
+
+         c1 c2 c3
+      r1  #  #  #   3
+      r2  ?  ?  .   1
+      r3  ?  ?  .   1
+          2  2  1
+
+    3 certainly filled (#), 2 certainly empty (.), 4 undecided (?)
+
+    Next, count the filled cells on the diagonal from r2c1 to r3c2
+
+    The pattern above has 2 there:
+
+         c1 c2 c3
+      r1  #  #  #   3
+      r2 [#] .  .   1
+      r3  . [#] .   1
+          2  2  1
+
+    This one also matches, and has 0:
+
+         c1 c2 c3
+      r1  #  #  #   3
+      r2 [.] #  .   1
+      r3  # [.] .   1
+          2  2  1
+
+If some cells are known, add a line for each row, with `#` for filled, `.` for empty and `?` for
+unknown. Spaces between cells are optional, and `//` starts a comment. Impossible counts come with
+the rows and columns that conflict:
+
+    $ printf 'rows: 1 1\ncolumns: 1 1\n? .\n# ?\n' | tmp/main
+    No pattern matches
+
+         c1 c2
+      r1 [?] .   1
+      r2  #  ?   1
+          1  1
+
+    The conflict is in the brackets, where row 1 and column 1 cross.
+      At least 1 must be filled there for row 1: 1 in all, with room for 0 elsewhere.
+      At most 0 can be filled there for column 1: 1 in all, with 1 known elsewhere.
+
+Five loops are listed at most, and `--loops N` changes that. The exit code is 0 if a pattern matches,
+1 if none does, 2 for a mistake in the input or the options, and 3 if the output couldn't be written.
+
+A grid of 2,000 by 2,000 takes about 2 seconds and 230 MB.
+
+## What's proved, checked and tested
+
+The searches (network flow, components and paths) aren't proved. What they find is **checked on every
+run**, and the program crashes before printing anything if a check fails. Given those checks, these are
+**proved** for every puzzle:
+
+- The pattern that's offered matches every count and known cell.
+- No matching pattern differs at a cell that's called certain.
+- Exchanging a listed loop gives another matching pattern.
+- The second pattern shown for a diagonal matches too, and the two counts are right and differ.
+- If no diagonal is suggested, all matching patterns have the same count on every diagonal.
+- If the counts are called impossible, no pattern matches, and the conflict's numbers are right.
+
+The claims are on `solve`, in src/solver.stet. The rest is **only tested**:
+
+- That the searches always pass their checks, that a cell called undecided really can differ, that
+  the loops reach every undecided cell, and which diagonal is picked. These are compared with a list
+  of all the answers to 1,500 small puzzles.
+- Reading the puzzle, and drawing and wording the report. test/large.py, which needs Python 3, checks
+  the printed report on grids of a million cells.
