@@ -119,9 +119,6 @@ fn count_elsewhere(puzzle: Puzzle, lines: Lines, side: Side, mark: Mark) -> Int 
 
   var count = 0
   for row in 0..puzzle.height() {
-    invariant count == range_list(0, row)
-      .sum(above => marked_in_row(puzzle, lines, side, mark, above, puzzle.width()))
-
     var in_row = 0
     for column in 0..puzzle.width() {
       invariant in_row == marked_in_row(puzzle, lines, side, mark, row, column)

@@ -46,8 +46,6 @@ pub fn exchange(puzzle: Puzzle, pattern: Pattern, moves: Loop) -> Pattern {
       changed[moves[later].row] == pattern[moves[later].row]
     }
 
-    invariant if at > 0 { is_filled(changed, moves[0].row, moves[0].filled) }
-
     spec before = changed
     changed[move.row][move.emptied] = false
     changed[move.row][move.filled] = true

@@ -64,8 +64,5 @@ proof fn equal_term_by_term(size: Int, low: fn(Int) -> Int, high: fn(Int) -> Int
   claim every at in 0..size { low(at) == high(at) }
   decreases size
 
-  if size > 0 {
-    sum_le(range_list(0, size - 1), low, high)
-    equal_term_by_term(size - 1, low, high)
-  }
+  if size > 0 { equal_term_by_term(size - 1, low, high) }
 }

@@ -27,14 +27,10 @@ proof fn crossing_is_bounded(puzzle: Puzzle, pattern: Pattern, lines: Lines, sid
   width = puzzle.width()
   weights.counts_fix_the_weight(puzzle, pattern, chosen)
   prove weights.weighted_sum(puzzle.row_counts, chosen.rows)
-      == sign_of(side) * chosen_total(puzzle.row_counts, lines.rows) by {
-    cases side
-  }
+    == sign_of(side) * chosen_total(puzzle.row_counts, lines.rows)
 
   prove weights.weighted_sum(puzzle.column_counts, chosen.columns)
-      == sign_of(side) * chosen_total(puzzle.column_counts, lines.columns) by {
-    cases side
-  }
+    == sign_of(side) * chosen_total(puzzle.column_counts, lines.columns)
 
   prove every row in 0..puzzle.height() {
     weights.weight_in_row(pattern, chosen, row)

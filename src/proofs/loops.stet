@@ -49,12 +49,6 @@ proof fn move_passes_the_surplus_on(
     at => Int(at != move.emptied and is_filled(before, move.row, at)),
     at => Int(is_filled(after, move.row, at)),
   )
-  prove every row in 0..puzzle.height() {
-    columns.sum(at => Int(is_filled(after, row, at)))
-      == columns.sum(at => Int(is_filled(before, row, at)))
-  } by {
-    cases row == move.row
-  }
 
   prove every column in 0..puzzle.width() {
     rows.sum(at => Int(is_filled(after, at, column)))
