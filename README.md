@@ -67,13 +67,14 @@ the rows and columns that conflict:
 Five loops are listed at most, and `--loops N` changes that. The exit code is 0 if a pattern matches,
 1 if none does, 2 for a mistake in the input or the options, and 3 if the output couldn't be written.
 
-A grid of 2,000 by 2,000 takes about 2 seconds and 230 MB.
+A grid of 2,000 by 2,000 takes about 2 seconds and 230 MB, and one of 10,000 by 10,000 about a
+minute and 6 GB.
 
 ## What's proved, checked and tested
 
 The searches (network flow, components and paths) aren't proved. What they find is **checked on every
-run**, and the program crashes before printing anything if a check fails. Given those checks, these are
-**proved** for every puzzle:
+run**, and the program crashes before printing anything if a check fails. Given those checks, these
+are **proved** for every puzzle:
 
 - The pattern that's offered matches every count and known cell.
 - No matching pattern differs at a cell that's called certain.
