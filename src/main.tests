@@ -37,6 +37,15 @@ test "--loops limits the list, which says how many cells it leaves out" with sce
   })
 }
 
+test "five loops are listed unless --loops says otherwise" with scenarios {
+  rooks = "rows: 1 1 1 1 1\ncolumns: 1 1 1 1 1\n"
+  with_tool(() => {
+    plain = run_command("", input: rooks).stdout
+    expect plain.contains("5. empty") and not plain.contains("6. empty")
+    expect run_command("--loops 6", input: rooks).stdout.contains("6. empty")
+  })
+}
+
 test "impossible counts exit with 1" with scenarios {
   with_tool(() => {
     expect run_command("", input: "rows: 1\ncolumns: 0").exit_code == 1

@@ -26,6 +26,17 @@ printf 'rows: 2 0\ncolumns: 2 0\n' > impossible
 expect_exit 1 "$PROGRAM" impossible
 expect_text out 'where row 1 and column 2 cross'
 
+# A report that's lost exits with 3, whether or not a pattern matches. Not every system has a device
+# that's always full, but any can close the output.
+for puzzle in corner impossible; do
+  expect_exit 3 sh -c '"$PROGRAM" "$1" >&-' sh "$puzzle"
+  expect_text err 'shapes: the output is incomplete'
+  if [ -c /dev/full ]; then
+    expect_exit 3 sh -c '"$PROGRAM" "$1" > /dev/full' sh "$puzzle"
+    expect_text err 'the disk is full'
+  fi
+done
+
 expect_exit 2 "$PROGRAM" missing
 expect_text err 'no such file or folder'
 
