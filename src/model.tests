@@ -105,6 +105,25 @@ pub fn small_puzzles() -> List<Puzzle> {
   })
 }
 
+// Up to 16 by 16, which is too large for `all_answers`. Sparse unknown cells make long loops and
+// many components.
+pub fn larger_solvable(edit rng: random.Rng) -> Puzzle {
+  (height, width) = (1 + rng.below(16), 1 + rng.below(16))
+  var puzzle = random_solvable(edit rng, height, width, 1)
+  one_in = 1 + rng.below(4)
+  for (row, column) in all_cells(height, width) {
+    if rng.below(one_in) == 0 { puzzle.known[row][column] = :undecided }
+  }
+
+  puzzle
+}
+
+// Keeping the totals equal leaves it to the flow to find any conflict.
+pub fn raise_two_counts(edit rng: random.Rng, edit puzzle: Puzzle) {
+  puzzle.row_counts[rng.below(puzzle.row_counts.size)] += 1
+  puzzle.column_counts[rng.below(puzzle.column_counts.size)] += 1
+}
+
 test "the model finds the six ways to place three rooks" {
   expect all_answers(Puzzle.with_nothing_known([1, 1, 1], [1, 1, 1])).size == 6
 }

@@ -1,5 +1,7 @@
+import random
 import ./model
 import ./parse
+import ./reader
 import ./solver
 
 fn conflict_report(text: Str) -> Text {
@@ -139,6 +141,29 @@ test "rows and columns that disagree where they cross" {
 test "a known cell elsewhere uses up a count" {
   expect conflict_report("rows: 1 1\ncolumns: 1 1\n?.\n#?")
     .ends_with("At most 0 can be filled there for column 1: 1 in all, with 1 known elsewhere.\n")
+}
+
+test "a line's known cells are told apart from its room" {
+  expect conflict_report("rows: 1\ncolumns: 1 1 0\n##?")
+    .ends_with("\nThe count of row 1 is 1, but it already has 2 known to be filled.\n")
+}
+
+test "each number of a printed conflict follows from the lines that it names" {
+  var rng = random.new(5), puzzles = model.small_puzzles()
+  for _ in 0..400 {
+    var puzzle = model.larger_solvable(edit rng)
+    model.raise_two_counts(edit rng, edit puzzle)
+    puzzles.push(puzzle)
+  }
+
+  var reasons = List<reader.Reason>()
+  for puzzle in puzzles {
+    if solver.solve(puzzle, 5) is :impossible(conflict) {
+      reasons.push(reader.check_conflict(puzzle, describe_conflict(puzzle, conflict)))
+    }
+  }
+
+  for reason in reader.Reason.all { expect reasons.count(each => each == reason) >= 30 }
 }
 
 test "damaged input gives a mistake or a report" (position: u16, new_byte: u8?) {

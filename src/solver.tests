@@ -89,20 +89,11 @@ test "no diagonal is suggested for twins, until another unknown cell allows a th
   }
 }
 
-// These are too large for the model. Sparse unknown cells make long loops and many components.
 test "no run-time check fails on larger puzzles" (seed: u64) {
   var rng = random.new(seed)
-  (height, width) = (1 + rng.below(16), 1 + rng.below(16))
-  var puzzle = model.random_solvable(edit rng, height, width, 1)
-  one_in = 1 + rng.below(4)
-  for (row, column) in model.all_cells(height, width) {
-    if rng.below(one_in) == 0 { puzzle.known[row][column] = :undecided }
-  }
-
+  var puzzle = model.larger_solvable(edit rng)
   expect solve(puzzle, Int.max_value()) is :solved(_)
 
-  // Keeping the totals equal leaves it to the flow to find any conflict.
-  puzzle.row_counts[rng.below(height)] += 1
-  puzzle.column_counts[rng.below(width)] += 1
+  model.raise_two_counts(edit rng, edit puzzle)
   _ = solve(puzzle, Int.max_value())
 }

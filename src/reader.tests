@@ -1,0 +1,160 @@
+// Reads a printed report as a user would, and checks what it says against the puzzle. It works from
+// the text alone, and calls none of the program's logic.
+import ./model
+import ./puzzle { Mark, Puzzle }
+
+// The cells of a drawn grid, and which of them are in brackets, in reading order.
+data Picture { marks: List<List<Mark>>, bracketed: List<(Int, Int)> }
+
+// Also checks the names and counts around the grid.
+fn read_picture(puzzle: Puzzle, paragraph: Str) -> Picture {
+  lines = paragraph.replace("[", " [").lines().map(line => line.words().map(word => "{word}"))
+  expect lines.size == puzzle.height() + 2
+  expect lines[0] == List.filled_by(puzzle.width(), column => "c{column + 1}")
+  expect lines[lines.size - 1] == puzzle.column_counts.map(count => "{count}")
+
+  var picture = Picture { marks: [], bracketed: [] }
+  for row, count in puzzle.row_counts {
+    words = lines[row + 1]
+    expect words.size == puzzle.width() + 2
+    expect words[0] == "r{row + 1}" and words[words.size - 1] == "{count}"
+
+    cells = words[1..words.size - 1]
+    picture.marks.push(cells.map(cell => read_mark(cell)))
+    for column, cell in cells {
+      if cell.starts_with("[") { picture.bracketed.push((row, column)) }
+    }
+  }
+
+  picture
+}
+
+fn read_mark(cell: Str) -> Mark {
+  match cell {
+    "#" | "[#]" => :filled
+    "." | "[.]" => :empty
+    "?" | "[?]" => :undecided
+    else => panic("a cell is drawn as {cell}")
+  }
+}
+
+fn paragraphs_of(report: Str) -> List<Text> {
+  expect report.ends_with("\n")
+  report.trim_suffix("\n").split_text("\n\n").map(paragraph => "{paragraph}")
+}
+
+// Returns the text between the first `before` and the next `after`.
+fn between(text: Str, before: Str, after: Str) -> Text {
+  rest = text.cut_text(before).1 else panic("there's no '{before}' in: {text}")
+  "{rest.cut_text(after).0}"
+}
+
+fn read_number(text: Str) -> Int { text.to_int() else panic("'{text}' isn't a number") }
+
+// Some rows or some columns, with their counts added up.
+data Group { is_rows: Bool, lines: List<Int>, total: Int, cells: List<(Int, Int)> }
+
+fn Group.new(puzzle: Puzzle, is_rows: Bool, take lines: List<Int>) -> Group {
+  counts = if is_rows { puzzle.row_counts } else { puzzle.column_counts }
+  cells = model.all_cells(puzzle.height(), puzzle.width())
+    .filter(((row, column)) => lines.has(if is_rows { row } else { column }))
+  Group { is_rows, total: lines.sum(line => Int(counts[line])), lines, cells }
+}
+
+// Reads a name such as "row 2" or "columns 1-3, 5".
+fn read_group(puzzle: Puzzle, name: Str) -> Group {
+  (noun, some(runs)) = name.cut(' ') else panic("'{name}' names no lines")
+  var lines = List<Int>()
+  for run in runs.split_text(", ") {
+    (first, last) = run.cut('-')
+    for number in read_number(first)..=read_number(last else first) { lines.push(number - 1) }
+  }
+
+  is_rows = noun.starts_with("row")
+  expect noun == (if is_rows { "row" } else { "column" }) + if lines.size == 1 { "" } else { "s" }
+  expect lines == Set.of(lines).keys().sorted()
+  Group(puzzle, is_rows, lines)
+}
+
+fn known_among(puzzle: Puzzle, cells: [(Int, Int)]) -> Int {
+  cells.count(((row, column)) => puzzle.known[row][column] == :filled)
+}
+
+fn room_among(puzzle: Puzzle, cells: [(Int, Int)]) -> Int {
+  cells.count(((row, column)) => puzzle.known[row][column] != :empty)
+}
+
+fn has_impossible_line(puzzle: Puzzle) -> Bool {
+  lines = List.filled_by(puzzle.height(), row => Group(puzzle, true, [row]))
+    + List.filled_by(puzzle.width(), column => Group(puzzle, false, [column]))
+  lines.any(
+    line => not (known_among(puzzle, line.cells) <= line.total <= room_among(puzzle, line.cells))
+  )
+}
+
+// The ways that a report can explain a conflict.
+pub type Reason = no_room | too_many_known | totals | crossing
+
+// Works out each of the report's numbers again for the lines that it names, and checks that those
+// numbers conflict.
+pub fn check_conflict(puzzle: Puzzle, report: Str) -> Reason {
+  [heading, drawn, reason] = paragraphs_of(report) else panic("a paragraph is missing or extra")
+  picture = read_picture(puzzle, drawn)
+  expect heading == "No pattern matches" and picture.marks == puzzle.known
+
+  if has_impossible_line(puzzle) { return check_one_line(puzzle, picture, reason) }
+  if puzzle.row_counts.sum(count => Int(count)) != puzzle.column_counts.sum(count => Int(count)) {
+    check_totals(puzzle, picture, reason)
+    return :totals
+  }
+
+  check_crossing(puzzle, picture, reason)
+  :crossing
+}
+
+fn check_one_line(puzzle: Puzzle, picture: Picture, reason: Str) -> Reason {
+  name = between(reason, "The count of ", " is ")
+  line = read_group(puzzle, name)
+  expect line.lines.size == 1 and picture.bracketed == line.cells
+
+  room = room_among(puzzle, line.cells)
+  if line.total > room {
+    expect reason == "The count of {name} is {line.total}, but it has room for only {room}."
+    return :no_room
+  }
+
+  known = known_among(puzzle, line.cells)
+  expect line.total < known
+  expect reason
+    == "The count of {name} is {line.total}, but it already has {known} known to be filled."
+  :too_many_known
+}
+
+fn check_totals(puzzle: Puzzle, picture: Picture, reason: Str) {
+  more_name = between(reason, " by ", ", but")
+  fewer_name = between(between(reason, "but as", "."), " by ", ".")
+  (more, fewer) = (read_group(puzzle, more_name), read_group(puzzle, fewer_name))
+  cells = model.all_cells(puzzle.height(), puzzle.width())
+  expect more.cells == cells and fewer.cells == cells and picture.bracketed == cells
+  expect more.total > fewer.total
+  expect reason
+    == "The same cells are counted as {more.total} by {more_name}, but as {fewer.total} by {fewer_name}."
+}
+
+fn check_crossing(puzzle: Puzzle, picture: Picture, reason: Str) {
+  wanting_name = between(reason, "where ", " and ")
+  other_name = between(reason, " and ", " cross")
+  (wanting, other) = (read_group(puzzle, wanting_name), read_group(puzzle, other_name))
+  crossing = wanting.cells.filter(cell => other.cells.has(cell))
+  expect wanting.is_rows != other.is_rows and picture.bracketed == crossing
+
+  room = room_among(puzzle, wanting.cells) - room_among(puzzle, crossing)
+  known = known_among(puzzle, other.cells) - known_among(puzzle, crossing)
+  (least, most) = (wanting.total - room, other.total - known)
+  expect least > most >= 0
+  expect reason == """
+    The conflict is in the brackets, where {wanting_name} and {other_name} cross.
+      At least {least} must be filled there for {wanting_name}: {wanting.total} in all, with room for {room} elsewhere.
+      At most {most} can be filled there for {other_name}: {other.total} in all, with {known} known elsewhere.
+    """
+}
