@@ -59,6 +59,24 @@ pub fn all_diagonals(height: Int, width: Int) -> List<List<(Int, Int)>> {
     + cells.group_by(cell => cell.0 + cell.1).values()
 }
 
+pub fn filled_among(pattern: Pattern, cells: [(Int, Int)]) -> Int {
+  cells.count(((row, column)) => pattern[row][column])
+}
+
+// The diagonals on which two of the answers have different counts.
+pub fn useful_diagonals(answers: [Pattern]) -> List<List<(Int, Int)>> {
+  all_diagonals(answers[0].size, answers[0][0].size).filter(
+    cells => answers.any(answer => filled_among(answer, cells) != filled_among(answers[0], cells))
+  )
+}
+
+// In reading order.
+pub fn undecided_cells(answers: [Pattern]) -> List<(Int, Int)> {
+  all_cells(answers[0].size, answers[0][0].size).filter(
+    ((row, column)) => answers.any(answer => answer[row][column] != answers[0][row][column])
+  )
+}
+
 // The counts of a hidden pattern, with about one cell in `one_in` known.
 pub fn random_solvable(edit rng: random.Rng, height: Int, width: Int, one_in: Int) -> Puzzle {
   tenths_filled = 2 + rng.below(7)

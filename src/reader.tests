@@ -1,6 +1,7 @@
 // Reads a printed report as a user would, and checks what it says against the puzzle. It works from
 // the text alone, and calls none of the program's logic.
 import ./model
+import ./pattern { Pattern }
 import ./puzzle { Mark, Puzzle }
 
 // The cells of a drawn grid, and which of them are in brackets, in reading order.
@@ -157,4 +158,106 @@ fn check_crossing(puzzle: Puzzle, picture: Picture, reason: Str) {
       At least {least} must be filled there for {wanting_name}: {wanting.total} in all, with room for {room} elsewhere.
       At most {most} can be filled there for {other_name}: {other.total} in all, with {known} known elsewhere.
     """
+}
+
+// Checks a report against the list of all the puzzle's answers.
+pub fn check_solution(puzzle: Puzzle, answers: [Pattern], max_loops: Int, report: Str) {
+  paragraphs = paragraphs_of(report)
+  first = read_picture(puzzle, paragraphs[1])
+  pattern = read_pattern(first)
+  expect answers.has(pattern)
+  if answers.size == 1 {
+    expect paragraphs[0] == "The only matching pattern" and first.bracketed.is_empty()
+    expect paragraphs[2..] == ["Every cell is certain, so there's nothing left to measure."]
+    return
+  }
+
+  loops = check_loops(answers, pattern, max_loops, paragraphs[3])
+  expect first.bracketed == loops[0].sorted()
+  check_marks(answers, read_picture(puzzle, paragraphs[5]), paragraphs[6])
+  if model.useful_diagonals(answers).is_empty() {
+    name = between(paragraphs[7], "Look at ", " instead, which loop 1 changes.")
+    expect paragraphs[7].starts_with("No diagonal count would help") and paragraphs.size == 8
+    expect loops[0].has(read_cell(name))
+  } else {
+    check_diagonal(puzzle, answers, pattern, paragraphs[7..])
+  }
+}
+
+fn read_pattern(picture: Picture) -> Pattern {
+  expect not picture.marks.any(marks => marks.has(:undecided))
+  picture.marks.map(marks => marks.map(mark => mark == :filled))
+}
+
+// Reads a name such as "r2c1".
+fn read_cell(name: Str) -> (Int, Int) {
+  (row, some(column)) = name.trim_prefix("r").cut('c') else panic("'{name}' isn't a cell")
+  (read_number(row) - 1, read_number(column) - 1)
+}
+
+// Follows each loop's steps, and returns the cells that each one changes.
+fn check_loops(
+  answers: [Pattern],
+  pattern: Pattern,
+  max_loops: Int,
+  paragraph: Str,
+) -> List<List<(Int, Int)>> {
+  (listed, further) = paragraph.cut_text("\n  Further loops pass through ")
+  var loops = List<List<(Int, Int)>>()
+  for at, line in listed.replace(",\n", ", ").lines() {
+    steps = line.strip_prefix("  {at + 1}. ") else panic("a loop is misnumbered: {line}")
+    var changed = copy pattern, cells = List<(Int, Int)>()
+    for step in steps.split(',') {
+      (verb, some(name)) = step.trim().cut(' ') else panic("'{step}' isn't a step")
+      (row, column) = read_cell(name)
+      expect verb == if changed[row][column] { "empty" } else { "fill" }
+      changed[row][column] = verb == "fill"
+      cells.push((row, column))
+    }
+
+    expect changed != pattern and answers.has(changed)
+    loops.push(cells)
+  }
+
+  left_out = model.undecided_cells(answers).count(cell => not loops.any(cells => cells.has(cell)))
+  if further is some(rest) {
+    expect left_out > 0 and rest.starts_with("{left_out} more cell") and loops.size == max_loops
+  } else {
+    expect left_out == 0 and loops.size <= max_loops
+  }
+
+  loops
+}
+
+fn check_marks(answers: [Pattern], picture: Picture, key: Str) {
+  expect picture.marks == model.marks_of(answers) and picture.bracketed.is_empty()
+
+  marks = picture.marks.flat_map(row => row)
+  filled = marks.count(mark => mark == :filled)
+  empty = marks.count(mark => mark == :empty)
+  undecided = marks.size - filled - empty
+  expect key
+    == "{filled} certainly filled (#), {empty} certainly empty (.), {undecided} undecided (?)"
+}
+
+fn check_diagonal(puzzle: Puzzle, answers: [Pattern], pattern: Pattern, paragraphs: [Text]) {
+  [heading, claimed, drawn, other_claimed, other_drawn] =
+    paragraphs else panic("a paragraph is missing or extra")
+  (picture, other_picture) = (read_picture(puzzle, drawn), read_picture(puzzle, other_drawn))
+  other = read_pattern(other_picture)
+  cells = picture.bracketed
+  expect read_pattern(picture) == pattern and answers.has(other)
+  expect model.useful_diagonals(answers).has(cells) and other_picture.bracketed == cells
+
+  if cells.size == 1 {
+    expect read_cell(between(heading, "the corner diagonal, which is just ", "\n")) == cells[0]
+  } else {
+    expect read_cell(between(heading, "the diagonal from ", " to ")) == cells[0]
+    expect read_cell(between(heading, " to ", "\n")) == cells[cells.size - 1]
+  }
+
+  (count, other_count) = (model.filled_among(pattern, cells), model.filled_among(other, cells))
+  expect count != other_count
+  expect claimed == "The pattern above has {count} there:"
+  expect other_claimed == "This one also matches, and has {other_count}:"
 }

@@ -93,6 +93,16 @@ test "when no diagonal helps, a cell of the loop is suggested" {
     """)
 }
 
+test "all that a printed solution says is true of the puzzle's answers" {
+  for at, puzzle in [parse.read_puzzle(model.twins)] + model.small_puzzles() {
+    max_loops = 1 + at % 6
+    if solver.solve(puzzle, max_loops) is :solved(solution) {
+      report = describe_solution(puzzle, solution)
+      reader.check_solution(puzzle, model.all_answers(puzzle), max_loops, report)
+    }
+  }
+}
+
 test "a line that's too short for its count" {
   expect conflict_report("rows: 2 0\ncolumns: 1 1\n?.\n??") == """
     No pattern matches

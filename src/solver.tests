@@ -1,6 +1,6 @@
 // Compares each part of a solution with the list of all answers.
 import random
-import ./model
+import ./model { filled_among }
 import ./parse
 import ./puzzle { Cell }
 
@@ -50,10 +50,7 @@ test "the first loop is the smallest change to the first undecided cell" {
 
 fn check_measurement(solution: Solution, answers: [Pattern]) {
   marks = model.marks_of(answers)
-  diagonals = model.all_diagonals(marks.size, marks[0].size)
-  useful = diagonals.filter(
-    cells => answers.any(answer => filled_among(answer, cells) != filled_among(answers[0], cells))
-  )
+  useful = model.useful_diagonals(answers)
   expect (solution.measurement is none) == useful.is_empty()
 
   suggested = solution.measurement else return
@@ -66,10 +63,6 @@ fn check_measurement(solution: Solution, answers: [Pattern]) {
 
   is_open = marks.map(row => row.map(mark => mark == :undecided))
   expect useful.all(other => filled_among(is_open, other) <= filled_among(is_open, chosen))
-}
-
-fn filled_among(pattern: Pattern, cells: [(Int, Int)]) -> Int {
-  cells.count(((row, column)) => pattern[row][column])
 }
 
 test "the suggested diagonal is a useful one with the most undecided cells" {
