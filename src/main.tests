@@ -1,5 +1,8 @@
 // These tests run the real main on a simulated machine.
+import random
 import server/scenarios { CommandResult, run_command, start_command }
+import ./model
+import ./reader
 
 const corner = "rows: 2 1\ncolumns: 2 1\n#?\n??\n"
 
@@ -22,6 +25,23 @@ test "a puzzle comes from a file or from standard input" with scenarios {
   with_tool(() => {
     expect run_command("corner") == CommandResult { stdout: expected }
     expect run_command(each("", "-"), input: corner) == CommandResult { stdout: expected }
+  })
+}
+
+test "from typed text to printed report, the tool agrees with the model" with scenarios {
+  with_tool(() => {
+    var rng = random.new(9)
+    for puzzle in model.small_puzzles()[..100] {
+      max_loops = 1 + rng.below(4)
+      result = run_command("--loops {max_loops}", input: model.write_puzzle(edit rng, puzzle))
+      answers = model.all_answers(puzzle)
+      expect result.exit_code == Int(answers.is_empty()) and result.stderr == ""
+      if answers.is_empty() {
+        _ = reader.check_conflict(puzzle, result.stdout)
+      } else {
+        reader.check_solution(puzzle, answers, max_loops, result.stdout)
+      }
+    }
   })
 }
 

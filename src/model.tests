@@ -142,6 +142,33 @@ pub fn raise_two_counts(edit rng: random.Rng, edit puzzle: Puzzle) {
   puzzle.column_counts[rng.below(puzzle.column_counts.size)] += 1
 }
 
+// Writes a puzzle in one of the many ways that a user might.
+pub fn write_puzzle(edit rng: random.Rng, puzzle: Puzzle) -> Text {
+  gap = if rng.below(2) == 0 { "" } else { " " }
+  var lines = puzzle.known.map(marks => marks.map(mark => symbol_of(mark)).join(gap))
+  if rng.below(2) == 0 and puzzle.known.all(marks => marks.all(mark => mark == :undecided)) {
+    lines.clear()
+  }
+
+  for line in [
+    "rows:{gap}" + puzzle.row_counts.map(count => "{count}").join(" "),
+    "columns:{gap}" + puzzle.column_counts.map(count => "{count}").join("\t{gap}"),
+    "// rows: 9 #",
+    "",
+  ] {
+    lines.insert(rng.below(lines.size + 1), line)
+  }
+
+  endings = ["\n", "\r\n", " // 1 ?\n", "\n  "]
+  lines.join(endings[rng.below(endings.size)])
+}
+
+table symbol_of(mark: Mark) -> Str {
+  :filled    => "#"
+  :empty     => "."
+  :undecided => "?"
+}
+
 test "the model finds the six ways to place three rooks" {
   expect all_answers(Puzzle.with_nothing_known([1, 1, 1], [1, 1, 1])).size == 6
 }

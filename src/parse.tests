@@ -1,3 +1,6 @@
+import random
+import ./model
+
 fn mistake_in(text: Str) -> Text {
   _ = read_puzzle(text) catch mistake { return mistake.text() }
   "no mistake"
@@ -16,6 +19,13 @@ test "known cells are read row by row" {
 test "order, spacing, comments and line endings don't matter" {
   expect read_puzzle("\u{feff}// a lesson\r\n\r\n  columns:1\t1 // two\r\n# ?\r\nrows: 01\r\n")
     == read_puzzle("rows: 1\ncolumns: 1 1\n#?")
+}
+
+test "a puzzle reads back as it was written" (seed: u64, count: Count) {
+  var rng = random.new(seed)
+  var puzzle = model.larger_solvable(edit rng)
+  puzzle.row_counts[rng.below(puzzle.height())] = count
+  expect read_puzzle(model.write_puzzle(edit rng, puzzle)) == puzzle
 }
 
 test "each mistake is named, with its line" {
@@ -37,4 +47,10 @@ test "each mistake is named, with its line" {
 test "a grid that no network can hold is refused before it's built" {
   zeros = " 0".repeat(32_768)
   expect mistake_in("rows:{zeros}\ncolumns:{zeros}") == "a grid of 32768 by 32768 is too large"
+}
+
+test "the limit on cells and lines together is exactly 2^30" {
+  expect 33_024 * 32_512 + 33_024 + 32_512 == 1 << 30
+  expect check_size(33_024, 32_512) succeeds
+  expect check_size(1, 1 << 29) fails Mistake { .. }
 }
