@@ -52,7 +52,7 @@ pub fn all_cells(height: Int, width: Int) -> List<(Int, Int)> {
   List.filled_by(height * width, at => (at / width, at % width))
 }
 
-// The cells of each diagonal, in both directions.
+// The cells of each diagonal. Those that run down to the right come first.
 pub fn all_diagonals(height: Int, width: Int) -> List<List<(Int, Int)>> {
   cells = all_cells(height, width)
   cells.group_by(cell => cell.0 - cell.1).values()
@@ -75,6 +75,40 @@ pub fn undecided_cells(answers: [Pattern]) -> List<(Int, Int)> {
   all_cells(answers[0].size, answers[0][0].size).filter(
     ((row, column)) => answers.any(answer => answer[row][column] != answers[0][row][column])
   )
+}
+
+// A tie that the keys leave goes to the earlier in the list, which runs down to the right.
+pub fn best_diagonal(answers: [Pattern]) -> List<(Int, Int)>? {
+  undecided = undecided_cells(answers)
+  useful_diagonals(answers)
+    .sorted_by(cells => {
+      open = cells.filter(cell => undecided.has(cell))
+      (-open.size, open[0])
+    })
+    .first()
+}
+
+// How many cells the smallest change to this one takes, or none if it can't change. This is quick
+// enough for larger puzzles.
+//
+// Flipping the cell upsets its column. Flipping an opposite cell mends that and upsets a row, and
+// so on, until a flip in the cell's own row mends both.
+pub fn smallest_change(puzzle: Puzzle, pattern: Pattern, cell: (Int, Int)) -> Int? {
+  (row, column) = cell
+  if puzzle.known[row][column] != :undecided { return none }
+
+  unknown =
+    all_cells(pattern.size, pattern[0].size).filter(((r, c)) => puzzle.known[r][c] == :undecided)
+  alike = unknown.filter(((r, c)) => pattern[r][c] == pattern[row][column])
+  opposite = unknown.filter(((r, c)) => pattern[r][c] != pattern[row][column])
+  var columns = Set.of([column])
+  for pairs in 1..=pattern.size {
+    rows = Set.of(opposite.filter(((_, c)) => columns.has(c)).map(((r, _)) => r))
+    if rows.has(row) { return 2 * pairs }
+    columns = Set.of(alike.filter(((r, _)) => rows.has(r)).map(((_, c)) => c))
+  }
+
+  none
 }
 
 // The counts of a hidden pattern, with about one cell in `one_in` known.
@@ -171,6 +205,21 @@ table symbol_of(mark: Mark) -> Str {
 
 test "the model finds the six ways to place three rooks" {
   expect all_answers(Puzzle.with_nothing_known([1, 1, 1], [1, 1, 1])).size == 6
+}
+
+test "the quick way to find a smallest change agrees with the list of all answers" {
+  for puzzle in small_puzzles() {
+    answers = all_answers(puzzle)
+    pattern = answers.first() else continue
+    cells = all_cells(pattern.size, pattern[0].size)
+    changes = answers.map(
+      other => cells.filter(((row, column)) => other[row][column] != pattern[row][column])
+    )
+    for cell in cells {
+      expect smallest_change(puzzle, pattern, cell)
+        == changes.filter(change => change.has(cell)).map(change => Int(change.size)).min()
+    }
+  }
 }
 
 test "the small puzzles include many with no answer, one answer and several" {

@@ -48,6 +48,27 @@ test "the first loop is the smallest change to the first undecided cell" {
   })
 }
 
+test "on larger puzzles, each loop is a shortest through the first open cell that's left" (
+  seed: u64,
+) {
+  var rng = random.new(seed)
+  puzzle = model.larger_solvable(edit rng)
+  :solved(solution) = solve(puzzle, Int.max_value()) else panic("no pattern was found")
+  cells = model.all_cells(puzzle.height(), puzzle.width())
+  var waiting =
+    cells.filter(cell => model.smallest_change(puzzle, solution.pattern, cell) is not none)
+  expect waiting == cells.filter(((row, column)) => solution.marks[row][column] == :undecided)
+
+  for moves in solution.loops {
+    changed = moves.flat_map(move => [(move.row, move.emptied), (move.row, move.filled)])
+    expect changed.has(waiting[0])
+    expect model.smallest_change(puzzle, solution.pattern, waiting[0]) == changed.size
+    waiting.retain(cell => not changed.has(cell))
+  }
+
+  expect waiting.is_empty()
+}
+
 fn check_measurement(solution: Solution, answers: [Pattern]) {
   marks = model.marks_of(answers)
   useful = model.useful_diagonals(answers)
@@ -63,10 +84,18 @@ fn check_measurement(solution: Solution, answers: [Pattern]) {
 
   is_open = marks.map(row => row.map(mark => mark == :undecided))
   expect useful.all(other => filled_among(is_open, other) <= filled_among(is_open, chosen))
+  expect model.best_diagonal(answers) == chosen
 }
 
-test "the suggested diagonal is a useful one with the most undecided cells" {
+test "the suggested diagonal is a useful one with the most undecided cells, and wins its ties" {
   for_each_solvable((solution, answers) => check_measurement(solution, answers))
+}
+
+test "a tie goes to the earliest undecided cell, and then to the diagonal that runs to the right" {
+  // Both diagonals through r1c2 have two undecided cells, and no diagonal has more.
+  puzzle = parse.read_puzzle("rows: 1 1 1\ncolumns: 1 1 1\n.??\n?.?\n??.")
+  :solved(solution) = solve(puzzle, 1) else panic("no pattern was found")
+  expect solution.measurement?.diagonal == Diagonal { slope: :rightward, top_column: 1 }
 }
 
 test "no diagonal is suggested for twins, until another unknown cell allows a third answer" {
