@@ -2,12 +2,16 @@
 import graph { Graph }
 import ./exchanges
 import ./pattern { Pattern, fits, is_filled, matches }
-import ./puzzle { Cell, Puzzle }
+import ./puzzle { Cell, Mark, Puzzle }
 
 part proofs/loops
 
 // Moves one of a row's filled cells to another column.
 pub data Move { row: Int, emptied: Int, filled: Int }
+
+fn Move.changes(self, cell: Cell) -> Bool {
+  @row == cell.row and (@emptied == cell.column or @filled == cell.column)
+}
 
 // Each move empties a cell in the column that the move before it filled, and the first follows the
 // last.
@@ -28,10 +32,36 @@ pub spec fn is_allowed(puzzle: Puzzle, pattern: Pattern, move: Move) -> Bool {
     and not is_filled(pattern, move.row, move.filled)
 }
 
+pub spec fn passes_through(moves: [Move], row: Int, column: Int) -> Bool {
+  any move in moves {
+    move.row == row and (move.emptied == column or move.filled == column)
+  }
+}
+
+// Every undecided cell is on one of these loops.
+pub spec fn covers(loops: [Loop], marks: [List<Mark>]) -> Bool {
+  every row, row_marks in marks {
+    every column, mark in row_marks {
+      mark != :undecided or any moves in loops { passes_through(moves, row, column) }
+    }
+  }
+}
+
+pub spec fn has_no_repeats(loops: [Loop]) -> Bool {
+  every at, moves in loops {
+    every earlier in 0..at { loops[earlier] != moves }
+  }
+}
+
 // Returns the pattern with a loop's cells exchanged.
 pub fn exchange(puzzle: Puzzle, pattern: Pattern, moves: Loop) -> Pattern {
   proved require matches(puzzle, pattern), is_loop(puzzle, pattern, moves)
   claim matches(puzzle, result) and result != pattern
+  claim every row in 0..puzzle.height() {
+    every column in 0..puzzle.width() {
+      (result[row][column] != pattern[row][column]) == passes_through(moves, row, column)
+    }
+  }
 
   var changed = copy pattern
   spec lender = moves[0].emptied
@@ -44,6 +74,12 @@ pub fn exchange(puzzle: Puzzle, pattern: Pattern, moves: Loop) -> Pattern {
     )
     invariant every later in at..moves.size {
       changed[moves[later].row] == pattern[moves[later].row]
+    }
+
+    invariant every row in 0..puzzle.height() {
+      every column in 0..puzzle.width() {
+        (changed[row][column] != pattern[row][column]) == passes_through(moves[..at], row, column)
+      }
     }
 
     spec before = changed
@@ -59,29 +95,55 @@ pub fn exchange(puzzle: Puzzle, pattern: Pattern, moves: Loop) -> Pattern {
 // `settled` comes from `certainty.settle`, so that each of its unknown cells is on some loop.
 pub fn find_loops(settled: Puzzle, pattern: Pattern, limit: Int) -> List<Loop> {
   claim every moves in result { is_loop(settled, pattern, moves) }
+  claim result.size <= max(limit, 0) and has_no_repeats(result)
+  claim result.size >= limit or covers(result, settled.known)
 
   paths = exchanges.exchange_graph(settled, pattern)
   var loops = List<Loop>()
   var is_waiting = settled.known.map(marks => marks.map(mark => mark == :undecided))
-  for cell in settled.unknown_cells() {
+  cells = settled.unknown_cells()
+  for at, cell in cells {
+    invariant is_waiting.size == settled.height()
+    invariant every flags in is_waiting { flags.size == settled.width() }
+    invariant every row in 0..settled.height() {
+      every column in 0..settled.width() {
+        is_waiting[row][column]
+          == (settled.known[row][column] is :undecided
+            and not any moves in loops { passes_through(moves, row, column) })
+      }
+    }
+
+    invariant every done in cells[..at] { not is_waiting[done.row][done.column] }
+    invariant has_no_repeats(loops)
+
     if loops.size >= limit { break }
     if not is_waiting[cell.row][cell.column] { continue }
 
     moves = loop_through(settled, pattern, paths, cell)
-    for move in moves {
-      is_waiting[move.row][move.emptied] = false
-      is_waiting[move.row][move.filled] = false
-    }
-
+    cross_off(edit is_waiting, moves)
     loops.push(moves)
   }
 
   loops
 }
 
+fn cross_off(edit is_waiting: List<List<Bool>>, moves: Loop) {
+  claim is_waiting.size == (old is_waiting).size
+  claim every row, flags in old is_waiting {
+    is_waiting[row].size == flags.size and every column, was_waiting in flags {
+      is_waiting[row][column] == (was_waiting and not passes_through(moves, row, column))
+    }
+  }
+
+  for move in moves {
+    is_waiting[move.row][move.emptied] = false
+    is_waiting[move.row][move.filled] = false
+  }
+}
+
 // Returns a shortest loop that's made of this cell and edges of `paths`. There has to be one.
 pub fn loop_through(puzzle: Puzzle, pattern: Pattern, paths: Graph, cell: Cell) -> Loop {
-  claim is_loop(puzzle, pattern, result)
+  claim is_loop(puzzle, pattern, result) and passes_through(result, cell.row, cell.column)
 
   (from, to) = exchanges.edge_of(puzzle, pattern, cell)
 
@@ -98,6 +160,7 @@ pub fn loop_through(puzzle: Puzzle, pattern: Pattern, paths: Graph, cell: Cell) 
   })
 
   if not check_loop(puzzle, pattern, moves) { panic("a cycle of exchanges isn't a loop") }
+  if not moves.any(move => move.changes(cell)) { panic("a loop misses the cell that it's for") }
   moves
 }
 

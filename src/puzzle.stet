@@ -45,6 +45,7 @@ pub spec fn Puzzle.has_mark(self, row: Int, column: Int, mark: Mark) -> Bool {
 
 // In reading order.
 pub fn Puzzle.unknown_cells(self) -> List<Cell> {
+  claim every cell in result { @has_mark(cell.row, cell.column, :undecided) }
   claim every row in 0..@height() {
     every column in 0..@width() {
       if @has_mark(row, column, :undecided) { result.has(Cell { row, column }) }

@@ -20,6 +20,12 @@ pub type Outcome = solved(Solution) | impossible(Conflict)
 pub fn solve(puzzle: Puzzle, max_loops: Int) -> Outcome {
   claim if result is :solved(solution) { matches(puzzle, solution.pattern) }
 
+  // There's a mark for each cell, and for nothing else.
+  claim if result is :solved(solution) {
+    solution.marks.size == puzzle.height()
+      and every marks in solution.marks { marks.size == puzzle.width() }
+  }
+
   // No matching pattern differs at a cell that's called certain.
   claim if result is :solved(solution) {
     every other: Pattern {
@@ -33,6 +39,13 @@ pub fn solve(puzzle: Puzzle, max_loops: Int) -> Outcome {
       loops.is_loop(puzzle, solution.pattern, moves)
         and matches(puzzle, loops.exchange(puzzle, solution.pattern, moves))
     }
+  }
+
+  // The list of loops has no repeats, and stops only at its limit or when no cell is left out.
+  claim if result is :solved(solution) {
+    solution.loops.size <= max(max_loops, 0)
+      and loops.has_no_repeats(solution.loops)
+      and (solution.loops.size >= max_loops or loops.covers(solution.loops, solution.marks))
   }
 
   // The suggested diagonal tells two matching patterns apart, and there's one whenever any would.
