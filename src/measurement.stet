@@ -6,6 +6,7 @@
 import graph { Graph }
 import ./diagonal { Diagonal, count_filled, filled_on, is_fixed, is_leveled, levels_fix_the_count }
 import ./exchanges
+import ./forest { Forest }
 import ./loops { Loop }
 import ./pattern { Pattern, matches }
 import ./puzzle { Cell, Puzzle }
@@ -32,7 +33,7 @@ pub fn suggest(settled: Puzzle, pattern: Pattern) -> Measurement? {
 
   undecided = settled.unknown_cells()
   paths = exchanges.exchange_graph(settled, pattern)
-  forest = spanning_forest(settled, paths)
+  forest = Forest.spanning(paths)
   candidates = diagonals_through(undecided)
   for at, diagonal in candidates {
     invariant every tried in 0..at { is_fixed(settled, pattern, candidates[tried]) }
@@ -80,30 +81,6 @@ fn diagonals_through(cells: [Cell]) -> List<Diagonal> {
   }
 
   cell_counts.keys().sorted_by(diagonal => -cell_counts[diagonal])
-}
-
-// A tree for each component, with its edges listed so that a node is reached before it's left.
-data Forest { is_root: List<Bool>, edges: List<(Int, Int)> }
-
-fn spanning_forest(settled: Puzzle, paths: Graph) -> Forest {
-  var is_root = List.filled(settled.line_count(), false), is_reached = copy is_root
-  var edges = List<(Int, Int)>(), pending = List<Int>()
-  for root in 0..settled.line_count() {
-    if is_reached[root] { continue }
-    is_root[root] = true
-    is_reached[root] = true
-    pending.push(root)
-    while pending.pop() is some(from) {
-      for to in paths.successors(from) {
-        if is_reached[to] { continue }
-        is_reached[to] = true
-        edges.push((from, Int(to)))
-        pending.push(to)
-      }
-    }
-  }
-
-  Forest { is_root, edges }
 }
 
 data Levels { diagonal: Diagonal, by_node: List<Int> }
