@@ -2,7 +2,7 @@
 //
 // An unknown cell can change only if it's on a cycle of the exchange graph, that is, if its row and
 // column are in the same strongly connected component. The components' numbers rank the lines so
-// that no edge leads upward. That's easy to check, and is all that the proof relies on.
+// that no edge leads upward. That's easy to check, and shows that the other cells are certain.
 import ./exchanges
 import ./pattern { Pattern, is_filled, matches }
 import ./puzzle { Mark, Puzzle }

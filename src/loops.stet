@@ -92,13 +92,13 @@ pub fn exchange(puzzle: Puzzle, pattern: Pattern, moves: Loop) -> Pattern {
 }
 
 // Lists a shortest loop through each undecided cell that's on no earlier loop, up to the limit.
-// `settled` comes from `certainty.settle`, so that each of its unknown cells is on some loop.
-pub fn find_loops(settled: Puzzle, pattern: Pattern, limit: Int) -> List<Loop> {
+// `settled` comes from `certainty.settle`, so that each of its unknown cells is on some loop, and
+// `paths` is its exchange graph.
+pub fn find_loops(settled: Puzzle, pattern: Pattern, paths: Graph, limit: Int) -> List<Loop> {
   claim every moves in result { is_loop(settled, pattern, moves) }
   claim result.size <= max(limit, 0) and has_no_repeats(result)
   claim result.size >= limit or covers(result, settled.known)
 
-  paths = exchanges.exchange_graph(settled, pattern)
   var loops = List<Loop>()
   var is_waiting = settled.known.map(marks => marks.map(mark => mark == :undecided))
   cells = settled.unknown_cells()

@@ -23,8 +23,9 @@ pub spec fn tells_apart(puzzle: Puzzle, pattern: Pattern, measurement: Measureme
 }
 
 // Of the diagonals whose count can vary, picks the one with the most undecided cells.
-// `settled` comes from `certainty.settle`, so that each of its unknown cells is on some loop.
-pub fn suggest(settled: Puzzle, pattern: Pattern) -> Measurement? {
+// `settled` comes from `certainty.settle`, so that each of its unknown cells is on some loop, and
+// `paths` is its exchange graph.
+pub fn suggest(settled: Puzzle, pattern: Pattern, paths: Graph) -> Measurement? {
   proved require matches(settled, pattern)
   claim if result is some(measurement) { tells_apart(settled, pattern, measurement) }
   claim if result is none {
@@ -32,7 +33,6 @@ pub fn suggest(settled: Puzzle, pattern: Pattern) -> Measurement? {
   }
 
   undecided = settled.unknown_cells()
-  paths = exchanges.exchange_graph(settled, pattern)
   forest = Forest.spanning(paths)
   candidates = diagonals_through(undecided)
   for at, diagonal in candidates {

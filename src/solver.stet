@@ -2,7 +2,9 @@
 import ./certainty
 import ./conflict { Conflict }
 import ./diagonal { Diagonal }
+import ./exchanges
 import ./flow
+import ./freedom { can_differ }
 import ./loops { Loop }
 import ./measurement { Measurement }
 import ./pattern { Pattern, is_filled, matches }
@@ -30,6 +32,15 @@ pub fn solve(puzzle: Puzzle, max_loops: Int) -> Outcome {
   claim if result is :solved(solution) {
     every other: Pattern {
       if matches(puzzle, other) { agrees_where_certain(other, solution.marks) }
+    }
+  }
+
+  // Some matching pattern does differ at each cell that's called undecided.
+  claim if result is :solved(solution) {
+    every row, marks in solution.marks {
+      every column, mark in marks {
+        if mark is :undecided { can_differ(puzzle, solution.pattern, row, column) }
+      }
     }
   }
 
@@ -71,11 +82,16 @@ pub fn solve(puzzle: Puzzle, max_loops: Int) -> Outcome {
   }
 
   settled = certainty.settle(puzzle, pattern)
+  paths = exchanges.exchange_graph(settled, pattern)
+  if not freedom.check_unknown_cells(settled, pattern, paths) {
+    panic("an undecided cell is on no cycle")
+  }
+
   :solved(Solution {
     pattern,
     marks: settled.known,
-    loops: loops.find_loops(settled, pattern, max_loops),
-    measurement: measurement.suggest(settled, pattern),
+    loops: loops.find_loops(settled, pattern, paths, max_loops),
+    measurement: measurement.suggest(settled, pattern, paths),
   })
 }
 
