@@ -22,12 +22,41 @@ pub spec fn tells_apart(puzzle: Puzzle, pattern: Pattern, measurement: Measureme
     and count != other_count
 }
 
+pub spec fn count_on(cells: [Cell], diagonal: Diagonal) -> Int {
+  cells.count(cell => diagonal.column_in(cell.row) == cell.column)
+}
+
+// The position of the first of these cells that's on the diagonal, or of their end if none is.
+pub spec fn first_on(cells: [Cell], diagonal: Diagonal) -> Int {
+  cells.find_where(cell => diagonal.column_in(cell.row) == cell.column) else cells.size
+}
+
+pub spec fn wins_tie(cells: [Cell], one: Diagonal, other: Diagonal) -> Bool {
+  first_on(cells, one) < first_on(cells, other)
+    or (first_on(cells, one) == first_on(cells, other)
+      and one.slope is :rightward
+      and other.slope is :leftward)
+}
+
+pub spec fn is_preferred(cells: [Cell], one: Diagonal, other: Diagonal) -> Bool {
+  count_on(cells, one) > count_on(cells, other)
+    or (count_on(cells, one) == count_on(cells, other) and wins_tie(cells, one, other))
+}
+
 // Of the diagonals whose count can vary, picks the one with the most undecided cells.
 // `settled` comes from `certainty.settle`, so that each of its unknown cells is on some loop, and
 // `paths` is its exchange graph.
 pub fn suggest(settled: Puzzle, pattern: Pattern, paths: Graph) -> Measurement? {
   proved require matches(settled, pattern)
   claim if result is some(measurement) { tells_apart(settled, pattern, measurement) }
+  claim if result is some(measurement) {
+    every diagonal: Diagonal {
+      diagonal == measurement.diagonal
+        or is_fixed(settled, pattern, diagonal)
+        or is_preferred(settled.undecided_cells(), measurement.diagonal, diagonal)
+    }
+  }
+
   claim if result is none {
     every diagonal: Diagonal { is_fixed(settled, pattern, diagonal) }
   }
@@ -35,6 +64,17 @@ pub fn suggest(settled: Puzzle, pattern: Pattern, paths: Graph) -> Measurement? 
   undecided = settled.unknown_cells()
   forest = Forest.spanning(paths)
   candidates = diagonals_through(undecided)
+  prove every diagonal: Diagonal {
+    if not candidates.has(diagonal) { is_fixed(settled, pattern, diagonal) }
+  } by {
+    levels_fix_the_count(
+      settled,
+      pattern,
+      diagonal,
+      range_list(0, settled.height() + settled.width()).map(_ => 0),
+    )
+  }
+
   for at, diagonal in candidates {
     invariant every tried in 0..at { is_fixed(settled, pattern, candidates[tried]) }
 
@@ -54,28 +94,30 @@ pub fn suggest(settled: Puzzle, pattern: Pattern, paths: Graph) -> Measurement? 
     return Measurement { diagonal, count, other, other_count }
   }
 
-  prove every diagonal: Diagonal { is_fixed(settled, pattern, diagonal) } by {
-    if not candidates.has(diagonal) {
-      levels_fix_the_count(
-        settled,
-        pattern,
-        diagonal,
-        range_list(0, settled.height() + settled.width()).map(_ => 0),
-      )
-    }
-  }
-
   none
 }
 
-// Those that pass through the most of these cells come first.
+// The sort is stable, so ties keep the order in which the diagonals were first met.
 fn diagonals_through(cells: [Cell]) -> List<Diagonal> {
-  claim every cell in cells {
-    result.has(Diagonal.through(cell, :rightward)) and result.has(Diagonal.through(cell, :leftward))
+  claim every diagonal: Diagonal { result.has(diagonal) == (count_on(cells, diagonal) > 0) }
+  claim every later in 0..result.size {
+    every earlier in 0..later { is_preferred(cells, result[earlier], result[later]) }
   }
 
   var cell_counts = Map<Diagonal, Int>()
-  for cell in cells {
+  for at, cell in cells {
+    invariant every diagonal: Diagonal {
+      (cell_counts.get(diagonal) else 0) == count_on(cells[..at], diagonal)
+        and cell_counts.has(diagonal) == (first_on(cells, diagonal) < at)
+        and cell_counts.has(diagonal) == (count_on(cells[..at], diagonal) > 0)
+    }
+
+    invariant every later in 0..cell_counts.size {
+      every earlier in 0..later {
+        wins_tie(cells, cell_counts.entry_list()[earlier].key, cell_counts.entry_list()[later].key)
+      }
+    }
+
     cell_counts.increment(Diagonal.through(cell, :rightward))
     cell_counts.increment(Diagonal.through(cell, :leftward))
   }

@@ -44,7 +44,22 @@ pub spec fn Puzzle.has_mark(self, row: Int, column: Int, mark: Mark) -> Bool {
 }
 
 // In reading order.
+pub spec fn Puzzle.undecided_cells(self) -> [Cell] { @undecided_above(@height()) }
+
+spec fn Puzzle.undecided_above(self, end: Int) -> [Cell] {
+  range_list(0, end).flat_map(row => @undecided_left_of(row, @width()))
+}
+
+spec fn Puzzle.undecided_left_of(self, row: Int, end: Int) -> [Cell] {
+  range_list(0, end).flat_map(column => if @has_mark(row, column, :undecided) {
+    [Cell { row, column }]
+  } else {
+    []
+  })
+}
+
 pub fn Puzzle.unknown_cells(self) -> List<Cell> {
+  claim result == @undecided_cells()
   claim every cell in result { @has_mark(cell.row, cell.column, :undecided) }
   claim every row in 0..@height() {
     every column in 0..@width() {
@@ -54,7 +69,11 @@ pub fn Puzzle.unknown_cells(self) -> List<Cell> {
 
   var cells = List<Cell>()
   for row in 0..@height() {
+    invariant cells == @undecided_above(row)
+
     for column in 0..@width() {
+      invariant cells == @undecided_above(row) + @undecided_left_of(row, column)
+
       if @known[row][column] is :undecided { cells.push(Cell { row, column }) }
     }
   }

@@ -67,6 +67,16 @@ pub fn solve(puzzle: Puzzle, max_loops: Int) -> Outcome {
     }
   }
 
+  // No other diagonal whose count can vary has more undecided cells, or as many and wins the tie.
+  claim if result is :solved(solution) and solution.measurement is some(suggested) {
+    undecided = Puzzle { ..puzzle, known: solution.marks }.undecided_cells()
+    every line: Diagonal {
+      line == suggested.diagonal
+        or diagonal.is_fixed(puzzle, solution.pattern, line)
+        or measurement.is_preferred(undecided, suggested.diagonal, line)
+    }
+  }
+
   // A conflict's numbers are right, and a puzzle that has an answer is never called impossible.
   claim if result is :impossible(found) { conflict.is_real(puzzle, found) }
   claim if result is :impossible(_) {
