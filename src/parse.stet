@@ -18,7 +18,7 @@ pub Mistake is Shown {
 
 data KnownRow { line_number: Int, marks: List<Mark> }
 
-pub fn read_puzzle(text: Str) -> Puzzle {
+pub fn read_puzzle(text: Str) -> Puzzle uses nothing {
   var rows: List<Count>? = none, columns: List<Count>? = none, known = List<KnownRow>()
   for index, whole_line in text.trim_prefix("\u{feff}").lines() {
     line_number = index + 1

@@ -10,7 +10,7 @@ import ./solver { Solution }
 
 const moves_per_line = 3
 
-pub fn describe_solution(puzzle: Puzzle, solution: Solution) -> Text {
+pub fn describe_solution(puzzle: Puzzle, solution: Solution) -> Text uses nothing {
   if count_marks(solution.marks, :undecided) == 0 {
     picture = draw_pattern(puzzle, solution.pattern, (_, _) => false)
     return "The only matching pattern\n\n{picture}\nEvery cell is certain, so there's nothing left to measure.\n"
@@ -124,7 +124,7 @@ fn name_diagonal(puzzle: Puzzle, diagonal: Diagonal) -> Text {
   "the diagonal from {names[0]} to {names[names.size - 1]}"
 }
 
-pub fn describe_conflict(puzzle: Puzzle, conflict: Conflict) -> Text {
+pub fn describe_conflict(puzzle: Puzzle, conflict: Conflict) -> Text uses nothing {
   Lines { rows, columns } = conflict.lines
   is_one_line = not rows.has(true) or not columns.has(true)
   is_everything = not rows.has(false) and not columns.has(false)

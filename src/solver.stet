@@ -19,7 +19,7 @@ pub data Solution {
 
 pub type Outcome = solved(Solution) | impossible(Conflict)
 
-pub fn solve(puzzle: Puzzle, max_loops: Int) -> Outcome {
+pub fn solve(puzzle: Puzzle, max_loops: Int) -> Outcome uses nothing {
   claim if result is :solved(solution) { matches(puzzle, solution.pattern) }
 
   // There's a mark for each cell, and for nothing else.
