@@ -62,7 +62,6 @@ fn roots_of(puzzle: Puzzle, pattern: Pattern, forest: Forest, direction: Directi
 
     (from, to) = if direction is :from_root { (parent, child) } else { (child, parent) }
     if not is_exchange(puzzle, pattern, from, to) { return none }
-    prove leads_to(puzzle, pattern, from, to, 1)
     prove if direction is :from_root {
       leads_to(puzzle, pattern, roots[parent], child, at + 1)
     } by {

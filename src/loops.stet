@@ -76,12 +76,6 @@ pub fn exchange(puzzle: Puzzle, pattern: Pattern, moves: Loop) -> Pattern {
       changed[moves[later].row] == pattern[moves[later].row]
     }
 
-    invariant every row in 0..puzzle.height() {
-      every column in 0..puzzle.width() {
-        (changed[row][column] != pattern[row][column]) == passes_through(moves[..at], row, column)
-      }
-    }
-
     spec before = changed
     changed[move.row][move.emptied] = false
     changed[move.row][move.filled] = true

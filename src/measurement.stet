@@ -80,8 +80,6 @@ pub fn suggest(settled: Puzzle, pattern: Pattern, paths: Graph) -> Measurement? 
 
     levels = Levels.along(forest, settled, diagonal)
     if undecided.all(cell => levels.agree_at(settled, cell)) {
-      prove is_leveled(settled, diagonal, levels.by_node)
-
       // This is why it's safe to pass over the diagonal.
       proof levels_fix_the_count(settled, pattern, diagonal, levels.by_node)
       continue

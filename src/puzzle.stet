@@ -72,8 +72,6 @@ pub fn Puzzle.unknown_cells(self) -> List<Cell> {
     invariant cells == @undecided_above(row)
 
     for column in 0..@width() {
-      invariant cells == @undecided_above(row) + @undecided_left_of(row, column)
-
       if @known[row][column] is :undecided { cells.push(Cell { row, column }) }
     }
   }

@@ -139,19 +139,6 @@ proof fn flip_extends_the_path(puzzle: Puzzle, before: Pattern, start: Int, row:
     at => Int(is_filled(before, at, column)),
     at => Int(is_filled(after, at, column)),
   )
-  prove every other in 0..puzzle.height() {
-    if other != row {
-      columns.sum(at => Int(is_filled(after, other, at)))
-        == columns.sum(at => Int(is_filled(before, other, at)))
-    }
-  }
-
-  prove every other in 0..puzzle.width() {
-    if other != column {
-      rows.sum(at => Int(is_filled(after, at, other)))
-        == rows.sum(at => Int(is_filled(before, at, other)))
-    }
-  }
 }
 
 // Flip the cell, and then the cells on a shortest path back to where its edge starts.
