@@ -93,6 +93,21 @@ test "when no diagonal helps, a cell of the loop is suggested" {
     """)
 }
 
+test "with several loops and no diagonal that helps, the cell to look at is still on loop 1" {
+  twins = parse.read_puzzle(model.twins)
+  blank = List.filled(twins.width(), Mark.empty)
+  two_twins = Puzzle {
+    row_counts: twins.row_counts + twins.row_counts,
+    column_counts: twins.column_counts + twins.column_counts,
+    known: twins.known.map(marks => marks + blank) + twins.known.map(marks => blank + marks),
+  }
+
+  :solved(solution) = solver.solve(two_twins, 5) else panic("no pattern was found")
+  report = describe_solution(two_twins, solution)
+  expect report.contains("  1. empty r1c7,") and report.contains("  2. empty r8c15,")
+  expect report.ends_with("Look at r1c7 instead, which loop 1 changes.\n")
+}
+
 test "all that a printed solution says is true of the puzzle's answers" {
   for at, puzzle in [parse.read_puzzle(model.twins)] + model.small_puzzles() {
     max_loops = 1 + at % 6

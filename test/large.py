@@ -16,12 +16,26 @@ def draw(height, width, is_filled):
     return ["".join(".#"[is_filled(r, c)] for c in range(width)) for r in range(height)]
 
 
-def run(counts, known, exit_code):
+def run(counts, known, exit_code, options=()):
     lines = [name + " ".join(map(str, line)) for name, line in zip(["rows: ", "columns: "], counts)]
     text = "\n".join(lines + known)
-    done = subprocess.run([os.environ["PROGRAM"]], input=text, capture_output=True, text=True)
+    command = [os.environ["PROGRAM"], *options]
+    done = subprocess.run(command, input=text, capture_output=True, text=True)
     assert (done.returncode, done.stderr) == (exit_code, ""), (done.returncode, done.stderr)
+    check_labels(done.stdout, counts)
     return done.stdout
+
+
+def check_labels(report, counts):
+    """Checks the names and counts around each grid."""
+    rows, columns = counts
+    pictures = [part.split("\n") for part in report.split("\n\n") if re.match(r" +c1\b", part)]
+    assert pictures
+    for lines in pictures:
+        assert lines[0].split() == [f"c{at + 1}" for at in range(len(columns))]
+        assert lines[len(rows) + 1].split() == [str(count) for count in columns]
+        for at, (line, count) in enumerate(zip(lines[1:], rows)):
+            assert line.lstrip().startswith(f"r{at + 1} ") and line.endswith(f" {count}")
 
 
 def grids_in(report, height):
@@ -45,6 +59,17 @@ def exchanged(pattern, loop):
     return ["".join(row) for row in grid]
 
 
+def named_diagonal(report, height, width):
+    """Returns the cells of the suggested diagonal, which has to run from edge to edge."""
+    ends = re.search(r"the diagonal from r(\d+)c(\d+) to r(\d+)c(\d+)", report)
+    top, start, bottom, end = (int(number) - 1 for number in ends.groups())
+    step = 1 if start < end else -1
+    cells = [(row, start + step * (row - top)) for row in range(height)]
+    cells = [(row, column) for row, column in cells if 0 <= column < width]
+    assert (cells[0], cells[-1]) == ((top, start), (bottom, end))
+    return cells
+
+
 def check_ambiguous(hidden, known=()):
     """Returns the number of undecided cells."""
     counts = counts_of(hidden)
@@ -56,6 +81,9 @@ def check_ambiguous(hidden, known=()):
     for answer in [hidden, pattern, other] + changed:
         assert counts_of(answer) == counts and agrees(answer, known) and agrees(answer, marks)
 
+    diagonal = named_diagonal(report, len(hidden), len(hidden[0]))
+    assert count == sum(pattern[row][column] == "#" for row, column in diagonal)
+    assert other_count == sum(other[row][column] == "#" for row, column in diagonal)
     assert count != other_count
     assert f"above has {count} there" in report and f"and has {other_count}:" in report
     return sum(row.count("?") for row in marks)
@@ -73,7 +101,10 @@ check_ambiguous(draw(50_000, 3, coin))
 check_ambiguous(draw(3, 50_000, coin))
 
 # A staircase of 2 by 2 blocks, each of which can be filled in two ways.
-assert check_ambiguous(draw(SIZE, SIZE, lambda r, c: c // 2 < r // 2 or c == r)) == 2 * SIZE
+blocks = draw(SIZE, SIZE, lambda r, c: c // 2 < r // 2 or c == r)
+assert check_ambiguous(blocks) == 2 * SIZE
+every_loop = run(counts_of(blocks), [], 0, ["--loops", str(SIZE)])
+assert every_loop.count(". empty") == SIZE // 2 and "Further loops" not in every_loop
 
 # One loop through every row.
 band = ["".join(".?"[c in (r, (r + 1) % SIZE)] for c in range(SIZE)) for r in range(SIZE)]
@@ -85,4 +116,9 @@ rows, columns = counts_of(stairs)
 assert grids_in(run((rows, columns), [], 0), SIZE) == [(stairs, 0)]
 rows[9] -= 1
 rows[500] += 1
-assert "where columns 1-10 and rows 1-10 cross" in run((rows, columns), [], 1)
+assert run((rows, columns), [], 1).endswith(
+    "where columns 1-10 and rows 1-10 cross.\n"
+    "  At least 55 must be filled there for columns 1-10: "
+    f"{sum(columns[:10])} in all, with room for {10 * (SIZE - 10)} elsewhere.\n"
+    "  At most 54 can be filled there for rows 1-10: 54 in all, with 0 known elsewhere.\n"
+)
