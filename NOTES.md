@@ -35,4 +35,6 @@
 - A puzzle has at least one row and one column. One whose cells and lines number more than 2^30 is
   refused, since the graph library can't hold it. At about 60 bytes a cell, memory usually runs out
   before that, which ends the program with exit code 102.
+- If the reader of the report goes away, as with `| head`, the command ends quietly with exit code
+  141.
 - The same puzzle always gives the same report.

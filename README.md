@@ -65,28 +65,46 @@ the rows and columns that conflict:
       At most 0 can be filled there for column 1: 1 in all, with 1 known elsewhere.
 
 Five loops are listed at most, and `--loops N` changes that. The exit code is 0 if a pattern matches,
-1 if none does, 2 for a mistake in the input or the options, and 3 if the output couldn't be written.
+1 if none does, 2 for a mistake in the input or the options, and 3 if the report couldn't be written.
 
 A grid of 2,000 by 2,000 takes about 2 seconds and 230 MB, and one of 10,000 by 10,000 about a
 minute and 6 GB.
 
 ## What's proved, checked and tested
 
-The searches (network flow, components and paths) aren't proved. What they find is **checked on every
-run**, and the program crashes before printing anything if a check fails. Given those checks, these
-are **proved** for every puzzle:
+The searches (network flow, components, forests and paths) aren't proved. What they find is **checked
+on every run**, and the program crashes before printing anything if a check fails. Given those
+checks, these are **proved** for every puzzle:
 
 - The pattern that's offered matches every count and known cell.
-- No matching pattern differs at a cell that's called certain.
-- Exchanging a listed loop gives another matching pattern.
+- Every cell gets one mark. No matching pattern differs at a cell that's called certain, and some
+  matching pattern does differ at each cell that's called undecided.
+- Exchanging a listed loop changes just that loop's cells, and gives another matching pattern.
+- The list of loops keeps to its limit, and stops short of it only once every undecided cell is on a
+  loop.
 - The second pattern shown for a diagonal matches too, and the two counts are right and differ.
+- Of the diagonals whose count can vary, the one that's suggested has the most undecided cells, with
+  ties settled as NOTES.md says.
 - If no diagonal is suggested, all matching patterns have the same count on every diagonal.
-- If the counts are called impossible, no pattern matches, and the conflict's numbers are right.
+- If the counts are called impossible, no pattern matches, and the totals worked out for the
+  conflict's rows and columns are right and can't both be met.
 
-The claims are on `solve`, in src/solver.stet. The rest is **only tested**:
+**The proofs stop at `solve`,** in src/solver.stet. They start from a puzzle that has been read, and
+end before anything is worded or drawn. They don't say that a run finishes, or that it doesn't crash.
+The compiler also checks that reading, solving and wording use no clock, random numbers or files.
 
-- That the searches always pass their checks, that a cell called undecided really can differ, that
-  the loops reach every undecided cell, and which diagonal is picked. These are compared with a list
-  of all the answers to 1,500 small puzzles.
-- Reading the puzzle, and drawing and wording the report. test/large.py, which needs Python 3, checks
-  the printed report on grids of a million cells.
+The rest is **only tested**, mostly against a list of all the answers to 1,500 puzzles of up to 20
+cells (src/model.tests):
+
+- That the searches always pass their checks. This is also tried on random puzzles of up to 16 by 16.
+- That each loop is a shortest one through the first undecided cell that's on no earlier loop, on
+  random puzzles of up to 16 by 16.
+- Which conflict is shown, when there are several.
+- Reading the puzzle. Random puzzles are written out in different ways, and have to read back the
+  same.
+- The printed report. src/reader.tests reads its grids, brackets, loops, names and numbers back from
+  the text, and checks them against the puzzle. test/large.py, which needs Python 3, checks the
+  built program's report on grids of a million cells.
+- The options and exit codes, in src/main.tests and test/run.sh.
+
+Running out of memory isn't tested, and the times above were measured by hand.
