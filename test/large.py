@@ -6,6 +6,7 @@ import re
 import subprocess
 
 SIZE = 1000
+SECONDS = 20  # Each run should take about a second, so this leaves room for a slow machine.
 
 
 def counts_of(grid):
@@ -20,7 +21,7 @@ def run(counts, known, exit_code, options=()):
     lines = [name + " ".join(map(str, line)) for name, line in zip(["rows: ", "columns: "], counts)]
     text = "\n".join(lines + known)
     command = [os.environ["PROGRAM"], *options]
-    done = subprocess.run(command, input=text, capture_output=True, text=True)
+    done = subprocess.run(command, input=text, capture_output=True, text=True, timeout=SECONDS)
     assert (done.returncode, done.stderr) == (exit_code, ""), (done.returncode, done.stderr)
     check_labels(done.stdout, counts)
     return done.stdout
@@ -89,6 +90,11 @@ def check_ambiguous(hidden, known=()):
     return sum(row.count("?") for row in marks)
 
 
+def check_every_loop(hidden, known=()):
+    report = run(counts_of(hidden), list(known), 0, ["--loops", str(10**9)])
+    assert "  1. empty" in report and "Further loops" not in report
+
+
 def coin(_row, _column):
     return random.random() < 0.5
 
@@ -105,6 +111,9 @@ blocks = draw(SIZE, SIZE, lambda r, c: c // 2 < r // 2 or c == r)
 assert check_ambiguous(blocks) == 2 * SIZE
 every_loop = run(counts_of(blocks), [], 0, ["--loops", str(SIZE)])
 assert every_loop.count(". empty") == SIZE // 2 and "Further loops" not in every_loop
+
+# Nearly every cell needs a loop of its own, and a search for one covers most of the grid.
+check_every_loop(draw(600, 600, lambda r, c: c == r or c < r - 1))
 
 # One loop through every row.
 band = ["".join(".?"[c in (r, (r + 1) % SIZE)] for c in range(SIZE)) for r in range(SIZE)]
