@@ -115,6 +115,15 @@ assert every_loop.count(". empty") == SIZE // 2 and "Further loops" not in every
 # Nearly every cell needs a loop of its own, and a search for one covers most of the grid.
 check_every_loop(draw(600, 600, lambda r, c: c == r or c < r - 1))
 
+# Listing every loop is quick whatever the grid's shape, and however its filled cells are spread.
+for height, width in [(600, 600), (12_000, 30), (30, 12_000), (120_000, 3), (3, 120_000)]:
+    for density in [0.05, 0.5, 0.95]:
+        check_every_loop(draw(height, width, lambda r, c: random.random() < density))
+
+    slope = draw(height, width, lambda r, c: c / width < r / height + random.gauss(0, 0.2))
+    check_every_loop(slope)
+    check_every_loop(slope, ["".join(random.choice(["?", x]) for x in row) for row in slope])
+
 # One loop through every row.
 band = ["".join(".?"[c in (r, (r + 1) % SIZE)] for c in range(SIZE)) for r in range(SIZE)]
 assert check_ambiguous(draw(SIZE, SIZE, lambda r, c: r == c), band) == 2 * SIZE
