@@ -40,9 +40,3 @@ pub fn edge_of(puzzle: Puzzle, pattern: Pattern, cell: Cell) -> (Int, Int) {
 pub fn cell_of(puzzle: Puzzle, from: Int, to: Int) -> Cell {
   Cell { row: min(from, to), column: puzzle.column_of(max(from, to)) }
 }
-
-// `paths` is an exchange graph, perhaps with some of its edges filtered out.
-pub fn has_edge(paths: Graph, from: Int, to: Int) -> Bool {
-  successors = paths.successors(from)
-  successors.get(successors.partition_point(node => node < to)) is some(node) and node == to
-}

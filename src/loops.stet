@@ -3,6 +3,7 @@ import graph { Graph }
 import ./exchanges
 import ./pattern { Pattern, fits, is_filled, matches }
 import ./puzzle { Cell, Mark, Puzzle }
+import ./routes { Routes }
 
 part proofs/loops
 
@@ -93,7 +94,7 @@ pub fn find_loops(settled: Puzzle, pattern: Pattern, paths: Graph, limit: Int) -
   claim result.size <= max(limit, 0) and has_no_repeats(result)
   claim result.size >= limit or covers(result, settled.known)
 
-  var loops = List<Loop>()
+  var loops = List<Loop>(), routes = Routes(settled, paths)
   var is_waiting = settled.known.map(marks => marks.map(mark => mark == :undecided))
   cells = settled.unknown_cells()
   for at, cell in cells {
@@ -113,7 +114,7 @@ pub fn find_loops(settled: Puzzle, pattern: Pattern, paths: Graph, limit: Int) -
     if loops.size >= limit { break }
     if not is_waiting[cell.row][cell.column] { continue }
 
-    moves = loop_through(settled, pattern, paths, cell)
+    moves = loop_through(settled, pattern, edit routes, cell)
     cross_off(edit is_waiting, moves)
     loops.push(moves)
   }
@@ -135,18 +136,15 @@ fn cross_off(edit is_waiting: List<List<Bool>>, moves: Loop) {
   }
 }
 
-// Returns a shortest loop that's made of this cell and edges of `paths`. There has to be one.
-pub fn loop_through(puzzle: Puzzle, pattern: Pattern, paths: Graph, cell: Cell) -> Loop {
+// Returns a shortest loop that's made of this cell and one of the routes. There has to be one.
+pub fn loop_through(puzzle: Puzzle, pattern: Pattern, edit routes: Routes, cell: Cell) -> Loop {
   claim is_loop(puzzle, pattern, result) and passes_through(result, cell.row, cell.column)
 
   (from, to) = exchanges.edge_of(puzzle, pattern, cell)
-
-  // Stopping one edge short of `from` saves searching a whole layer of a dense graph.
-  path = paths.shortest_path(to, node => exchanges.has_edge(paths, node, from))
-    else panic("a cell is on no loop")
+  path = routes.between(to, from) else panic("a cell is on no loop")
 
   // With the cell's row first, rows and columns alternate.
-  cycle = if from == cell.row { [from] + path } else { path + [from] }
+  cycle = if from == cell.row { [from] + path[..path.size - 1] } else { path }
   moves = List.filled_by(cycle.size / 2, at => Move {
     row: cycle[2 * at],
     emptied: puzzle.column_of(cycle[(2 * at - 1).floor_mod(cycle.size)]),

@@ -10,6 +10,7 @@ import ./forest { Forest }
 import ./loops { Loop }
 import ./pattern { Pattern, matches }
 import ./puzzle { Cell, Puzzle }
+import ./routes { Routes }
 
 // The diagonal has `count` filled cells in the first pattern, and `other_count` in `other`.
 pub data Measurement { diagonal: Diagonal, count: Int, other: Pattern, other_count: Int }
@@ -163,5 +164,6 @@ fn changing_loop(
     not levels.agree_at(settled, cell) and leads_back[exchanges.edge_of(settled, pattern, cell).1]
   }) else panic("no cell that's off its level leads back to a root")
 
-  loops.loop_through(settled, pattern, agreeing, cell)
+  var routes = Routes(settled, agreeing)
+  loops.loop_through(settled, pattern, edit routes, cell)
 }
