@@ -21,6 +21,11 @@ test "order, spacing, comments and line endings don't matter" {
     == read_puzzle("rows: 1\ncolumns: 1 1\n#?")
 }
 
+test "a comment doesn't hide the known cells that follow a lone carriage return" {
+  expect read_puzzle("rows: 1 1\ncolumns: 1 1\n// known so far\r.?\r??\r").known
+    == [[:empty, :undecided], [:undecided, :undecided]]
+}
+
 test "a puzzle reads back as it was written" (seed: u64, count: Count) {
   var rng = random.new(seed)
   var puzzle = model.larger_solvable(edit rng)
