@@ -193,9 +193,26 @@ pub fn write_puzzle(edit rng: random.Rng, puzzle: Puzzle) -> Text {
     lines.insert(rng.below(lines.size + 1), line)
   }
 
-  endings = ["\n", "\r\n", " // 1 ?\n", "\n  "]
-  lines.join(endings[rng.below(endings.size)])
+  var text = ""
+  for at, line in lines {
+    if at > 0 { text += line_breaks[rng.below(line_breaks.size)] }
+    text += ["", "  "][rng.below(2)] + line + ["", " // 1 ?"][rng.below(2)]
+  }
+
+  text
 }
+
+// All that Unicode says must start a new line.
+pub const line_breaks: List<Text> = [
+  "\n",
+  "\r\n",
+  "\r",
+  "\u{b}",
+  "\u{c}",
+  "\u{85}",
+  "\u{2028}",
+  "\u{2029}",
+]
 
 table symbol_of(mark: Mark) -> Str {
   :filled    => "#"

@@ -49,6 +49,13 @@ test "each mistake is named, with its line" {
   expect mistake_in("rows: 1\ncolumns: 1\n#\n.") == "line 4: expected 1 row of cells, but found 2"
 }
 
+test "each kind of line break counts as one line" {
+  for line_break in model.line_breaks {
+    expect mistake_in("rows: 1{line_break}{line_break}rows: 1")
+      == "line 3: the rows are given twice"
+  }
+}
+
 test "a grid that no network can hold is refused before it's built" {
   zeros = " 0".repeat(32_768)
   expect mistake_in("rows:{zeros}\ncolumns:{zeros}") == "a grid of 32768 by 32768 is too large"
