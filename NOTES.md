@@ -30,6 +30,8 @@
 - If only one pattern matches, the report shows just that pattern.
 - One conflict is shown: a single line if there is one, or else totals that differ, or else a set of
   rows and columns. That set isn't always the smallest.
+- A line, and so a comment, ends at any of Unicode's line breaks: LF, CR LF, CR, vertical tab, form
+  feed, U+0085, U+2028 or U+2029.
 - A count that's more than its line can hold is a conflict, and not a mistake in the input. A count
   that's negative, or above 2^63 - 1, is a mistake.
 - A puzzle has at least one row and one column. One whose cells and lines number more than 2^30 is

@@ -5,6 +5,7 @@
 //     # ? ?
 //     ? ? .
 import graph
+import unicode
 import ./puzzle { Count, Mark, Puzzle }
 
 // The line number is none if the mistake is something that's missing.
@@ -20,7 +21,7 @@ data KnownRow { line_number: Int, marks: List<Mark> }
 
 pub fn read_puzzle(text: Str) -> Puzzle uses nothing {
   var rows: List<Count>? = none, columns: List<Count>? = none, known = List<KnownRow>()
-  for index, whole_line in text.trim_prefix("\u{feff}").lines() {
+  for index, whole_line in lines_of(text.trim_prefix("\u{feff}")) {
     line_number = index + 1
     line = whole_line.cut_text("//").0.trim()
     if line.is_empty() { continue }
@@ -50,6 +51,15 @@ pub fn read_puzzle(text: Str) -> Puzzle uses nothing {
 
   check_shape(known, row_counts.size, column_counts.size)
   Puzzle { row_counts, column_counts, known: known.map(row => row.marks) }
+}
+
+// `lines` splits only at LF and CR LF. A comment has to end wherever the user sees its line end.
+fn lines_of(text: Str) -> List<Str> {
+  text.lines().flat_map(line => unicode.split_where(line, symbol => is_line_break(symbol)))
+}
+
+fn is_line_break(symbol: Char) -> Bool {
+  symbol is '\r' | '\u{b}' | '\u{c}' | '\u{85}' | '\u{2028}' | '\u{2029}'
 }
 
 fn read_counts(text: Str, line_number: Int) -> List<Count> {
