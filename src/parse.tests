@@ -26,6 +26,16 @@ test "a comment doesn't hide the known cells that follow a lone carriage return"
     == [[:empty, :undecided], [:undecided, :undecided]]
 }
 
+test "a no-break space, as pasted from a web page or a slide, is a space like any other" {
+  text = each(
+    "rows: 1_1\ncolumns: 1 1",
+    "_rows: 1 1\ncolumns: 1 1_",
+    "rows: 1 1\n_\ncolumns: 1 1",
+    "rows: 1 1\ncolumns: 1 1\n#_?\n?_?",
+  )
+  expect read_puzzle(text.replace("_", "\u{a0}")) == read_puzzle(text.replace("_", " "))
+}
+
 test "a puzzle reads back as it was written" (seed: u64, count: Count) {
   var rng = random.new(seed)
   var puzzle = model.larger_solvable(edit rng)
