@@ -32,6 +32,7 @@
   rows and columns. That set isn't always the smallest.
 - A line, and so a comment, ends at any of Unicode's line breaks: LF, CR LF, CR, vertical tab, form
   feed, U+0085, U+2028 or U+2029.
+- Any of Unicode's spaces, such as a no-break one, serves as a space.
 - A count that's more than its line can hold is a conflict, and not a mistake in the input. A count
   that's negative, or above 2^63 - 1, is a mistake.
 - A puzzle has at least one row and one column. One whose cells and lines number more than 2^30 is

@@ -23,7 +23,7 @@ pub fn read_puzzle(text: Str) -> Puzzle uses nothing {
   var rows: List<Count>? = none, columns: List<Count>? = none, known = List<KnownRow>()
   for index, whole_line in lines_of(text.trim_prefix("\u{feff}")) {
     line_number = index + 1
-    line = whole_line.cut_text("//").0.trim()
+    line = unicode.trim(whole_line.cut_text("//").0)
     if line.is_empty() { continue }
 
     if line.strip_prefix("rows:") is some(counts) {
@@ -64,7 +64,7 @@ fn is_line_break(symbol: Char) -> Bool {
 
 fn read_counts(text: Str, line_number: Int) -> List<Count> {
   var counts = List<Count>()
-  for word in text.words() {
+  for word in unicode.words(text) {
     if not word.bytes.all(byte => byte.is_digit()) {
       fail Mistake {
         line_number,
