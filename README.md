@@ -65,7 +65,7 @@ the rows and columns that conflict:
       At most 0 can be filled there for column 1: 1 in all, with 1 known elsewhere.
 
 Five loops are listed at most, and `--loops N` changes that. The exit code is 0 if a pattern matches,
-1 if none does, 2 for a mistake in the input or the options, and 3 if the report couldn't be written.
+1 if none does, 2 for a mistake in the input or the options, and 3 if the output couldn't be written.
 
 A grid of 2,000 by 2,000 takes about 2 seconds and 230 MB, and one of 10,000 by 10,000 about a
 minute and 6 GB.

@@ -34,17 +34,28 @@ fn report_error(exit_code: u8, message: Str) -> u8 {
   io.report(exit_code, "shapes: {system.unquoted_line(message)}")
 }
 
-fn main() -> u8 {
-  options = cli.read<Options>("shapes") catch e { return cli.report(e) }
-  puzzle = load(options.file) catch e { return report_error(exit_bad_input, "{e}") }
-  (text, exit_code) = match solver.solve(puzzle, options.loops) {
-    :solved(solution) => (report.describe_solution(puzzle, solution), u8(0))
-    :impossible(conflict) => (report.describe_conflict(puzzle, conflict), exit_impossible)
-  }
-
+// Writes the text to standard output, and returns the code unless some of the text was lost.
+fn write_output(exit_code: u8, text: Str) -> u8 {
   io.with_stdout(add => add(text)) catch e {
     return report_error(exit_lost_output, "the output is incomplete: {e}")
   }
 
   exit_code
+}
+
+fn main() -> u8 {
+  options = cli.read<Options>("shapes", prints_help: false) catch e {
+    if e.reason is :help {
+      return write_output(0, e.help.map(line => "{line}\n").join(""))
+    }
+
+    return cli.report(e)
+  }
+
+  puzzle = load(options.file) catch e { return report_error(exit_bad_input, "{e}") }
+  match solver.solve(puzzle, options.loops) {
+    :solved(solution) => write_output(0, report.describe_solution(puzzle, solution))
+    :impossible(conflict) =>
+      write_output(exit_impossible, report.describe_conflict(puzzle, conflict))
+  }
 }
