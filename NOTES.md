@@ -2,11 +2,19 @@
 
 ## Open questions about the spec
 - **Should a measured diagonal count be accepted as input?** The spec only has the command suggest
-  one, so it isn't. With diagonal counts, the problem is no longer a network flow. What a
-  measurement reveals can be entered as known cells.
+  one, so it isn't. With diagonal counts, the problem is no longer a network flow. Known cells
+  are no substitute, since a count often settles no cell. For `1 1 1` by `1 1 1`, a count of 1 on the
+  suggested diagonal leaves three of the six answers, and all nine cells undecided.
 - **What if no diagonal helps?** The spec assumes that one always does, but different patterns can
   agree on every row, column and diagonal. The command then says so, and suggests looking at one
   undecided cell.
+- **Should a puzzle that needs gigabytes be refused?** The spec gives no size, so only the graph
+  library's limit applies. A file of 130 KB can ask for 60 GB, and a high `--loops` can make a report
+  far larger than the grid. Lower limits would prevent both, and refuse puzzles that a large machine
+  can solve.
+- **Does a conflict have to be as small as possible?** The spec only asks for a set that shows it, so
+  the set that the flow finds is shown, and now and then one of its lines isn't needed. Dropping such
+  lines would take one more pass.
 
 ## Rules that must always hold
 1. Every pattern that I'm offered matches all my row counts, column counts and known cells exactly.
@@ -36,8 +44,9 @@
 - A count that's more than its line can hold is a conflict, and not a mistake in the input. A count
   that's negative, or above 2^63 - 1, is a mistake.
 - A puzzle has at least one row and one column. One whose cells and lines number more than 2^30 is
-  refused, since the graph library can't hold it. At about 60 bytes a cell, memory usually runs out
-  before that, which ends the program with exit code 102.
+  refused, since the graph library can't hold it. At about 60 bytes a cell, or 200 in a very narrow
+  grid, memory usually runs out before that. The program then exits with 102 if it's refused the
+  memory, but the system may instead kill it with no message.
 - If the reader of the report goes away, as with `| head`, the command ends quietly with exit code
   141.
 - The same puzzle always gives the same report.

@@ -67,8 +67,10 @@ the rows and columns that conflict:
 Five loops are listed at most, and `--loops N` changes that. The exit code is 0 if a pattern matches,
 1 if none does, 2 for a mistake in the input or the options, and 3 if the output couldn't be written.
 
-A grid of 2,000 by 2,000 takes about 2 seconds and 230 MB, and one of 10,000 by 10,000 about a
-minute and 6 GB.
+A grid of 2,000 by 2,000 takes 1 to 3 seconds and 230 MB, and one of 10,000 by 10,000 about 6 GB and
+a minute or more. Listing every loop of a million cells usually takes about a second. But known cells
+can force the loops to be long, and the report is held in memory: one puzzle of 500 by 500 gives a
+report of 700 MB, and needs 2 GB.
 
 ## What's proved, checked and tested
 
@@ -105,6 +107,7 @@ cells (src/model.tests):
 - The printed report. src/reader.tests reads its grids, brackets, loops, names and numbers back from
   the text, and checks them against the puzzle. test/large.py, which needs Python 3, checks the
   built program's report on grids of a million cells.
+- Speed. test/large.py gives each run 20 seconds, and lists every loop of square, tall and wide grids.
 - The options and exit codes, in src/main.tests and test/run.sh.
 
 Running out of memory isn't tested, and the times above were measured by hand.
