@@ -4,7 +4,7 @@
 // column are in the same strongly connected component. The components' numbers rank the lines so
 // that no edge leads upward. That's easy to check, and shows that the other cells are certain.
 import ./exchanges
-import ./pattern { Pattern, is_filled, matches }
+import ./pattern { Pattern, is_filled, matches_lines }
 import ./puzzle { Mark, Puzzle }
 import ./weights { Weights }
 
@@ -12,16 +12,16 @@ part proofs/certainty
 
 // Returns the puzzle with every certain cell added to its known ones.
 pub fn settle(puzzle: Puzzle, pattern: Pattern) -> Puzzle {
-  proved require matches(puzzle, pattern)
+  proved require matches_lines(puzzle, pattern)
   claim result.row_counts == puzzle.row_counts and result.column_counts == puzzle.column_counts
-  claim every other: Pattern { matches(result, other) == matches(puzzle, other) }
+  claim every other: Pattern { matches_lines(result, other) == matches_lines(puzzle, other) }
 
   components = exchanges.exchange_graph(puzzle, pattern).strongly_connected_components()
   labels = components.labels.map(label => Int(label))
   ranks = Ranks { rows: labels[..puzzle.height()], columns: labels[puzzle.height()..] }
   if not check_ranks(puzzle, pattern, ranks) { panic("an exchange leads to a higher component") }
   prove every other: Pattern {
-    if matches(puzzle, other) { only_differ_where_level(pattern, other, ranks) }
+    if matches_lines(puzzle, other) { only_differ_where_level(pattern, other, ranks) }
   } by {
     other_is_no_heavier(puzzle, pattern, other, ranks)
   }

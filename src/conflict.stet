@@ -1,5 +1,5 @@
 // A set of rows and columns whose counts disagree about the cells where they cross.
-import ./pattern { Pattern, is_filled, matches }
+import ./pattern { Pattern, is_filled, matches_lines }
 import ./puzzle { Count, Mark, Puzzle }
 import ./weights { Weights }
 
@@ -139,8 +139,8 @@ fn count_elsewhere(puzzle: Puzzle, lines: Lines, side: Side, mark: Mark) -> Int 
 
 pub proof fn rules_out_every_pattern(puzzle: Puzzle, conflict: Conflict) {
   require is_real(puzzle, conflict)
-  claim every pattern: Pattern { not matches(puzzle, pattern) } by {
-    if matches(puzzle, pattern) {
+  claim every pattern: Pattern { not matches_lines(puzzle, pattern) } by {
+    if matches_lines(puzzle, pattern) {
       crossing_is_bounded(puzzle, pattern, conflict.lines, conflict.wanting)
     }
   }

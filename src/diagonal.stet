@@ -1,5 +1,5 @@
 // A line of cells at 45 degrees, from one edge of the grid to another.
-import ./pattern { Pattern, is_filled, matches }
+import ./pattern { Pattern, is_filled, matches_lines }
 import ./puzzle { Cell, Puzzle }
 import ./weights { Weights }
 
@@ -54,7 +54,7 @@ pub fn count_filled(pattern: Pattern, diagonal: Diagonal) -> Int {
 // Every matching pattern has the same count on this diagonal, so measuring it would tell nothing.
 pub spec fn is_fixed(puzzle: Puzzle, pattern: Pattern, diagonal: Diagonal) -> Bool {
   every other: Pattern {
-    if matches(puzzle, other) { filled_on(other, diagonal) == filled_on(pattern, diagonal) }
+    if matches_lines(puzzle, other) { filled_on(other, diagonal) == filled_on(pattern, diagonal) }
   }
 }
 
@@ -77,11 +77,11 @@ pub proof fn levels_fix_the_count(
   diagonal: Diagonal,
   levels: [Int],
 ) {
-  require matches(puzzle, pattern), is_leveled(puzzle, diagonal, levels)
+  require matches_lines(puzzle, pattern), is_leveled(puzzle, diagonal, levels)
   claim is_fixed(puzzle, pattern, diagonal)
 
   prove every other: Pattern {
-    if matches(puzzle, other) { filled_on(other, diagonal) == filled_on(pattern, diagonal) }
+    if matches_lines(puzzle, other) { filled_on(other, diagonal) == filled_on(pattern, diagonal) }
   } by {
     counts_agree(puzzle, pattern, other, diagonal, levels)
   }

@@ -6,7 +6,7 @@
 import graph
 import ./conflict { Conflict, Lines }
 import ./exchanges
-import ./pattern { Pattern, is_match, matches }
+import ./pattern { Pattern, check_lines, matches_lines }
 import ./puzzle { Puzzle }
 
 pub type Reconstruction = found(Pattern) | impossible(Conflict)
@@ -15,7 +15,7 @@ pub type Reconstruction = found(Pattern) | impossible(Conflict)
 // totals, and only then where the flow gets stuck.
 pub fn reconstruct(puzzle: Puzzle) -> Reconstruction {
   claim match result {
-    :found(pattern) => matches(puzzle, pattern)
+    :found(pattern) => matches_lines(puzzle, pattern)
     :impossible(found) => conflict.is_real(puzzle, found)
   }
 
@@ -36,7 +36,7 @@ pub fn reconstruct(puzzle: Puzzle) -> Reconstruction {
     return :impossible(explain(puzzle, stuck_lines(puzzle, pattern, needs, flow)))
   }
 
-  if not is_match(puzzle, pattern) { panic("a flow that meets every need doesn't match") }
+  if not check_lines(puzzle, pattern) { panic("a flow that meets every need doesn't match") }
   :found(pattern)
 }
 

@@ -1,7 +1,7 @@
 // Loops of cells that can be exchanged without changing the counts.
 import graph { Graph }
 import ./exchanges
-import ./pattern { Pattern, fits, is_filled, matches }
+import ./pattern { Pattern, fits, is_filled, matches_lines }
 import ./puzzle { Cell, Mark, Puzzle }
 import ./routes { Routes }
 
@@ -56,8 +56,8 @@ pub spec fn has_no_repeats(loops: [Loop]) -> Bool {
 
 // Returns the pattern with a loop's cells exchanged.
 pub fn exchange(puzzle: Puzzle, pattern: Pattern, moves: Loop) -> Pattern {
-  proved require matches(puzzle, pattern), is_loop(puzzle, pattern, moves)
-  claim matches(puzzle, result) and result != pattern
+  proved require matches_lines(puzzle, pattern), is_loop(puzzle, pattern, moves)
+  claim matches_lines(puzzle, result) and result != pattern
   claim every row in 0..puzzle.height() {
     every column in 0..puzzle.width() {
       (result[row][column] != pattern[row][column]) == passes_through(moves, row, column)

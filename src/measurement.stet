@@ -8,7 +8,7 @@ import ./diagonal { Diagonal, count_filled, filled_on, is_fixed, is_leveled, lev
 import ./exchanges
 import ./forest { Forest }
 import ./loops { Loop }
-import ./pattern { Pattern, matches }
+import ./pattern { Pattern, matches_lines }
 import ./puzzle { Cell, Puzzle }
 import ./routes { Routes }
 
@@ -17,7 +17,7 @@ pub data Measurement { diagonal: Diagonal, count: Int, other: Pattern, other_cou
 
 pub spec fn tells_apart(puzzle: Puzzle, pattern: Pattern, measurement: Measurement) -> Bool {
   Measurement { diagonal, count, other, other_count } = measurement
-  matches(puzzle, other)
+  matches_lines(puzzle, other)
     and count == filled_on(pattern, diagonal)
     and other_count == filled_on(other, diagonal)
     and count != other_count
@@ -48,7 +48,7 @@ pub spec fn is_preferred(cells: [Cell], one: Diagonal, other: Diagonal) -> Bool 
 // `settled` comes from `certainty.settle`, so that each of its unknown cells is on some loop, and
 // `paths` is its exchange graph.
 pub fn suggest(settled: Puzzle, pattern: Pattern, paths: Graph) -> Measurement? {
-  proved require matches(settled, pattern)
+  proved require matches_lines(settled, pattern)
   claim if result is some(measurement) { tells_apart(settled, pattern, measurement) }
   claim if result is some(measurement) {
     every diagonal: Diagonal {

@@ -13,8 +13,8 @@ pub spec fn is_filled(pattern: Pattern, row: Int, column: Int) -> Bool {
   0 <= row < pattern.size and 0 <= column < pattern[row].size and pattern[row][column]
 }
 
-// The definition of an answer, which every other claim is stated against.
-pub spec fn matches(puzzle: Puzzle, pattern: Pattern) -> Bool {
+// The pattern has the right count in each row and column, and agrees with the known cells.
+pub spec fn matches_lines(puzzle: Puzzle, pattern: Pattern) -> Bool {
   fits(puzzle, pattern)
     and every row, count in puzzle.row_counts {
       count == range_list(0, puzzle.width()).sum(column => Int(is_filled(pattern, row, column)))
@@ -30,8 +30,8 @@ pub spec fn matches(puzzle: Puzzle, pattern: Pattern) -> Bool {
     }
 }
 
-pub fn is_match(puzzle: Puzzle, pattern: Pattern) -> Bool {
-  claim result == matches(puzzle, pattern)
+pub fn check_lines(puzzle: Puzzle, pattern: Pattern) -> Bool {
+  claim result == matches_lines(puzzle, pattern)
 
   if pattern.size != puzzle.height() or pattern.any(cells => cells.size != puzzle.width()) {
     return false

@@ -7,7 +7,7 @@ import ./flow
 import ./freedom { can_differ }
 import ./loops { Loop }
 import ./measurement { Measurement }
-import ./pattern { Pattern, is_filled, matches }
+import ./pattern { Pattern, is_filled, matches_lines }
 import ./puzzle { Mark, Puzzle }
 
 pub data Solution {
@@ -20,7 +20,7 @@ pub data Solution {
 pub type Outcome = solved(Solution) | impossible(Conflict)
 
 pub fn solve(puzzle: Puzzle, max_loops: Int) -> Outcome uses nothing {
-  claim if result is :solved(solution) { matches(puzzle, solution.pattern) }
+  claim if result is :solved(solution) { matches_lines(puzzle, solution.pattern) }
 
   // There's a mark for each cell, and for nothing else.
   claim if result is :solved(solution) {
@@ -31,7 +31,7 @@ pub fn solve(puzzle: Puzzle, max_loops: Int) -> Outcome uses nothing {
   // No matching pattern differs at a cell that's called certain.
   claim if result is :solved(solution) {
     every other: Pattern {
-      if matches(puzzle, other) { agrees_where_certain(other, solution.marks) }
+      if matches_lines(puzzle, other) { agrees_where_certain(other, solution.marks) }
     }
   }
 
@@ -48,7 +48,7 @@ pub fn solve(puzzle: Puzzle, max_loops: Int) -> Outcome uses nothing {
   claim if result is :solved(solution) {
     every moves in solution.loops {
       loops.is_loop(puzzle, solution.pattern, moves)
-        and matches(puzzle, loops.exchange(puzzle, solution.pattern, moves))
+        and matches_lines(puzzle, loops.exchange(puzzle, solution.pattern, moves))
     }
   }
 
@@ -80,7 +80,7 @@ pub fn solve(puzzle: Puzzle, max_loops: Int) -> Outcome uses nothing {
   // A conflict's numbers are right, and a puzzle that has an answer is never called impossible.
   claim if result is :impossible(found) { conflict.is_real(puzzle, found) }
   claim if result is :impossible(_) {
-    every other: Pattern { not matches(puzzle, other) }
+    every other: Pattern { not matches_lines(puzzle, other) }
   }
 
   pattern = match take flow.reconstruct(puzzle) {

@@ -2,7 +2,7 @@
 //
 // Give each row and column a weight, and let a cell weigh its row's weight minus its column's. The
 // counts then fix the total weight of the filled cells, whichever cells those are.
-import ./pattern { Pattern, is_filled, matches }
+import ./pattern { Pattern, is_filled, matches_lines }
 import ./puzzle { Count, Puzzle }
 
 pub spec data Weights { rows: List<Int>, columns: List<Int> }
@@ -34,7 +34,7 @@ spec fn if_filled(pattern: Pattern, row: Int, column: Int, weight: Int) -> Int {
 }
 
 pub proof fn counts_fix_the_weight(puzzle: Puzzle, pattern: Pattern, weights: Weights) {
-  require matches(puzzle, pattern)
+  require matches_lines(puzzle, pattern)
   require weights.rows.size == puzzle.height(), weights.columns.size == puzzle.width()
   claim total_weight(pattern, weights)
     == weighted_sum(puzzle.row_counts, weights.rows)

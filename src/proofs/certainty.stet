@@ -27,8 +27,8 @@ spec fn only_differ_where_level(pattern: Pattern, other: Pattern, ranks: Ranks) 
 // With the ranks as weights, `pattern` makes the lightest choice in every unknown cell. The other
 // pattern weighs the same in all, so it can't make a heavier choice anywhere.
 proof fn other_is_no_heavier(puzzle: Puzzle, pattern: Pattern, other: Pattern, ranks: Ranks) {
-  require matches(puzzle, pattern),
-    matches(puzzle, other),
+  require matches_lines(puzzle, pattern),
+    matches_lines(puzzle, other),
     never_leads_upward(puzzle, pattern, ranks)
   claim only_differ_where_level(pattern, other, ranks)
 

@@ -14,7 +14,7 @@ spec fn weights_for(lines: Lines, side: Side) -> Weights {
 // With these weights, a pattern weighs this side's filled cells outside the crossing, minus the
 // other side's.
 proof fn crossing_is_bounded(puzzle: Puzzle, pattern: Pattern, lines: Lines, side: Side) {
-  require matches(puzzle, pattern)
+  require matches_lines(puzzle, pattern)
   require lines.rows.size == puzzle.height(), lines.columns.size == puzzle.width()
   claim sign_of(side) * (
     chosen_total(puzzle.row_counts, lines.rows) - chosen_total(puzzle.column_counts, lines.columns)

@@ -8,7 +8,9 @@ proof fn counts_agree(
   diagonal: Diagonal,
   levels: [Int],
 ) {
-  require matches(puzzle, pattern), matches(puzzle, other), is_leveled(puzzle, diagonal, levels)
+  require matches_lines(puzzle, pattern),
+    matches_lines(puzzle, other),
+    is_leveled(puzzle, diagonal, levels)
   claim filled_on(other, diagonal) == filled_on(pattern, diagonal)
 
   leveled = Weights { rows: levels[..puzzle.height()], columns: levels[puzzle.height()..] }

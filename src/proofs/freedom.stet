@@ -143,7 +143,7 @@ proof fn flip_extends_the_path(puzzle: Puzzle, before: Pattern, start: Int, row:
 
 // Flip the cell, and then the cells on a shortest path back to where its edge starts.
 proof fn cycle_frees_the_cell(puzzle: Puzzle, pattern: Pattern, row: Int, column: Int, steps: Int) {
-  require matches(puzzle, pattern), puzzle.has_mark(row, column, :undecided)
+  require matches_lines(puzzle, pattern), puzzle.has_mark(row, column, :undecided)
   require leads_to(
     puzzle,
     pattern,
@@ -192,7 +192,7 @@ proof fn walk_back(
   decreases steps
 
   if node == start {
-    prove matches(puzzle, changed)
+    prove matches_lines(puzzle, changed)
   } else if leads_to(puzzle, pattern, node, start, steps - 1) {
     walk_back(puzzle, pattern, row, column, changed, node, steps - 1)
   } else {
