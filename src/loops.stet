@@ -18,6 +18,9 @@ fn Move.changes(self, cell: Cell) -> Bool {
 // last.
 pub type Loop = List<Move>
 
+// Loops that have to be exchanged together. They make one numbered entry in the report.
+pub type Entry = List<Loop>
+
 pub spec fn is_loop(puzzle: Puzzle, pattern: Pattern, moves: Loop) -> Bool {
   moves.size > 0 and every at, move in moves {
     is_allowed(puzzle, pattern, move)
@@ -39,18 +42,22 @@ pub spec fn passes_through(moves: [Move], row: Int, column: Int) -> Bool {
   }
 }
 
-// Every undecided cell is on one of these loops.
-pub spec fn covers(loops: [Loop], marks: [List<Mark>]) -> Bool {
+pub spec fn includes(entry: [Loop], row: Int, column: Int) -> Bool {
+  any moves in entry { passes_through(moves, row, column) }
+}
+
+// Every undecided cell is in one of these entries.
+pub spec fn covers(entries: [Entry], marks: [List<Mark>]) -> Bool {
   every row, row_marks in marks {
     every column, mark in row_marks {
-      mark != :undecided or any moves in loops { passes_through(moves, row, column) }
+      mark != :undecided or any entry in entries { includes(entry, row, column) }
     }
   }
 }
 
-pub spec fn has_no_repeats(loops: [Loop]) -> Bool {
-  every at, moves in loops {
-    every earlier in 0..at { loops[earlier] != moves }
+pub spec fn has_no_repeats(entries: [Entry]) -> Bool {
+  every at, entry in entries {
+    every earlier in 0..at { entries[earlier] != entry }
   }
 }
 
@@ -89,12 +96,12 @@ pub fn exchange(puzzle: Puzzle, pattern: Pattern, moves: Loop) -> Pattern {
 // Lists a shortest loop through each undecided cell that's on no earlier loop, up to the limit.
 // `settled` comes from `certainty.settle`, so that each of its unknown cells is on some loop, and
 // `paths` is its exchange graph.
-pub fn find_loops(settled: Puzzle, pattern: Pattern, paths: Graph, limit: Int) -> List<Loop> {
-  claim every moves in result { is_loop(settled, pattern, moves) }
+pub fn find_loops(settled: Puzzle, pattern: Pattern, paths: Graph, limit: Int) -> List<Entry> {
+  claim every entry in result { entry.size == 1 and is_loop(settled, pattern, entry[0]) }
   claim result.size <= max(limit, 0) and has_no_repeats(result)
   claim result.size >= limit or covers(result, settled.known)
 
-  var loops = List<Loop>(), routes = Routes(settled, paths)
+  var entries = List<Entry>(), routes = Routes(settled, paths)
   var is_waiting = settled.known.map(marks => marks.map(mark => mark == :undecided))
   cells = settled.unknown_cells()
   for at, cell in cells {
@@ -104,22 +111,22 @@ pub fn find_loops(settled: Puzzle, pattern: Pattern, paths: Graph, limit: Int) -
       every column in 0..settled.width() {
         is_waiting[row][column]
           == (settled.known[row][column] is :undecided
-            and not any moves in loops { passes_through(moves, row, column) })
+            and not any entry in entries { includes(entry, row, column) })
       }
     }
 
     invariant every done in cells[..at] { not is_waiting[done.row][done.column] }
-    invariant has_no_repeats(loops)
+    invariant has_no_repeats(entries)
 
-    if loops.size >= limit { break }
+    if entries.size >= limit { break }
     if not is_waiting[cell.row][cell.column] { continue }
 
     moves = loop_through(settled, pattern, edit routes, cell)
     cross_off(edit is_waiting, moves)
-    loops.push(moves)
+    entries.push([moves])
   }
 
-  loops
+  entries
 }
 
 fn cross_off(edit is_waiting: List<List<Bool>>, moves: Loop) {

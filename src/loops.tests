@@ -7,7 +7,7 @@ const square: Loop = [
 ]
 
 test "two rooks trade columns" {
-  expect find_loops(rooks, falling, exchanges.exchange_graph(rooks, falling), 5) == [square]
+  expect find_loops(rooks, falling, exchanges.exchange_graph(rooks, falling), 5) == [[square]]
   expect exchange(rooks, falling, square) == [[false, true], [true, false]]
 }
 

@@ -2,7 +2,7 @@
 import ./conflict { Conflict, Lines, Side }
 import ./diagonal { Diagonal }
 import ./drawing { draw }
-import ./loops { Loop }
+import ./loops { Entry, Loop }
 import ./measurement { Measurement }
 import ./pattern { Pattern }
 import ./puzzle { Cell, Mark, Puzzle }
@@ -29,23 +29,16 @@ fn draw_pattern(puzzle: Puzzle, pattern: Pattern, is_bracketed: fn(Int, Int) -> 
 }
 
 fn describe_pattern(puzzle: Puzzle, solution: Solution) -> Text {
-  first_loop = cells_on(solution.loops[..1])
-  picture = draw_pattern(puzzle, solution.pattern, (row, column) => first_loop.has((row, column)))
+  first_entry = cells_on(solution.entries[..1])
+  picture = draw_pattern(puzzle, solution.pattern, (row, column) => first_entry.has((row, column)))
   "A matching pattern, with loop 1 in brackets\n\n{picture}"
 }
 
 fn describe_loops(solution: Solution) -> Text {
   var text = "Loops, any one of which can be exchanged without changing a count\n\n"
-  for at, moves in solution.loops {
-    steps = moves.map(
-      move => "empty {name_cell(move.row, move.emptied)}, fill {name_cell(move.row, move.filled)}"
-    )
-    number = "  {at + 1}. "
-    lines = steps.chunks(moves_per_line).map(chunk => chunk.join(", "))
-    text += number + lines.join(",\n" + " ".repeat(number.size)) + "\n"
-  }
+  for at, entry in solution.entries { text += describe_entry("  {at + 1}. ", entry) }
 
-  left_out = count_marks(solution.marks, :undecided) - cells_on(solution.loops).size
+  left_out = count_marks(solution.marks, :undecided) - cells_on(solution.entries).size
   if left_out > 0 {
     text += "  Further loops pass through {left_out.with_noun("more cell", "more cells")}. Raise --loops to list them.\n"
   }
@@ -53,11 +46,31 @@ fn describe_loops(solution: Solution) -> Text {
   text
 }
 
-fn cells_on(loops: [Loop]) -> Set<(Int, Int)> {
+fn describe_entry(number: Str, entry: Entry) -> Text {
+  indent = " ".repeat(number.size)
+  var text = ""
+  for at, moves in entry {
+    text += if at == 0 { "{number}" } else { "{indent}together with " }
+    text += describe_loop(moves, indent)
+  }
+
+  text
+}
+
+fn describe_loop(moves: Loop, indent: Str) -> Text {
+  steps = moves.map(
+    move => "empty {name_cell(move.row, move.emptied)}, fill {name_cell(move.row, move.filled)}"
+  )
+  steps.chunks(moves_per_line).map(chunk => chunk.join(", ")).join(",\n{indent}") + "\n"
+}
+
+fn cells_on(entries: [Entry]) -> Set<(Int, Int)> {
   var cells = Set<(Int, Int)>()
-  for moves in loops {
-    for move in moves {
-      cells.extend([(move.row, move.emptied), (move.row, move.filled)])
+  for entry in entries {
+    for moves in entry {
+      for move in moves {
+        cells.extend([(move.row, move.emptied), (move.row, move.filled)])
+      }
     }
   }
 
@@ -88,7 +101,7 @@ fn describe_next_measurement(puzzle: Puzzle, solution: Solution) -> Text {
     return describe_diagonal(puzzle, solution.pattern, measurement)
   }
 
-  move = solution.loops[0][0]
+  move = solution.entries[0][0][0]
   """
     No diagonal count would help, since all the matching patterns agree on every one.
     Look at {name_cell(move.row, move.emptied)} instead, which loop 1 changes.

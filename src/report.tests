@@ -1,4 +1,5 @@
 import random
+import ./loops { Move }
 import ./model
 import ./parse
 import ./reader
@@ -45,6 +46,17 @@ test "a loop is bracketed and spelled out" {
       1. empty r1c1, fill r1c2, empty r2c2, fill r2c3, empty r3c3, fill r3c1
 
     """)
+}
+
+test "each further loop of an entry begins a line, and is wrapped like the first" {
+  long: Loop = List.filled_by(4, row => Move { row, emptied: row, filled: (row + 1) % 4 })
+  short: Loop = [Move { row: 4, emptied: 5, filled: 4 }, Move { row: 5, emptied: 4, filled: 5 }]
+  expect describe_entry("10. ", [short, long]) == """
+    10. empty r5c6, fill r5c5, empty r6c5, fill r6c6
+        together with empty r1c1, fill r1c2, empty r2c2, fill r2c3, empty r3c3, fill r3c4,
+        empty r4c4, fill r4c1
+
+    """
 }
 
 test "a suggested diagonal is bracketed in two patterns" {

@@ -5,7 +5,7 @@ import ./diagonal { Diagonal }
 import ./exchanges
 import ./flow
 import ./freedom { can_differ }
-import ./loops { Loop }
+import ./loops { Entry }
 import ./measurement { Measurement }
 import ./pattern { Pattern, is_filled, matches_lines }
 import ./puzzle { Mark, Puzzle }
@@ -13,7 +13,7 @@ import ./puzzle { Mark, Puzzle }
 pub data Solution {
   pattern: Pattern,
   marks: List<List<Mark>>,    // whether each cell is certainly filled, certainly empty or undecided
-  loops: List<Loop>,          // each applies to `pattern` by itself
+  entries: List<Entry>,       // each applies to `pattern` by itself
   measurement: Measurement?,  // none if no diagonal would help
 }
 
@@ -46,17 +46,18 @@ pub fn solve(puzzle: Puzzle, max_loops: Int) -> Outcome uses nothing {
 
   // Exchanging any one loop gives another matching pattern.
   claim if result is :solved(solution) {
-    every moves in solution.loops {
-      loops.is_loop(puzzle, solution.pattern, moves)
-        and matches_lines(puzzle, loops.exchange(puzzle, solution.pattern, moves))
+    every entry in solution.entries {
+      entry.size == 1
+        and loops.is_loop(puzzle, solution.pattern, entry[0])
+        and matches_lines(puzzle, loops.exchange(puzzle, solution.pattern, entry[0]))
     }
   }
 
   // The list of loops has no repeats, and stops only at its limit or when no cell is left out.
   claim if result is :solved(solution) {
-    solution.loops.size <= max(max_loops, 0)
-      and loops.has_no_repeats(solution.loops)
-      and (solution.loops.size >= max_loops or loops.covers(solution.loops, solution.marks))
+    solution.entries.size <= max(max_loops, 0)
+      and loops.has_no_repeats(solution.entries)
+      and (solution.entries.size >= max_loops or loops.covers(solution.entries, solution.marks))
   }
 
   // The suggested diagonal tells two matching patterns apart, and there's one whenever any would.
@@ -100,7 +101,7 @@ pub fn solve(puzzle: Puzzle, max_loops: Int) -> Outcome uses nothing {
   :solved(Solution {
     pattern,
     marks: settled.known,
-    loops: loops.find_loops(settled, pattern, paths, max_loops),
+    entries: loops.find_loops(settled, pattern, paths, max_loops),
     measurement: measurement.suggest(settled, pattern, paths),
   })
 }

@@ -12,6 +12,11 @@ fn for_each_solvable(check: fn(Solution, List<Pattern>)) {
   }
 }
 
+fn only_loop(entry: Entry) -> loops.Loop {
+  expect entry.size == 1
+  entry[0]
+}
+
 test "a cell is certain exactly when all the answers agree on it" {
   for_each_solvable((solution, answers) => { expect solution.marks == model.marks_of(answers) })
 }
@@ -19,7 +24,8 @@ test "a cell is certain exactly when all the answers agree on it" {
 test "each loop leads to another answer, and the loops cover just the undecided cells" {
   for_each_solvable((solution, answers) => {
     var on_loop = solution.pattern.map(cells => cells.map(_ => false))
-    for moves in solution.loops {
+    for entry in solution.entries {
+      moves = only_loop(entry)
       var other = copy solution.pattern
       for move in moves {
         for column in [move.emptied, move.filled] {
@@ -37,7 +43,7 @@ test "each loop leads to another answer, and the loops cover just the undecided 
 
 test "the first loop is the smallest change to the first undecided cell" {
   for_each_solvable((solution, answers) => {
-    moves = solution.loops.first() else return
+    moves = only_loop(solution.entries.first() else return)
     pattern = solution.pattern
     cells = model.all_cells(pattern.size, pattern[0].size)
     changes = answers.map(
@@ -59,8 +65,8 @@ test "on larger puzzles, each loop is a shortest through the first open cell tha
     cells.filter(cell => model.smallest_change(puzzle, solution.pattern, cell) is not none)
   expect waiting == cells.filter(((row, column)) => solution.marks[row][column] == :undecided)
 
-  for moves in solution.loops {
-    changed = moves.flat_map(move => [(move.row, move.emptied), (move.row, move.filled)])
+  for entry in solution.entries {
+    changed = only_loop(entry).flat_map(move => [(move.row, move.emptied), (move.row, move.filled)])
     expect changed.has(waiting[0])
     expect model.smallest_change(puzzle, solution.pattern, waiting[0]) == changed.size
     waiting.retain(cell => not changed.has(cell))
