@@ -1,0 +1,41 @@
+// Finds an answer that obeys a list of rules, or that there's none, by trying each cell both ways.
+import ./budget { Budget }
+import ./puzzle { Mark }
+import ./rules { Answer, Rule, mark_forced, steps_per_pass, tally }
+
+// What one choice costs, in passes over the rules.
+const passes_per_choice = 3
+
+// Returns an answer that obeys the rules and agrees with the marks, or none if no answer does.
+pub fn find(rules: [Rule], take marks: List<Mark>, edit budget: Budget) -> Answer? {
+  if not mark_forced(rules, edit marks, edit budget) { return none }
+  if not marks.has(:undecided) { return marks.map(mark => mark == :filled) }
+
+  budget.spend(passes_per_choice * steps_per_pass(rules, marks))
+  rooms = rules.map(rule => tally(marks, rule.cells).1)
+  cell = tightest_cell(rules, marks, rooms)
+  for is_filled in [true, false] {
+    marks[cell] = Mark.of(is_filled)
+    if find(rules, marks, edit budget) is some(answer) { return answer }
+  }
+
+  none
+}
+
+// Returns the undecided cell whose rules are nearest to being full, since a wrong choice there
+// shows soonest. `rooms` has the number of undecided cells in each rule.
+fn tightest_cell(rules: [Rule], marks: [Mark], rooms: [Int]) -> Int {
+  var tightness = List.filled(marks.size, 0)
+  for at, rule in rules {
+    if rooms[at] == 0 { continue }
+    share = (1 << 30) / rooms[at]
+    for cell in rule.cells { tightness[cell] += share }
+  }
+
+  var best = marks.find(:undecided) else panic("there's no cell left to choose")
+  for cell, mark in marks {
+    if mark is :undecided and tightness[cell] > tightness[best] { best = cell }
+  }
+
+  best
+}
