@@ -1,22 +1,37 @@
 // Finds an answer that obeys a list of rules, or that there's none, by trying each cell both ways.
+import ./balance
 import ./budget { Budget }
 import ./puzzle { Mark }
 import ./rules { Answer, Rule, mark_forced, steps_per_pass, tally }
 
 // What one choice costs, in passes over the rules.
-const passes_per_choice = 3
+const passes_per_choice = balance.passes + 3
 
 // Returns an answer that obeys the rules and agrees with the marks, or none if no answer does.
 pub fn find(rules: [Rule], take marks: List<Mark>, edit budget: Budget) -> Answer? {
+  explore(rules, marks, List.filled(rules.size, 0), edit budget)
+}
+
+// Each choice goes on tuning the weights that the choice before it left. The recursion is only deep
+// if there are many cells, and then each level costs so much that the budget ends it.
+fn explore(
+  rules: [Rule],
+  take marks: List<Mark>,
+  take weights: List<Int>,
+  edit budget: Budget,
+) -> Answer? {
   if not mark_forced(rules, edit marks, edit budget) { return none }
   if not marks.has(:undecided) { return marks.map(mark => mark == :filled) }
 
   budget.spend(passes_per_choice * steps_per_pass(rules, marks))
   rooms = rules.map(rule => tally(marks, rule.cells).1)
+  leanings = balance.tune(rules, marks, rooms, edit weights)
+  if balance.rules_out(rules, marks, weights) { return none }
+
   cell = tightest_cell(rules, marks, rooms)
-  for is_filled in [true, false] {
+  for is_filled in [leanings[cell], not leanings[cell]] {
     marks[cell] = Mark.of(is_filled)
-    if find(rules, marks, edit budget) is some(answer) { return answer }
+    if explore(rules, marks, weights, edit budget) is some(answer) { return answer }
   }
 
   none

@@ -47,3 +47,11 @@ test "a search that runs out of steps fails, and doesn't say that there's no ans
     edit budget,
   ) fails TooHard {}
 }
+
+test "twelve rooks don't fit in eleven columns, and it doesn't take trying each placing" {
+  rows = List.filled_by(12, row => List.filled_by(11, column => 11 * row + column))
+  columns = List.filled_by(11, column => rows.map(cells => cells[column]))
+  rules = (rows + columns).map(cells => Rule { cells, count: 1 })
+  var budget = Budget.of(10_000_000)  // Without the weights, it takes over a billion.
+  expect find(rules, List.filled(12 * 11, Mark.undecided), edit budget) is none
+}
