@@ -34,7 +34,12 @@ pub fn settle(puzzle: Puzzle, pattern: Pattern) -> Puzzle {
     }
   }))
 
-  Puzzle { row_counts: puzzle.row_counts, column_counts: puzzle.column_counts, known }
+  Puzzle {
+    row_counts: puzzle.row_counts,
+    column_counts: puzzle.column_counts,
+    known,
+    diagonal_counts: puzzle.diagonal_counts,
+  }
 }
 
 data Ranks { rows: List<Int>, columns: List<Int> }

@@ -30,6 +30,21 @@ pub fn Diagonal.has(self, cell: Cell) -> Bool {
   Diagonal.through(cell, @slope) == self
 }
 
+// From the top down. This takes no longer than the diagonal is, however tall the grid.
+pub fn Diagonal.cells_in(self, puzzle: Puzzle) -> List<Cell> {
+  (step, entry) = match @slope {
+    :rightward => (1, -@top_column)
+    :leftward => (-1, @top_column - puzzle.width() + 1)
+  }
+
+  var cells = List<Cell>()
+  for row in max(entry, 0)..min(entry + puzzle.width(), puzzle.height()) {
+    cells.push(Cell { row, column: @top_column + step * row })
+  }
+
+  cells
+}
+
 pub spec fn filled_on(pattern: Pattern, diagonal: Diagonal) -> Int {
   range_list(0, pattern.size).sum(row => Int(is_filled(pattern, row, diagonal.column_in(row))))
 }

@@ -16,3 +16,14 @@ test "a diagonal holds the cells that touch at their corners" {
   expect diagonal.has(Cell { row: 2, column: 1 }) and diagonal.has(Cell { row: 0, column: 3 })
   expect not diagonal.has(Cell { row: 2, column: 3 })
 }
+
+test "a diagonal lists just the cells that it holds, even if it misses the grid" {
+  (height, width) = (each(1, 2, 4), each(1, 3))
+  puzzle = Puzzle.with_nothing_known(List.filled(height, 0), List.filled(width, 0))
+  for top_column in -5..8 {
+    for slope in Slope.all {
+      diagonal = Diagonal { slope, top_column }
+      expect diagonal.cells_in(puzzle) == puzzle.unknown_cells().filter(cell => diagonal.has(cell))
+    }
+  }
+}

@@ -1,8 +1,9 @@
 // A slow, plain model of the spec, and the puzzles that tests compare the program with it on.
 // It calls none of the program's logic.
 import random
+import ./diagonal { Diagonal }
 import ./pattern { Pattern }
-import ./puzzle { Count, Mark, Puzzle }
+import ./puzzle { Count, DiagonalCount, Mark, Puzzle }
 
 // Lists every matching pattern, by trying every way to fill each row.
 pub fn all_answers(puzzle: Puzzle) -> List<Pattern> {
@@ -16,7 +17,26 @@ pub fn all_answers(puzzle: Puzzle) -> List<Pattern> {
     patterns = patterns.flat_map(above => choices.map(cells => above + [cells]))
   }
 
-  patterns.filter(pattern => column_counts(pattern) == puzzle.column_counts)
+  patterns.filter(pattern => {
+    column_counts(pattern) == puzzle.column_counts
+      and puzzle.diagonal_counts.all(
+        measured => filled_among(pattern, cells_on(puzzle, measured.diagonal)) == measured.count
+      )
+  })
+}
+
+pub fn cells_on(puzzle: Puzzle, diagonal: Diagonal) -> List<(Int, Int)> {
+  all_cells(puzzle.row_counts.size, puzzle.column_counts.size).filter(((row, column)) => {
+    diagonal.top_column == if diagonal.slope == :rightward { column - row } else { column + row }
+  })
+}
+
+// A single cell is taken to run down to the right, unless that diagonal has other cells too.
+pub fn diagonal_of(puzzle: Puzzle, cells: [(Int, Int)]) -> Diagonal {
+  (row, column) = cells[0]
+  rightward = Diagonal { slope: :rightward, top_column: column - row }
+  if cells_on(puzzle, rightward) == cells { return rightward }
+  Diagonal { slope: :leftward, top_column: column + row }
 }
 
 fn all_rows(width: Int) -> List<List<Bool>> {
@@ -157,6 +177,39 @@ pub fn small_puzzles() -> List<Puzzle> {
   })
 }
 
+// Adds the counts of up to `most` different diagonals in the hidden pattern. Long ones are
+// likelier.
+pub fn measure(edit rng: random.Rng, edit puzzle: Puzzle, hidden: Pattern, most: Int) {
+  diagonals = all_diagonals(hidden.size, hidden[0].size).sorted_by(cells => cells.size)
+  for _ in 0..=rng.below(most) {
+    cells = diagonals[max(rng.below(diagonals.size), rng.below(diagonals.size))]
+    diagonal = diagonal_of(puzzle, cells)
+    if puzzle.diagonal_counts.any(measured => measured.diagonal == diagonal) { continue }
+    puzzle.diagonal_counts.push(DiagonalCount { diagonal, count: filled_among(hidden, cells) })
+  }
+}
+
+// The same puzzles on every run: up to 5 by 5, each with measured diagonals, and some impossible.
+pub fn measured_puzzles() -> List<Puzzle> {
+  var rng = random.new(11)
+  List.filled_by(1500, _ => {
+    sizes = [1, 2, 3, 4, 4, 5, 5, 5]
+    (height, width) = (sizes[rng.below(8)], sizes[rng.below(8)])
+    var puzzle = random_solvable(edit rng, height, width, if height * width > 20 { 8 } else { 30 })
+    answers = all_answers(puzzle)
+    hidden = answers[rng.below(answers.size)]
+    measure(edit rng, edit puzzle, hidden, 4)
+    at = rng.below(puzzle.diagonal_counts.size)
+    match rng.below(12) {
+      0 => tamper(edit rng, edit puzzle)
+      1..=3 => puzzle.diagonal_counts[at].count = rng.below(5)
+      else => {}
+    }
+
+    puzzle
+  })
+}
+
 // Up to 16 by 16, which is too large for `all_answers`. Sparse unknown cells make long loops and
 // many components.
 pub fn larger_solvable(edit rng: random.Rng) -> Puzzle {
@@ -241,6 +294,11 @@ test "the quick way to find a smallest change agrees with the list of all answer
 
 test "the small puzzles include many with no answer, one answer and several" {
   sizes = small_puzzles().map(puzzle => min(all_answers(puzzle).size, 2))
+  for size in 0..=2 { expect sizes.count(each => each == size) >= 200 }
+}
+
+test "the measured puzzles include many with no answer, one answer and several" {
+  sizes = measured_puzzles().map(puzzle => min(all_answers(puzzle).size, 2))
   for size in 0..=2 { expect sizes.count(each => each == size) >= 200 }
 }
 

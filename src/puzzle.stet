@@ -1,4 +1,5 @@
 // What the instructor reveals about a hidden pattern.
+import ./diagonal { Diagonal }
 
 // A count may be more than its line can hold. That's a conflict to explain, and not a typing error.
 pub type Count = Int where 0 <= it
@@ -17,10 +18,13 @@ pub fn Mark.of(is_filled: Bool) -> Mark {
 // Rows and columns are numbered from 0 in the code, and from 1 for the user.
 pub data Cell { row: Int, column: Int }
 
+pub data DiagonalCount { diagonal: Diagonal, count: Count }
+
 pub data Puzzle {
   row_counts: List<Count>,
   column_counts: List<Count>,
-  known: List<List<Mark>>,  // by row, and then by column
+  known: List<List<Mark>>,                    // by row, and then by column
+  diagonal_counts: List<DiagonalCount> = [],  // in the order given
 } where known.size == row_counts.size, every marks in known { marks.size == column_counts.size }
 
 pub fn Puzzle.with_nothing_known(

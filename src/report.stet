@@ -126,13 +126,7 @@ fn describe_diagonal(puzzle: Puzzle, pattern: Pattern, measurement: Measurement)
 }
 
 fn name_diagonal(puzzle: Puzzle, diagonal: Diagonal) -> Text {
-  var names = List<Text>()
-  for row in 0..puzzle.height() {
-    for column in 0..puzzle.width() {
-      if diagonal.has(Cell { row, column }) { names.push(name_cell(row, column)) }
-    }
-  }
-
+  names = diagonal.cells_in(puzzle).map(cell => name_cell(cell.row, cell.column))
   if names.size == 1 { return "the corner diagonal, which is just {names[0]}" }
   "the diagonal from {names[0]} to {names[names.size - 1]}"
 }
