@@ -108,6 +108,22 @@ pub fn best_diagonal(answers: [Pattern]) -> List<(Int, Int)>? {
     .first()
 }
 
+// The position of the first diagonal that can't be met along with those before it, and the counts
+// that it could have. It's none if all can be met, or if the puzzle conflicts without any.
+pub fn first_unmet(puzzle: Puzzle) -> (Int, List<Int>)? {
+  var answers = all_answers(Puzzle { ..puzzle, diagonal_counts: [] })
+  if answers.is_empty() { return none }
+
+  for position, measured in puzzle.diagonal_counts {
+    cells = cells_on(puzzle, measured.diagonal)
+    counts = Set.of(answers.map(answer => filled_among(answer, cells)))
+    if not counts.has(measured.count) { return (position, counts.keys().sorted()) }
+    answers.retain(answer => filled_among(answer, cells) == measured.count)
+  }
+
+  none
+}
+
 // How many cells the smallest change to this one takes, or none if it can't change. This is quick
 // enough for larger puzzles.
 //
