@@ -108,6 +108,30 @@ pub fn best_diagonal(answers: [Pattern]) -> List<(Int, Int)>? {
     .first()
 }
 
+// In reading order.
+pub fn differences(one: Pattern, other: Pattern) -> List<(Int, Int)> {
+  all_cells(one.size, one[0].size).filter(((row, column)) => one[row][column] != other[row][column])
+}
+
+// The answer that fills the earliest cell at which it differs from any other.
+pub fn winner_of(answers: [Pattern]) -> Pattern {
+  answers.first_where(answer => answers.all(other => {
+    (row, column) = differences(answer, other).first() else return true
+    answer[row][column]
+  })) else panic("no answer beats all the others")
+}
+
+// Each smallest set of cells that includes this one, and whose exchange gives another answer.
+pub fn smallest_changes(
+  answers: [Pattern],
+  pattern: Pattern,
+  cell: (Int, Int),
+) -> List<List<(Int, Int)>> {
+  changes = answers.map(other => differences(pattern, other)).filter(change => change.has(cell))
+  fewest = changes.map(change => change.size).min()
+  changes.filter(change => change.size == fewest)
+}
+
 // The position of the first diagonal that can't be met along with those before it, and the counts
 // that it could have. It's none if all can be met, or if the puzzle conflicts without any.
 pub fn first_unmet(puzzle: Puzzle) -> (Int, List<Int>)? {

@@ -4,11 +4,13 @@ import ./budget { Budget }
 import ./puzzle { Mark }
 import ./rules { Answer, Rule, mark_forced, steps_per_pass, tally }
 
-// What one choice costs, in passes over the rules.
+// What each costs, in passes over the rules. A search pays for its caller to copy them too.
+const passes_per_search = 10
 const passes_per_choice = balance.passes + 3
 
 // Returns an answer that obeys the rules and agrees with the marks, or none if no answer does.
 pub fn find(rules: [Rule], take marks: List<Mark>, edit budget: Budget) -> Answer? {
+  budget.spend(passes_per_search * steps_per_pass(rules, marks))
   explore(rules, marks, List.filled(rules.size, 0), edit budget)
 }
 

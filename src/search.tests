@@ -40,7 +40,7 @@ test "an answer is found exactly when trying every one finds it" {
 }
 
 test "a search that runs out of steps fails, and doesn't say that there's no answer" {
-  var budget = Budget.of(20)
+  var budget = Budget.of(200)
   expect find(
     [Rule { cells: [0, 1, 2], count: 1 }],
     List.filled(3, Mark.undecided),
