@@ -10,7 +10,7 @@ part proofs/loops
 // Moves one of a row's filled cells to another column.
 pub data Move { row: Int, emptied: Int, filled: Int }
 
-fn Move.changes(self, cell: Cell) -> Bool {
+pub fn Move.changes(self, cell: Cell) -> Bool {
   @row == cell.row and (@emptied == cell.column or @filled == cell.column)
 }
 
