@@ -18,7 +18,7 @@ pub fn find_blame(numbering: Numbering, pattern: Pattern, edit budget: Budget) -
   for position, measured in numbering.puzzle.diagonal_counts {
     rule = numbering.diagonal_rule(measured.diagonal, measured.count)
     if not rule.is_met_by(answer) {
-      answer = search.find(rules + [rule], marks, edit budget) else {
+      answer = search.find_with_count(rules, marks, rule.cells, rule.count, edit budget) else {
         known = measured.count - rule.count
         allowed = possible_counts(rules, marks, rule.cells, edit budget)
         return Blame { position, allowed: allowed.map(count => known + count) }
@@ -34,7 +34,7 @@ pub fn find_blame(numbering: Numbering, pattern: Pattern, edit budget: Budget) -
 fn possible_counts(rules: [Rule], marks: [Mark], cells: [Int], edit budget: Budget) -> List<Int> {
   var counts = List<Int>()
   for count in 0..cells.size + 1 {
-    if search.find(rules + [Rule { cells, count }], marks, edit budget) is not none {
+    if search.find_with_count(rules, marks, cells, count, edit budget) is not none {
       counts.push(count)
     }
   }

@@ -23,6 +23,7 @@ Options is cli.Cli { file as "FILE", loops as "--loops N" }
 const exit_impossible: u8 = 1
 const exit_bad_input: u8 = 2
 const exit_lost_output: u8 = 3
+const exit_too_hard: u8 = 4
 
 fn load(file: cli.FileOrDash?) -> Puzzle {
   bytes = io.reader_or_stdin(file?.path()).read_all()
@@ -57,5 +58,7 @@ fn main() -> u8 {
     :solved(solution) => write_output(0, report.describe_solution(puzzle, solution))
     :impossible(conflict) =>
       write_output(exit_impossible, report.describe_conflict(puzzle, conflict))
+    :blamed(blame) => write_output(exit_impossible, report.describe_blame(puzzle, blame))
+    :too_hard => report_error(exit_too_hard, "this puzzle is too hard to settle with its diagonals")
   }
 }

@@ -2,15 +2,19 @@
 //
 // To try a diagonal, give each line a level along a spanning forest of the exchange graph, so that
 // only a cell on the diagonal steps up or down. If every other undecided cell agrees with those
-// levels, the count is fixed. If one doesn't, it closes a loop that changes the count.
+// levels, the count is fixed. If one doesn't, it closes a loop that changes the count. That
+// loop might upset a measured diagonal, so once there's one of those, it takes a search instead.
 import graph { Graph }
+import ./budget { Budget }
 import ./diagonal { Diagonal, count_filled, filled_on, is_fixed, is_leveled, levels_fix_the_count }
 import ./exchanges
 import ./forest { Forest }
 import ./loops { Loop }
+import ./numbering { Numbering }
 import ./pattern { Pattern, matches_lines }
 import ./puzzle { Cell, Puzzle }
 import ./routes { Routes }
+import ./survey { Survey }
 
 // The diagonal has `count` filled cells in the first pattern, and `other_count` in `other`.
 pub data Measurement { diagonal: Diagonal, count: Int, other: Pattern, other_count: Int }
@@ -91,6 +95,27 @@ pub fn suggest(settled: Puzzle, pattern: Pattern, paths: Graph) -> Measurement? 
     other_count = count_filled(other, diagonal)
     if count == other_count { panic("a loop with one cell off its level keeps the count") }
     return Measurement { diagonal, count, other, other_count }
+  }
+
+  none
+}
+
+// The same choice, for a puzzle with measured diagonals. `pattern` is the survey's winner, and
+// `undecided` has its undecided cells in reading order.
+pub fn suggest_by_search(
+  numbering: Numbering,
+  survey: Survey,
+  pattern: Pattern,
+  undecided: [Cell],
+  edit budget: Budget,
+) -> Measurement? {
+  for diagonal in diagonals_through(undecided) {
+    count = count_filled(pattern, diagonal)
+    rule = numbering.diagonal_rule(diagonal, count)
+    if survey.with_other_count(rule.cells, edit budget) is some(answer) {
+      other = numbering.pattern_of(answer)
+      return Measurement { diagonal, count, other_count: count_filled(other, diagonal), other }
+    }
   }
 
   none

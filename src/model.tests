@@ -269,6 +269,12 @@ pub fn raise_two_counts(edit rng: random.Rng, edit puzzle: Puzzle) {
   puzzle.column_counts[rng.below(puzzle.column_counts.size)] += 1
 }
 
+// Names a diagonal by its first and last cells.
+pub fn name_of(cells: [(Int, Int)]) -> Text {
+  names = cells.map(((row, column)) => "r{row + 1}c{column + 1}")
+  if names.size == 1 { names[0] } else { "{names[0]} to {names[names.size - 1]}" }
+}
+
 // Writes a puzzle in one of the many ways that a user might.
 pub fn write_puzzle(edit rng: random.Rng, puzzle: Puzzle) -> Text {
   gap = if rng.below(2) == 0 { "" } else { " " }

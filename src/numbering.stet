@@ -2,7 +2,7 @@
 // search then costs the same however large the rest of the grid is.
 import ./diagonal { Diagonal }
 import ./pattern { Pattern }
-import ./puzzle { Cell, Puzzle }
+import ./puzzle { Cell, Mark, Puzzle }
 import ./rules { Answer, Rule }
 
 pub type Numbering {
@@ -29,6 +29,14 @@ pub fn Numbering.pattern_of(self, answer: Answer) -> Pattern {
       :empty => false
       :undecided => answer[@numbers[Cell { row, column }]]
     }
+  }))
+}
+
+// Returns the known cells, with each numbered one's mark in its place.
+pub fn Numbering.grid_of(self, marks: [Mark]) -> List<List<Mark>> {
+  List.filled_by(@puzzle.height(), row => List.filled_by(@puzzle.width(), column => {
+    known = @puzzle.known[row][column]
+    if known is :undecided { marks[@numbers[Cell { row, column }]] } else { known }
   }))
 }
 

@@ -2,7 +2,7 @@
 // the text alone, and calls none of the program's logic.
 import ./model
 import ./pattern { Pattern }
-import ./puzzle { Mark, Puzzle }
+import ./puzzle { DiagonalCount, Mark, Puzzle }
 
 // The cells of a drawn grid, and which of them are in brackets, in reading order.
 data Picture { marks: List<List<Mark>>, bracketed: List<(Int, Int)> }
@@ -93,6 +93,44 @@ fn has_impossible_line(puzzle: Puzzle) -> Bool {
   )
 }
 
+// Checks a whole report, of whichever kind the model says that it should be.
+pub fn check_report(puzzle: Puzzle, max_loops: Int, report: Str) {
+  var list = ""
+  for measured in puzzle.diagonal_counts {
+    list += "  {model.name_of(model.cells_on(puzzle, measured.diagonal))}: {measured.count}\n"
+  }
+
+  start = if list.is_empty() { "" } else { "Measured diagonals\n\n{list}\n" }
+  rest = report.strip_prefix(start) else panic("the diagonals aren't listed first in: {report}")
+  answers = model.all_answers(puzzle)
+  if not answers.is_empty() {
+    check_solution(puzzle, answers, max_loops, rest)
+  } else if model.first_unmet(puzzle) is some((position, allowed)) {
+    check_blame(puzzle, puzzle.diagonal_counts[position], allowed, rest)
+  } else {
+    _ = check_conflict(puzzle, rest)
+  }
+}
+
+fn check_blame(puzzle: Puzzle, blamed: DiagonalCount, allowed: [Int], report: Str) {
+  [heading, drawn, reason] = paragraphs_of(report) else panic("a paragraph is missing or extra")
+  cells = model.cells_on(puzzle, blamed.diagonal)
+  expect heading == "No pattern matches"
+  expect read_picture(puzzle, drawn) == Picture { marks: puzzle.known, bracketed: cells }
+
+  var choices = ""
+  for at, count in allowed {
+    if at > 0 {
+      choices += if at == allowed.size - 1 { " or " } else { ", " }
+    }
+
+    choices += "{count}"
+  }
+
+  expect reason
+    == "The count of diagonal {model.name_of(cells)} is {blamed.count}, but the rows, columns, known cells and earlier diagonals allow only {choices}."
+}
+
 // The ways that a report can explain a conflict.
 pub type Reason = no_room | too_many_known | totals | crossing
 
@@ -166,6 +204,7 @@ pub fn check_solution(puzzle: Puzzle, answers: [Pattern], max_loops: Int, report
   first = read_picture(puzzle, paragraphs[1])
   pattern = read_pattern(first)
   expect answers.has(pattern)
+  expect puzzle.diagonal_counts.is_empty() or pattern == model.winner_of(answers)
   if answers.size == 1 {
     expect paragraphs[0] == "The only matching pattern" and first.bracketed.is_empty()
     expect paragraphs[2..] == ["Every cell is certain, so there's nothing left to measure."]
@@ -195,7 +234,7 @@ fn read_cell(name: Str) -> (Int, Int) {
   (read_number(row) - 1, read_number(column) - 1)
 }
 
-// Follows each loop's steps, and returns the cells that each one changes.
+// Follows each entry's steps, and returns the cells that each one changes.
 fn check_loops(
   answers: [Pattern],
   pattern: Pattern,
@@ -204,18 +243,25 @@ fn check_loops(
 ) -> List<List<(Int, Int)>> {
   (listed, further) = paragraph.cut_text("\n  Further loops pass through ")
   var loops = List<List<(Int, Int)>>()
-  for at, line in listed.replace(",\n", ", ").lines() {
-    steps = line.strip_prefix("  {at + 1}. ") else panic("a loop is misnumbered: {line}")
+  for at, line in listed.replace(",\n", ", ").replace("\n     together with ", ";").lines() {
+    entry = line.strip_prefix("  {at + 1}. ") else panic("a loop is misnumbered: {line}")
+    first = model.undecided_cells(answers)
+        .first_where(cell => not loops.any(cells => cells.has(cell)))
+      else panic("an entry is listed after every cell has been covered")
     var changed = copy pattern, cells = List<(Int, Int)>()
-    for step in steps.split(',') {
-      (verb, some(name)) = step.trim().cut(' ') else panic("'{step}' isn't a step")
-      (row, column) = read_cell(name)
-      expect verb == if changed[row][column] { "empty" } else { "fill" }
-      changed[row][column] = verb == "fill"
-      cells.push((row, column))
+    for steps in entry.split(';') {
+      on_loop = follow_loop(edit changed, steps)
+      if cells.is_empty() {
+        expect on_loop[..2].has(first)
+      } else {
+        expect on_loop.all(((row, _)) => row >= on_loop[0].0)
+      }
+
+      cells.extend(on_loop)
     }
 
     expect changed != pattern and answers.has(changed)
+    expect model.smallest_changes(answers, pattern, first).has(cells.sorted())
     loops.push(cells)
   }
 
@@ -227,6 +273,28 @@ fn check_loops(
   }
 
   loops
+}
+
+// Each step is in line with the next, along a row and a column by turns, and no line comes up
+// twice.
+fn follow_loop(edit pattern: Pattern, steps: Str) -> List<(Int, Int)> {
+  var cells = List<(Int, Int)>()
+  for step in steps.split(',') {
+    (verb, some(name)) = step.trim().cut(' ') else panic("'{step}' isn't a step")
+    (row, column) = read_cell(name)
+    expect verb == if pattern[row][column] { "empty" } else { "fill" }
+    expect verb == if cells.size % 2 == 0 { "empty" } else { "fill" }
+    pattern[row][column] = verb == "fill"
+    cells.push((row, column))
+  }
+
+  for at, (row, column) in cells {
+    next = cells[(at + 1) % cells.size]
+    expect if at % 2 == 0 { next.0 == row } else { next.1 == column }
+    expect cells.count(cell => cell.0 == row) == 2 and cells.count(cell => cell.1 == column) == 2
+  }
+
+  cells
 }
 
 fn check_marks(answers: [Pattern], picture: Picture, key: Str) {
@@ -247,7 +315,7 @@ fn check_diagonal(puzzle: Puzzle, answers: [Pattern], pattern: Pattern, paragrap
   other = read_pattern(other_picture)
   cells = picture.bracketed
   expect read_pattern(picture) == pattern and answers.has(other)
-  expect model.useful_diagonals(answers).has(cells) and other_picture.bracketed == cells
+  expect model.best_diagonal(answers) == cells and other_picture.bracketed == cells
 
   if cells.size == 1 {
     expect read_cell(between(heading, "the corner diagonal, which is just ", "\n")) == cells[0]

@@ -1,4 +1,5 @@
 // Words what the user sees.
+import ./blame { Blame }
 import ./conflict { Conflict, Lines, Side }
 import ./diagonal { Diagonal }
 import ./drawing { draw }
@@ -11,17 +12,28 @@ import ./solver { Solution }
 const moves_per_line = 3
 
 pub fn describe_solution(puzzle: Puzzle, solution: Solution) -> Text uses nothing {
+  measured = describe_measured(puzzle)
   if count_marks(solution.marks, :undecided) == 0 {
     picture = draw_pattern(puzzle, solution.pattern, (_, _) => false)
-    return "The only matching pattern\n\n{picture}\nEvery cell is certain, so there's nothing left to measure.\n"
+    return "{measured}The only matching pattern\n\n{picture}\nEvery cell is certain, so there's nothing left to measure.\n"
   }
 
   [
-    describe_pattern(puzzle, solution),
+    measured + describe_pattern(puzzle, solution),
     describe_loops(solution),
     describe_marks(puzzle, solution.marks),
     describe_next_measurement(puzzle, solution),
   ].join("\n")
+}
+
+// The start of every report, which is empty if no diagonal has been measured.
+fn describe_measured(puzzle: Puzzle) -> Text {
+  if puzzle.diagonal_counts.is_empty() { return "" }
+
+  lines = puzzle.diagonal_counts.map(
+    measured => "  {name_ends(puzzle, measured.diagonal)}: {measured.count}\n"
+  )
+  "Measured diagonals\n\n{lines.join("")}\n"
 }
 
 fn draw_pattern(puzzle: Puzzle, pattern: Pattern, is_bracketed: fn(Int, Int) -> Bool) -> Text {
@@ -126,22 +138,35 @@ fn describe_diagonal(puzzle: Puzzle, pattern: Pattern, measurement: Measurement)
 }
 
 fn name_diagonal(puzzle: Puzzle, diagonal: Diagonal) -> Text {
-  names = diagonal.cells_in(puzzle).map(cell => name_cell(cell.row, cell.column))
-  if names.size == 1 { return "the corner diagonal, which is just {names[0]}" }
-  "the diagonal from {names[0]} to {names[names.size - 1]}"
+  ends = name_ends(puzzle, diagonal)
+  if diagonal.cells_in(puzzle).size == 1 { return "the corner diagonal, which is just {ends}" }
+  "the diagonal from {ends}"
+}
+
+// Returns a name such as "r2c1 to r3c2", or "r1c3" for a diagonal of one cell.
+fn name_ends(puzzle: Puzzle, diagonal: Diagonal) -> Text {
+  cells = diagonal.cells_in(puzzle)
+  (top, bottom) = (cells[0], cells[cells.size - 1])
+  if top == bottom { return name_cell(top.row, top.column) }
+  "{name_cell(top.row, top.column)} to {name_cell(bottom.row, bottom.column)}"
+}
+
+pub fn describe_blame(puzzle: Puzzle, blame: Blame) -> Text uses nothing {
+  measured = puzzle.diagonal_counts[blame.position]
+  counts = blame.allowed.map(count => "{count}")
+  (earlier, last) = (counts[..counts.size - 1], counts[counts.size - 1])
+  choices = if earlier.is_empty() { last } else { "{earlier.join(", ")} or {last}" }
+  describe_no_match(
+    puzzle,
+    (row, column) => measured.diagonal.has(Cell { row, column }),
+    "The count of diagonal {name_ends(puzzle, measured.diagonal)} is {measured.count}, but the rows, columns, known cells and earlier diagonals allow only {choices}.",
+  )
 }
 
 pub fn describe_conflict(puzzle: Puzzle, conflict: Conflict) -> Text uses nothing {
   Lines { rows, columns } = conflict.lines
   is_one_line = not rows.has(true) or not columns.has(true)
   is_everything = not rows.has(false) and not columns.has(false)
-  picture = draw(
-    puzzle,
-    (row, column) => puzzle.known[row][column],
-    (row, column) => {
-      if is_one_line { rows[row] or columns[column] } else { rows[row] and columns[column] }
-    },
-  )
   reason = if is_one_line {
     explain_one_line(conflict)
   } else if is_everything {
@@ -150,7 +175,14 @@ pub fn describe_conflict(puzzle: Puzzle, conflict: Conflict) -> Text uses nothin
     explain_crossing(conflict)
   }
 
-  "No pattern matches\n\n{picture}\n{reason}\n"
+  describe_no_match(puzzle, (row, column) => {
+    if is_one_line { rows[row] or columns[column] } else { rows[row] and columns[column] }
+  }, reason)
+}
+
+fn describe_no_match(puzzle: Puzzle, is_bracketed: fn(Int, Int) -> Bool, reason: Str) -> Text {
+  picture = draw(puzzle, (row, column) => puzzle.known[row][column], is_bracketed)
+  "{describe_measured(puzzle)}No pattern matches\n\n{picture}\n{reason}\n"
 }
 
 fn explain_one_line(conflict: Conflict) -> Text {

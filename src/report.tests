@@ -130,6 +130,18 @@ test "all that a printed solution says is true of the puzzle's answers" {
   }
 }
 
+test "with measured diagonals too, all that a report says is true of the puzzle's answers" {
+  for at, puzzle in model.measured_puzzles() {
+    max_loops = 1 + at % 6
+    reader.check_report(puzzle, max_loops, match solver.solve(puzzle, max_loops) {
+      :solved(solution) => describe_solution(puzzle, solution)
+      :impossible(conflict) => describe_conflict(puzzle, conflict)
+      :blamed(blame) => describe_blame(puzzle, blame)
+      :too_hard => panic("a small puzzle is too hard")
+    })
+  }
+}
+
 test "a line that's too short for its count" {
   expect conflict_report("rows: 2 0\ncolumns: 1 1\n?.\n??") == """
     No pattern matches
@@ -211,6 +223,8 @@ test "damaged input gives a mistake or a report" (position: u16, new_byte: u8?) 
   report = match solver.solve(puzzle, 5) {
     :solved(solution) => describe_solution(puzzle, solution)
     :impossible(conflict) => describe_conflict(puzzle, conflict)
+    :blamed(blame) => describe_blame(puzzle, blame)
+    :too_hard => panic("a puzzle of nine cells is too hard")
   }
 
   expect report.ends_with("\n")

@@ -4,7 +4,7 @@ import ./budget { Budget }
 import ./puzzle { Mark }
 import ./rules { Answer, Rule, mark_forced, steps_per_pass, tally }
 
-// What each costs, in passes over the rules. A search pays for its caller to copy them too.
+// What each costs, in passes over the rules. A search pays for copying them too.
 const passes_per_search = 10
 const passes_per_choice = balance.passes + 3
 
@@ -12,6 +12,17 @@ const passes_per_choice = balance.passes + 3
 pub fn find(rules: [Rule], take marks: List<Mark>, edit budget: Budget) -> Answer? {
   budget.spend(passes_per_search * steps_per_pass(rules, marks))
   explore(rules, marks, List.filled(rules.size, 0), edit budget)
+}
+
+// The same, for an answer that also fills exactly `count` of these cells.
+pub fn find_with_count(
+  rules: [Rule],
+  marks: [Mark],
+  cells: [Int],
+  count: Int,
+  edit budget: Budget,
+) -> Answer? {
+  find(rules + [Rule { cells, count }], marks, edit budget)
 }
 
 // Each choice goes on tuning the weights that the choice before it left. The recursion is only deep
@@ -33,7 +44,7 @@ fn explore(
   cell = tightest_cell(rules, marks, rooms)
   for is_filled in [leanings[cell], not leanings[cell]] {
     marks[cell] = Mark.of(is_filled)
-    if explore(rules, marks, weights, edit budget) is some(answer) { return answer }
+    if explore(rules, copy marks, copy weights, edit budget) is some(answer) { return answer }
   }
 
   none

@@ -1,14 +1,20 @@
 // Works out all that the report says about a puzzle. The claims of `solve` are the user's rules.
+import ./blame { Blame }
+import ./budget { Budget }
 import ./certainty
 import ./conflict { Conflict }
 import ./diagonal { Diagonal }
+import ./entries
 import ./exchanges
 import ./flow
 import ./freedom { can_differ }
 import ./loops { Entry }
 import ./measurement { Measurement }
+import ./numbering { Numbering }
 import ./pattern { Pattern, is_filled, matches_lines }
 import ./puzzle { Mark, Puzzle }
+import ./search
+import ./survey { Survey }
 
 pub data Solution {
   pattern: Pattern,
@@ -17,9 +23,23 @@ pub data Solution {
   measurement: Measurement?,  // none if no diagonal would help
 }
 
-pub type Outcome = solved(Solution) | impossible(Conflict)
+pub type Outcome =
+  | solved(Solution)
+  | impossible(Conflict)  // the rows, columns and known cells conflict by themselves
+  | blamed(Blame)         // they don't, but no pattern has the measured diagonals' counts too
+  | too_hard
 
-pub fn solve(puzzle: Puzzle, max_loops: Int) -> Outcome uses nothing {
+// The ticket allows about ten seconds. README.md has the times that this gives.
+const default_max_steps = 4_000_000_000
+
+// A puzzle is never too hard if its rows, columns and known cells leave this few cells undecided.
+const always_answered = 20
+
+// What it costs to number one undecided cell. It's set high to limit the memory that they take.
+const steps_per_cell = 1000
+
+pub fn solve(puzzle: Puzzle, max_loops: Int, max_steps: Int = default_max_steps) -> Outcome
+    uses nothing {
   claim if result is :solved(solution) { matches_lines(puzzle, solution.pattern) }
 
   // There's a mark for each cell, and for nothing else.
@@ -93,6 +113,10 @@ pub fn solve(puzzle: Puzzle, max_loops: Int) -> Outcome uses nothing {
   }
 
   settled = certainty.settle(puzzle, pattern)
+  if not puzzle.diagonal_counts.is_empty() {
+    return solve_measured(settled, pattern, max_loops, max_steps) catch _ { :too_hard }
+  }
+
   paths = exchanges.exchange_graph(settled, pattern)
   if not freedom.check_unknown_cells(settled, pattern, paths) {
     panic("an undecided cell is on no cycle")
@@ -103,6 +127,29 @@ pub fn solve(puzzle: Puzzle, max_loops: Int) -> Outcome uses nothing {
     marks: settled.known,
     entries: loops.find_loops(settled, pattern, paths, max_loops),
     measurement: measurement.suggest(settled, pattern, paths),
+  })
+}
+
+// `settled` comes from `certainty.settle`, and `start` matches all of it but its diagonals.
+fn solve_measured(take settled: Puzzle, start: Pattern, max_loops: Int, max_steps: Int) -> Outcome {
+  size = settled.known.sum(marks => marks.count(mark => mark == :undecided))
+  var budget = if size <= always_answered { Budget.unlimited() } else { Budget.of(max_steps) }
+  budget.spend(steps_per_cell * size)
+
+  numbering = Numbering(settled)
+  rules = numbering.all_rules()
+  answer = search.find(rules, List.filled(numbering.cells.size, Mark.undecided), edit budget)
+    else return :blamed(blame.find_blame(numbering, start, edit budget))
+
+  survey = Survey(rules, answer, edit budget)
+  pattern = numbering.pattern_of(survey.winner)
+  marks = numbering.grid_of(survey.marks)
+  undecided = Puzzle { ..numbering.puzzle, known: marks }.unknown_cells()
+  :solved(Solution {
+    entries: entries.find_entries(numbering, survey, pattern, max_loops, edit budget),
+    measurement: measurement.suggest_by_search(numbering, survey, pattern, undecided, edit budget),
+    pattern,
+    marks,
   })
 }
 

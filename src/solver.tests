@@ -2,7 +2,7 @@
 import random
 import ./model { filled_among }
 import ./parse
-import ./puzzle { Cell }
+import ./puzzle { Cell, DiagonalCount }
 
 fn for_each_solvable(check: fn(Solution, List<Pattern>)) {
   for puzzle in model.small_puzzles() {
@@ -124,4 +124,28 @@ test "no run-time check fails on larger puzzles" (seed: u64) {
 
   model.raise_two_counts(edit rng, edit puzzle)
   _ = solve(puzzle, Int.max_value())
+}
+
+test "running out of steps at any point gives up, and never gives another answer" {
+  var gave_up = 0
+  for puzzle in model.measured_puzzles().filter(puzzle => puzzle.unknown_cells().size > 20) {
+    outcome = solve(puzzle, 5)
+    for max_steps in 0..400_000 by 20_000 {
+      limited = solve(puzzle, 5, max_steps)
+      expect limited == outcome or limited is :too_hard
+      gave_up += Int(limited is :too_hard)
+    }
+  }
+
+  expect gave_up >= 100
+}
+
+test "20 undecided cells are never too hard, and nor is a puzzle with no diagonal" {
+  corner = [DiagonalCount { diagonal: Diagonal { slope: :leftward, top_column: 0 }, count: 1 }]
+  twenty = Puzzle.with_nothing_known([2, 2, 2, 2, 0], [2, 2, 2, 1, 1])
+  expect solve(Puzzle { ..twenty, diagonal_counts: corner }, 5, max_steps: 0) is :solved(_)
+
+  twenty_one = Puzzle.with_nothing_known([3, 2, 2], [1, 1, 1, 1, 1, 1, 1])
+  expect solve(Puzzle { ..twenty_one, diagonal_counts: corner }, 5, max_steps: 0) is :too_hard
+  expect solve(twenty_one, 5, max_steps: 0) is :solved(_)
 }

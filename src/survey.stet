@@ -24,7 +24,7 @@ fn find_certain(rules: [Rule], answer: Answer, edit budget: Budget) -> List<Mark
   for cell, is_filled in answer {
     if has_differed[cell] { continue }
 
-    match find_with(rules, marks, cell, not is_filled, edit budget) {
+    match find_with_cell(rules, marks, cell, not is_filled, edit budget) {
       some(other) => for at in 0..answer.size {
         if other[at] != answer[at] { has_differed[at] = true }
       }
@@ -45,7 +45,7 @@ fn find_winner(
 ) -> Answer {
   for cell in 0..marks.size {
     if marks[cell] is :undecided and not best[cell] {
-      if find_with(rules, marks, cell, true, edit budget) is some(better) { best = better }
+      if find_with_cell(rules, marks, cell, true, edit budget) is some(better) { best = better }
     }
 
     marks[cell] = Mark.of(best[cell])
@@ -54,7 +54,7 @@ fn find_winner(
   best
 }
 
-fn find_with(
+fn find_with_cell(
   rules: [Rule],
   take marks: List<Mark>,
   cell: Int,
@@ -70,9 +70,10 @@ fn find_with(
 // when the fewest are emptied.
 pub fn Survey.nearest_change(self, cell: Int, edit budget: Budget) -> Answer {
   filled = List.filled_by(@winner.size, at => Int(at)).filter(at => @winner[at])
+  var marks = copy @marks
+  marks[cell] = Mark.of(not @winner[cell])
   for kept in reverse 0..filled.size {
-    rules = @rules + [Rule { cells: filled, count: kept }]
-    if find_with(rules, @marks, cell, not @winner[cell], edit budget) is some(other) {
+    if search.find_with_count(@rules, marks, filled, kept, edit budget) is some(other) {
       return other
     }
   }
@@ -88,8 +89,9 @@ pub fn Survey.with_other_count(self, cells: [Int], edit budget: Budget) -> Answe
 
   for gap in 1..cells.size + 1 {
     for other_count in [count - gap, count + gap] {
-      rules = @rules + [Rule { cells, count: other_count }]
-      if search.find(rules, @marks, edit budget) is some(other) { return other }
+      if search.find_with_count(@rules, @marks, cells, other_count, edit budget) is some(other) {
+        return other
+      }
     }
   }
 
