@@ -11,6 +11,9 @@ import ./solver
 //
 // A puzzle has a line such as "rows: 2 1" and one such as "columns: 1 1 1". If some cells are
 // known, add a line for each row, with # for filled, . for empty and ? for unknown.
+//
+// For each diagonal that you've measured, add a line such as "diagonal r2c1 to r3c2: 1", or
+// "diagonal r1c3: 1" if it has just one cell.
 data Options {
   file: cli.FileOrDash?,  // the puzzle (default: standard input)
   loops: LoopLimit = 5,   // list at most N loops

@@ -45,6 +45,27 @@ test "from typed text to printed report, the tool agrees with the model" with sc
   })
 }
 
+test "with measured diagonals too, the tool agrees with the model" with scenarios {
+  with_tool(() => {
+    var rng = random.new(9)
+    for puzzle in model.measured_puzzles()[..100] {
+      max_loops = 1 + rng.below(4)
+      result = run_command("--loops {max_loops}", input: model.write_puzzle(edit rng, puzzle))
+      expect result.exit_code == Int(model.all_answers(puzzle).is_empty()) and result.stderr == ""
+      reader.check_report(puzzle, max_loops, result.stdout)
+    }
+  })
+}
+
+test "the largest count for a diagonal is a conflict" with scenarios {
+  most = Int.max_value()
+  with_tool(() => {
+    result = run_command("", input: "rows: 3 1 1\ncolumns: 2 2 1\ndiagonal r1c1 to r3c3: {most}")
+    expect result.exit_code == 1 and result.stdout.contains("is {most}, but")
+    expect result.stdout.ends_with("allow only 1 or 2.\n")
+  })
+}
+
 test "--loops limits the list, which says how many cells it leaves out" with scenarios {
   rooks = "rows: 1 1 1\ncolumns: 1 1 1\n"
   with_tool(() => {
@@ -82,7 +103,11 @@ test "input that can't be read exits with 2" with scenarios {
 }
 
 test "the help describes a puzzle" with scenarios {
-  with_tool(() => { expect run_command("--help").stdout.contains("rows: 2 1") })
+  with_tool(() => {
+    help = run_command("--help").stdout
+    expect help.contains("rows: 2 1")
+    expect help.contains("diagonal r2c1 to r3c2: 1") and help.contains("diagonal r1c3: 1")
+  })
 }
 
 test "a reader that goes away ends the tool with 141" with scenarios {

@@ -292,6 +292,15 @@ pub fn write_puzzle(edit rng: random.Rng, puzzle: Puzzle) -> Text {
     lines.insert(rng.below(lines.size + 1), line)
   }
 
+  var position = 0
+  for measured in puzzle.diagonal_counts {
+    cells = cells_on(puzzle, measured.diagonal)
+    name = name_of(if rng.below(2) == 0 { cells } else { cells.reversed() })
+    position += rng.below(lines.size + 1 - position)
+    lines.insert(position, "diagonal {gap}{name}:{gap}{measured.count}")
+    position += 1
+  }
+
   var text = ""
   for at, line in lines {
     if at > 0 { text += line_breaks[rng.below(line_breaks.size)] }

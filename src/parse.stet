@@ -4,9 +4,11 @@
 //     columns: 1 1 1
 //     # ? ?
 //     ? ? .
+//     diagonal r1c2 to r2c3: 1
 import graph
 import unicode
-import ./puzzle { Count, Mark, Puzzle }
+import ./diagonal { Diagonal, Slope }
+import ./puzzle { Cell, Count, DiagonalCount, Mark, Puzzle }
 
 // The line number is none if the mistake is something that's missing.
 pub data Mistake { line_number: Int?, message: Text }
@@ -19,8 +21,12 @@ pub Mistake is Shown {
 
 data KnownRow { line_number: Int, marks: List<Mark> }
 
+// The grid's size may come later in the text, so these ends haven't been checked against it yet.
+data DiagonalLine { line_number: Int, name: Text, top: Cell, bottom: Cell, count: Count }
+
 pub fn read_puzzle(text: Str) -> Puzzle uses nothing {
   var rows: List<Count>? = none, columns: List<Count>? = none, known = List<KnownRow>()
+  var diagonals = List<DiagonalLine>()
   for index, whole_line in lines_of(text.trim_prefix("\u{feff}")) {
     line_number = index + 1
     line = unicode.trim(whole_line.cut_text("//").0)
@@ -38,6 +44,8 @@ pub fn read_puzzle(text: Str) -> Puzzle uses nothing {
       }
 
       columns = read_counts(counts, line_number)
+    } else if line.starts_with("diagonal") {
+      diagonals.push(read_diagonal(line, line_number))
     } else {
       known.push(KnownRow { line_number, marks: read_marks(line, line_number) })
     }
@@ -47,10 +55,15 @@ pub fn read_puzzle(text: Str) -> Puzzle uses nothing {
   column_counts = columns
     else fail Mistake { line_number: none, message: "there's no 'columns:' line" }
   check_size(row_counts.size, column_counts.size)
-  if known.is_empty() { return Puzzle.with_nothing_known(row_counts, column_counts) }
+  var puzzle = if known.is_empty() {
+    Puzzle.with_nothing_known(row_counts, column_counts)
+  } else {
+    check_shape(known, row_counts.size, column_counts.size)
+    Puzzle { row_counts, column_counts, known: known.map(row => row.marks) }
+  }
 
-  check_shape(known, row_counts.size, column_counts.size)
-  Puzzle { row_counts, column_counts, known: known.map(row => row.marks) }
+  puzzle.diagonal_counts = place_diagonals(puzzle, diagonals)
+  puzzle
 }
 
 // `lines` splits only at LF and CR LF. A comment has to end wherever the user sees its line end.
@@ -82,6 +95,69 @@ fn read_counts(text: Str, line_number: Int) -> List<Count> {
   }
 
   counts
+}
+
+fn read_diagonal(line: Str, line_number: Int) -> DiagonalLine {
+  (head, tail) = line.cut(':')
+  (name, one_end, other_end) = match unicode.words(head) {
+    ["diagonal", only] => ("{only}", read_cell(only), read_cell(only))
+    ["diagonal", first, "to", last] => ("{first} to {last}", read_cell(first), read_cell(last))
+    else => ("", none, none)
+  }
+
+  (some(one), some(other), some(counts)) = (one_end, other_end, tail) else fail Mistake {
+    line_number,
+    message: "expected a diagonal such as 'diagonal r2c1 to r3c2: 1' or 'diagonal r1c3: 1'",
+  }
+
+  found = unicode.words(counts).size
+  if found != 1 {
+    fail Mistake { line_number, message: "expected one count, but found {found}" }
+  }
+
+  (top, bottom) = if one.row <= other.row { (one, other) } else { (other, one) }
+  DiagonalLine { line_number, name, top, bottom, count: read_counts(counts, line_number)[0] }
+}
+
+// Reads a name such as "r2c1".
+fn read_cell(name: Str) -> Cell? {
+  (row, column) = (try name.strip_prefix("r")).cut('c')
+  Cell { row: try read_index(row), column: try read_index(try column) }
+}
+
+fn read_index(digits: Str) -> Int? {
+  if not digits.bytes.all(byte => byte.is_digit()) { return none }
+  (try digits.to_int()) - 1
+}
+
+fn place_diagonals(puzzle: Puzzle, lines: [DiagonalLine]) -> List<DiagonalCount> {
+  var counts = List<DiagonalCount>(), seen = Set<Diagonal>()
+  for DiagonalLine { line_number, name, top, bottom, count } in lines {
+    diagonal = diagonal_between(puzzle, top, bottom)
+      else fail Mistake { line_number, message: "{name} isn't a whole diagonal of the grid" }
+    if seen.has(diagonal) {
+      fail Mistake { line_number, message: "the diagonal {name} is given twice" }
+    }
+
+    seen.add(diagonal)
+    counts.push(DiagonalCount { diagonal, count })
+  }
+
+  counts
+}
+
+// In a grid of one row or one column, both slopes give the same cell. The first is always chosen,
+// so that a repeat is noticed.
+fn diagonal_between(puzzle: Puzzle, top: Cell, bottom: Cell) -> Diagonal? {
+  if not (0 <= top.row < puzzle.height() and 0 <= top.column < puzzle.width()) { return none }
+
+  for slope in Slope.all {
+    diagonal = Diagonal.through(top, slope)
+    cells = diagonal.cells_in(puzzle)
+    if cells.first() == top and cells.last() == bottom { return diagonal }
+  }
+
+  none
 }
 
 fn read_marks(line: Str, line_number: Int) -> List<Mark> {

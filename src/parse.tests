@@ -32,6 +32,7 @@ test "a no-break space, as pasted from a web page or a slide, is a space like an
     "_rows: 1 1\ncolumns: 1 1_",
     "rows: 1 1\n_\ncolumns: 1 1",
     "rows: 1 1\ncolumns: 1 1\n#_?\n?_?",
+    "rows: 1 1\ncolumns: 1 1\n_diagonal_r1c1_to_r2c2:_2_",
   )
   expect read_puzzle(text.replace("_", "\u{a0}")) == read_puzzle(text.replace("_", " "))
 }
@@ -57,6 +58,60 @@ test "each mistake is named, with its line" {
   expect mistake_in("rows: 1\ncolumns: 1 0\n#") == "line 3: expected 2 cells, but found 1"
   expect mistake_in("rows: 1 0\ncolumns: 1\n#") == "expected 2 rows of cells, but found 1"
   expect mistake_in("rows: 1\ncolumns: 1\n#\n.") == "line 4: expected 1 row of cells, but found 2"
+}
+
+test "diagonals read back as they were written, in their order" {
+  var rng = random.new(4)
+  for puzzle in model.measured_puzzles() {
+    expect read_puzzle(model.write_puzzle(edit rng, puzzle)) == puzzle
+  }
+}
+
+test "two cells are accepted just when they're the ends of a whole diagonal, and only once" {
+  (height, width) = (each(1, 2, 4), each(1, 3))
+  grid = "rows:{" 0".repeat(height)}\ncolumns:{" 0".repeat(width)}\n"
+  around = model.all_cells(height + 2, width + 2).map(((row, column)) => (row - 1, column - 1))
+  for one in around {
+    for other in around {
+      (name, reverse_name) = (model.name_of([one, other]), model.name_of([other, one]))
+      text = "{grid}diagonal {name}: 0\n"
+      cells = model.all_diagonals(height, width)
+        .first_where(cells => cells.first() == min(one, other) and cells.last() == max(one, other))
+      if cells is none {
+        expect mistake_in(text) == "line 3: {name} isn't a whole diagonal of the grid"
+        continue
+      }
+
+      puzzle = read_puzzle(text)
+      expect model.cells_on(puzzle, puzzle.diagonal_counts[0].diagonal) == cells
+      expect mistake_in("{text}diagonal {reverse_name}: 0")
+        == "line 4: the diagonal {reverse_name} is given twice"
+    }
+  }
+}
+
+test "each mistake in a diagonal is named, with its line" {
+  most = Int.max_value()
+  form = "expected a diagonal such as 'diagonal r2c1 to r3c2: 1' or 'diagonal r1c3: 1'"
+  for (line, message) in [
+    ("diagonal", form),
+    ("diagonal r1c1", form),
+    ("diagonal: 1", form),
+    ("diagonalr1c1: 1", form),
+    ("diagonal r1c1 r2c2: 1", form),
+    ("diagonal r1c1 to: 1", form),
+    ("diagonal r1: 1", form),
+    ("diagonal r+1c1: 1", form),
+    ("diagonal r{most}0c1: 1", form),
+    ("diagonal r{most}c{most}: 1", "r{most}c{most} isn't a whole diagonal of the grid"),
+    ("diagonal r2c2: 1", "r2c2 isn't a whole diagonal of the grid"),
+    ("diagonal r1c1:", "expected one count, but found 0"),
+    ("diagonal r1c1: 1 1", "expected one count, but found 2"),
+    ("diagonal r1c1: -1", "'-1' isn't a count, which is a whole number from 0 up"),
+    ("diagonal r1c1: {most}0", "the count {most}0 is too large"),
+  ].map(((line, message)) => ("{line}", "{message}")) {
+    expect mistake_in("rows: 1 1 1\n{line}\ncolumns: 1 1 1") == "line 2: {message}"
+  }
 }
 
 test "each kind of line break counts as one line" {

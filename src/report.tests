@@ -215,8 +215,9 @@ test "each number of a printed conflict follows from the lines that it names" {
   for reason in reader.Reason.all { expect reasons.count(each => each == reason) >= 30 }
 }
 
-test "damaged input gives a mistake or a report" (position: u16, new_byte: u8?) {
+test "damaged input gives a mistake or a report" (position: u16, new_byte: u8?, is_measured: Bool) {
   var input = copy "rows: 2 1 1 // three\ncolumns: 1 2 1\n#??\n? ? .\n???\n".bytes
+  if is_measured { input.extend("diagonal r1c1 to r3c3: 2\ndiagonal r1c3: 0\n") }
   index = Int(position) % input.size
   if new_byte is some(byte) { input[index] = byte } else { input.truncate(index) }
   puzzle = parse.read_puzzle(input.utf8_lossy()) catch _ { return }
