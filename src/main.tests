@@ -117,3 +117,293 @@ test "a reader that goes away ends the tool with 141" with scenarios {
     expect process.wait_for_exit(1m) == 141
   })
 }
+
+test "one diagonal can leave just one pattern" with scenarios {
+  input = """
+    rows: 3 1 1
+    columns: 2 2 1
+    diagonal r2c1 to r3c2: 0
+    """
+  stdout = """
+    Measured diagonals
+
+      r2c1 to r3c2: 0
+
+    The only matching pattern
+
+         c1 c2 c3
+      r1  #  #  #   3
+      r2  .  #  .   1
+      r3  #  .  .   1
+          2  2  1
+
+    Every cell is certain, so there's nothing left to measure.
+
+    """
+  with_tool(() => {
+    expect run_command("", input: input) == CommandResult { stdout }
+  })
+}
+
+test "a diagonal may come first, with its lower end first" with scenarios {
+  input = """
+    diagonal r3c3 to r1c1: 0  // measured first
+    rows: 1 1 1
+    columns: 1 1 1
+    """
+  stdout = """
+    Measured diagonals
+
+      r1c1 to r3c3: 0
+
+    A matching pattern, with loop 1 in brackets
+
+         c1 c2 c3
+      r1  . [#][.]  1
+      r2 [.] . [#]  1
+      r3 [#][.] .   1
+          1  1  1
+
+    Loops, any one of which can be exchanged without changing a count
+
+      1. empty r1c2, fill r1c3, empty r2c3, fill r2c1, empty r3c1, fill r3c2
+
+    What's certain
+
+         c1 c2 c3
+      r1  .  ?  ?   1
+      r2  ?  .  ?   1
+      r3  ?  ?  .   1
+          1  1  1
+
+    0 certainly filled (#), 3 certainly empty (.), 6 undecided (?)
+
+    Next, count the filled cells on the diagonal from r1c2 to r2c3
+
+    The pattern above has 2 there:
+
+         c1 c2 c3
+      r1  . [#] .   1
+      r2  .  . [#]  1
+      r3  #  .  .   1
+          1  1  1
+
+    This one also matches, and has 0:
+
+         c1 c2 c3
+      r1  . [.] #   1
+      r2  #  . [.]  1
+      r3  .  #  .   1
+          1  1  1
+
+    """
+  with_tool(() => {
+    expect run_command("", input: input) == CommandResult { stdout }
+  })
+}
+
+test "loops that keep a count only together are one entry" with scenarios {
+  input = """
+    rows: 1 1 1 1
+    columns: 1 1 1 1
+    ??..
+    ??..
+    ..??
+    ..??
+    diagonal r1c1 to r4c4: 2
+    """
+  stdout = """
+    Measured diagonals
+
+      r1c1 to r4c4: 2
+
+    A matching pattern, with loop 1 in brackets
+
+         c1 c2 c3 c4
+      r1 [#][.] .  .   1
+      r2 [.][#] .  .   1
+      r3  .  . [.][#]  1
+      r4  .  . [#][.]  1
+          1  1  1  1
+
+    Loops, any one of which can be exchanged without changing a count
+
+      1. empty r1c1, fill r1c2, empty r2c2, fill r2c1
+         together with empty r3c4, fill r3c3, empty r4c3, fill r4c4
+
+    What's certain
+
+         c1 c2 c3 c4
+      r1  ?  ?  .  .   1
+      r2  ?  ?  .  .   1
+      r3  .  .  ?  ?   1
+      r4  .  .  ?  ?   1
+          1  1  1  1
+
+    0 certainly filled (#), 8 certainly empty (.), 8 undecided (?)
+
+    Next, count the filled cells on the diagonal from r1c2 to r2c1
+
+    The pattern above has 0 there:
+
+         c1 c2 c3 c4
+      r1  # [.] .  .   1
+      r2 [.] #  .  .   1
+      r3  .  .  .  #   1
+      r4  .  .  #  .   1
+          1  1  1  1
+
+    This one also matches, and has 2:
+
+         c1 c2 c3 c4
+      r1  . [#] .  .   1
+      r2 [#] .  .  .   1
+      r3  .  .  #  .   1
+      r4  .  .  .  #   1
+          1  1  1  1
+
+    """
+  with_tool(() => {
+    expect run_command("", input: input) == CommandResult { stdout }
+  })
+}
+
+test "six diagonals finish a lesson of 5 by 5" with scenarios {
+  input = """
+    rows: 3 2 3 2 2
+    columns: 2 3 2 3 2
+    diagonal r1c1 to r5c5: 1
+    diagonal r1c5 to r5c1: 2
+    diagonal r1c2 to r4c5: 2
+    diagonal r1c4 to r4c1: 3
+    diagonal r2c1 to r5c4: 3
+    diagonal r2c5 to r5c2: 1
+    """
+  stdout = """
+    Measured diagonals
+
+      r1c1 to r5c5: 1
+      r1c5 to r5c1: 2
+      r1c2 to r4c5: 2
+      r1c4 to r4c1: 3
+      r2c1 to r5c4: 3
+      r2c5 to r5c2: 1
+
+    The only matching pattern
+
+         c1 c2 c3 c4 c5
+      r1  .  #  #  #  .   3
+      r2  #  .  .  #  .   2
+      r3  .  #  #  .  #   3
+      r4  #  .  .  .  #   2
+      r5  .  #  .  #  .   2
+          2  3  2  3  2
+
+    Every cell is certain, so there's nothing left to measure.
+
+    """
+  with_tool(() => {
+    expect run_command("", input: input) == CommandResult { stdout }
+  })
+}
+
+test "a diagonal is blamed with each count that it could have" with scenarios {
+  input = """
+    rows: 1 1 1
+    columns: 1 1 1
+    diagonal r1c1 to r3c3: 2
+    """
+  stdout = """
+    Measured diagonals
+
+      r1c1 to r3c3: 2
+
+    No pattern matches
+
+         c1 c2 c3
+      r1 [?] ?  ?   1
+      r2  ? [?] ?   1
+      r3  ?  ? [?]  1
+          1  1  1
+
+    The count of diagonal r1c1 to r3c3 is 2, but the rows, columns, known cells and earlier diagonals allow only 0, 1 or 3.
+
+    """
+  with_tool(() => {
+    expect run_command("", input: input) == CommandResult { exit_code: 1, stdout }
+  })
+}
+
+test "the first diagonal that can't be met is blamed, though a later one is too large"
+    with scenarios {
+  input = """
+    rows: 1 1 1
+    columns: 1 1 1
+    diagonal r1c1 to r3c3: 3
+    diagonal r1c3: 1
+    diagonal r1c3 to r3c1: 9
+    """
+  stdout = """
+    Measured diagonals
+
+      r1c1 to r3c3: 3
+      r1c3: 1
+      r1c3 to r3c1: 9
+
+    No pattern matches
+
+         c1 c2 c3
+      r1  ?  ? [?]  1
+      r2  ?  ?  ?   1
+      r3  ?  ?  ?   1
+          1  1  1
+
+    The count of diagonal r1c3 is 1, but the rows, columns, known cells and earlier diagonals allow only 0.
+
+    """
+  with_tool(() => {
+    expect run_command("", input: input) == CommandResult { exit_code: 1, stdout }
+  })
+}
+
+test "rows and columns that conflict by themselves are shown after the list" with scenarios {
+  input = """
+    rows: 1 1
+    columns: 1 1
+    ? .
+    # ?
+    diagonal r1c2 to r2c1: 1
+    """
+  stdout = """
+    Measured diagonals
+
+      r1c2 to r2c1: 1
+
+    No pattern matches
+
+         c1 c2
+      r1 [?] .   1
+      r2  #  ?   1
+          1  1
+
+    The conflict is in the brackets, where row 1 and column 1 cross.
+      At least 1 must be filled there for row 1: 1 in all, with room for 0 elsewhere.
+      At most 0 can be filled there for column 1: 1 in all, with 1 known elsewhere.
+
+    """
+  with_tool(() => {
+    expect run_command("", input: input) == CommandResult { exit_code: 1, stdout }
+  })
+}
+
+test "part of a diagonal is a mistake" with scenarios {
+  input = """
+    rows: 1 1 1
+    columns: 1 1 1
+    diagonal r1c1 to r2c2: 1
+    """
+  stderr = "shapes: line 3: r1c1 to r2c2 isn't a whole diagonal of the grid\n"
+  with_tool(() => {
+    expect run_command("", input: input) == CommandResult { exit_code: 2, stderr }
+  })
+}
