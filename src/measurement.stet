@@ -110,11 +110,11 @@ pub fn suggest_by_search(
   edit budget: Budget,
 ) -> Measurement? {
   for diagonal in diagonals_through(undecided) {
-    count = count_filled(pattern, diagonal)
-    rule = numbering.diagonal_rule(diagonal, count)
-    if survey.with_other_count(rule.cells, edit budget) is some(answer) {
+    cells = numbering.diagonal_rule(diagonal, 0).cells
+    if survey.with_other_count(cells, edit budget) is some(answer) {
       other = numbering.pattern_of(answer)
-      return Measurement { diagonal, count, other_count: count_filled(other, diagonal), other }
+      (count, other_count) = (count_filled(pattern, diagonal), count_filled(other, diagonal))
+      return Measurement { diagonal, count, other, other_count }
     }
   }
 

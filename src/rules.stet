@@ -15,10 +15,14 @@ pub fn Rule.is_met_by(self, answer: [Bool]) -> Bool { count_filled(answer, @cell
 
 // The steps that it takes to go through every cell and every rule once.
 pub fn steps_per_pass(rules: [Rule], marks: [Mark]) -> Int {
-  marks.size + rules.sum(rule => rule.cells.size + steps_per_rule)
+  steps = marks.size + rules.sum(rule => rule.cells.size + steps_per_rule)
+  if marks.size <= cells_in_cache { steps } else { slowdown_past_cache * steps }
 }
 
+// These were measured, so that a step takes about as long in a puzzle of any size and shape.
 const steps_per_rule = 4
+const cells_in_cache = 10_000
+const slowdown_past_cache = 3
 
 // Marks the cells that a rule forces, until there are no more. Returns false if a rule is broken.
 pub fn mark_forced(rules: [Rule], edit marks: List<Mark>, edit budget: Budget) -> Bool {

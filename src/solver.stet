@@ -30,7 +30,7 @@ pub type Outcome =
   | too_hard
 
 // The ticket allows about ten seconds. README.md has the times that this gives.
-const default_max_steps = 4_000_000_000
+const default_max_steps = 6_000_000_000
 
 // A puzzle is never too hard if its rows, columns and known cells leave this few cells undecided.
 const always_answered = 20

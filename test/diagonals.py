@@ -1,0 +1,69 @@
+#!/usr/bin/env python3
+"""Runs the built program on lessons, and on large and hard puzzles with measured diagonals."""
+import random
+import sys
+import time
+
+sys.dont_write_bytecode = True
+from reports import *
+
+SIZE = 1000
+
+
+def all_diagonals(height, width):
+    tops = [(0, column, step) for column in range(width) for step in (1, -1)]
+    tops += [(row, *side) for row in range(1, height) for side in ((0, 1), (width - 1, -1))]
+    return [
+        [(row + at, column + step * at) for at in range(min(height - row, room))]
+        for row, column, step in tops
+        for room in [width - column if step == 1 else column + 1]
+    ]
+
+
+def check_lesson(hidden):
+    """Follows each suggestion to the end, and returns the seconds that the slowest step took."""
+    diagonals, slowest = [], 0
+    while True:
+        start = time.monotonic()
+        report = run(counts_of(hidden), measure(hidden, diagonals), 0)
+        slowest = max(slowest, time.monotonic() - start)
+        if "The only matching pattern" in report:
+            assert grids_in(report, len(hidden)) == [(hidden, 0)]
+        if "Next, count" not in report:
+            return slowest
+
+        check_report(hidden, [], diagonals, report)
+        diagonals.append(named_diagonal(report, len(hidden), len(hidden[0])))
+
+
+def check_too_hard(hidden, lines):
+    done = attempt(counts_of(hidden), lines)
+    assert (done.returncode, done.stdout) == (4, "") and "too hard" in done.stderr
+
+
+random.seed(1)
+
+# Lessons of up to 8 by 8. A step usually takes a hundredth of the two seconds that it's allowed.
+for height, width in [(8, 8)] * 60 + [(5, 5), (6, 8), (8, 7), (3, 8)] * 5:
+    density = random.choice([0.3, 0.5, 0.5, 0.7])
+    assert check_lesson(draw(height, width, lambda r, c: random.random() < density)) < 2
+
+# The larger sizes that README.md says will work.
+check_lesson(draw(10, 10, coin))
+check_ambiguous(draw(20, 20, coin), [], [[(at, at) for at in range(20)]])
+
+# Twenty undecided cells are answered in any grid, however many of its diagonals are measured.
+for height, width, (rows, columns) in [(SIZE, SIZE, (4, 5)), (100_000, 2, (10, 2))]:
+    board = draw(height, width, lambda r, c: (r + c) % 2)
+    known = ["?" * columns + row[columns:] for row in board[:rows]] + board[rows:]
+    diagonals = [cells for cells in all_diagonals(height, width) if cells[0][0] >= rows]
+    assert check_ambiguous(board, known, diagonals + [[(0, 0)]]) > 0
+    lines = known + measure(board, diagonals) + [diagonal_line([(0, 0)], 2)]
+    assert run(counts_of(board), lines, 1).endswith("allow only 0 or 1.\n")
+
+# It gives up in time on a deep search, a huge one and a long one. Each of these blocks puts 0 or 2
+# on the diagonal, but the search can't see that an odd count is hopeless.
+for hidden in [draw(100, 100, coin), draw(SIZE, SIZE, coin)]:
+    check_too_hard(hidden, measure(hidden, [[(at, at) for at in range(len(hidden))]]))
+blocks = draw(100, 100, lambda r, c: c // 2 < r // 2 or c == r)
+check_too_hard(blocks, ["diagonal r1c1 to r100c100: 51"])
