@@ -4,7 +4,9 @@
 // the total weight of the filled cells. If even the heaviest choice of cells falls short of that,
 // there's no answer. Any weights make a sound argument, so `tune` only affects the speed.
 import ./puzzle { Mark }
-import ./rules { Rule }
+import ./rules { Answer, Rule, agrees, filled_among, is_set, obeys }
+
+part proofs/balance
 
 // Tuning lets a cell be partly filled, from 0 up to this.
 const full = 1024
@@ -48,9 +50,25 @@ table starting_level(mark: Mark) -> Int {
 
 // Returns true if these weights show that no answer obeys the rules and agrees with the marks.
 pub fn rules_out(rules: [Rule], marks: [Mark], weights: [Int]) -> Bool {
+  claim if result {
+    every answer: Answer { not (obeys(answer, rules) and agrees(answer, marks)) }
+  }
+
   var needed = 0, heaviest = 0
-  for at, rule in rules { needed += weights[at] * rule.count }
-  for cell, weight in weigh_cells(rules, weights, marks.size) {
+  for at, rule in rules {
+    invariant every answer: Answer {
+      if obeys(answer, rules) { needed == weight_by_rules(answer, rules, weights, at) }
+    }
+
+    needed += weights[at] * rule.count
+  }
+
+  cell_weights = weigh_cells(rules, weights, marks.size)
+  for cell, weight in cell_weights {
+    invariant every answer: Answer {
+      if agrees(answer, marks) { weight_by_cells(answer, cell_weights, cell) <= heaviest }
+    }
+
     if marks[cell] is :filled or (marks[cell] is :undecided and weight > 0) { heaviest += weight }
   }
 
@@ -58,9 +76,36 @@ pub fn rules_out(rules: [Rule], marks: [Mark], weights: [Int]) -> Bool {
 }
 
 fn weigh_cells(rules: [Rule], weights: [Int], size: Size) -> List<Int> {
+  claim result.size == size
+  claim every answer: Answer {
+    weight_by_cells(answer, result, size) == weight_by_rules(answer, rules, weights, rules.size)
+  }
+
   var cell_weights = List.filled(size, 0)
   for at, rule in rules {
-    for cell in rule.cells { cell_weights[cell] += weights[at] }
+    invariant cell_weights.size == size
+    invariant every answer: Answer {
+      weight_by_cells(answer, cell_weights, size) == weight_by_rules(answer, rules, weights, at)
+    }
+
+    weight = weights[at]
+    for done, cell in rule.cells {
+      invariant cell_weights.size == size
+      invariant every answer: Answer {
+        weight_by_cells(answer, cell_weights, size)
+          == weight_by_rules(answer, rules, weights, at)
+            + weight * filled_among(answer, rule.cells[..done])
+      }
+
+      spec before = cell_weights
+      cell_weights[cell] += weight
+      prove every answer: Answer {
+        weight_by_cells(answer, cell_weights, size)
+          == weight_by_cells(answer, before, size) + if is_set(answer, cell) { weight } else { 0 }
+      } by {
+        one_cell_gains(answer, before, cell_weights, cell, weight)
+      }
+    }
   }
 
   cell_weights

@@ -3,13 +3,37 @@
 import ./budget { Budget }
 import ./puzzle { Mark }
 
+part proofs/rules
+
 // Exactly `count` of these cells are filled.
 pub data Rule { cells: List<Int>, count: Int }
 
 // Whether each cell is filled, by its number.
 pub type Answer = List<Bool>
 
-pub fn count_filled(answer: [Bool], cells: [Int]) -> Int { cells.count(cell => answer[cell]) }
+pub spec fn is_set(answer: [Bool], cell: Int) -> Bool { 0 <= cell < answer.size and answer[cell] }
+
+pub spec fn filled_among(answer: [Bool], cells: [Int]) -> Int {
+  cells.count(cell => is_set(answer, cell))
+}
+
+pub spec fn obeys(answer: [Bool], rules: [Rule]) -> Bool {
+  every rule in rules { filled_among(answer, rule.cells) == rule.count }
+}
+
+pub spec fn agrees(answer: [Bool], marks: [Mark]) -> Bool {
+  answer.size == marks.size and every cell, mark in marks {
+    mark != if answer[cell] { Mark.empty } else { Mark.filled }
+  }
+}
+
+pub fn count_filled(answer: [Bool], cells: [Int]) -> Int {
+  claim result == filled_among(answer, cells)
+
+  var count = 0
+  for cell in cells { count += Int(answer[cell]) }
+  count
+}
 
 pub fn Rule.is_met_by(self, answer: [Bool]) -> Bool { count_filled(answer, @cells) == @count }
 
@@ -26,12 +50,34 @@ const slowdown_past_cache = 3
 
 // Marks the cells that a rule forces, until there are no more. Returns false if a rule is broken.
 pub fn mark_forced(rules: [Rule], edit marks: List<Mark>, edit budget: Budget) -> Bool {
+  claim only_adds(marks, old marks)
+  claim if succeeds {
+    every answer: Answer {
+      if obeys(answer, rules) and agrees(answer, old marks) { result and agrees(answer, marks) }
+    }
+  }
+
+  claim if succeeds and result {
+    every rule in rules { has_room(marks, rule) }
+  }
+
   steps = steps_per_pass(rules, marks)
   loop {
+    invariant only_adds(marks, old marks) and loses_no_answer(rules, marks, old marks)
+
     budget.spend(steps)
     var has_changed = false
-    for rule in rules {
+    for at, rule in rules {
+      invariant only_adds(marks, old marks) and loses_no_answer(rules, marks, old marks)
+      invariant has_changed or every done in rules[..at] { has_room(marks, done) }
+
       (filled, undecided) = tally(marks, rule.cells)
+      prove every answer: Answer {
+        if agrees(answer, marks) { is_within_tally(answer, marks, rule.cells) }
+      } by {
+        tally_bounds_the_count(answer, marks, rule.cells)
+      }
+
       if not (filled <= rule.count <= filled + undecided) { return false }
       if undecided > 0 and (rule.count == filled or rule.count == filled + undecided) {
         mark_the_rest(edit marks, rule.cells, rule.count > filled)
@@ -45,6 +91,9 @@ pub fn mark_forced(rules: [Rule], edit marks: List<Mark>, edit budget: Budget) -
 
 // Returns how many of these cells are filled, and how many are undecided.
 pub fn tally(marks: [Mark], cells: [Int]) -> (Int, Int) {
+  claim result.0 == marked_among(marks, cells, :filled)
+  claim result.1 == marked_among(marks, cells, :undecided)
+
   var filled = 0, undecided = 0
   for cell in cells {
     filled += Int(marks[cell] == :filled)
@@ -55,6 +104,11 @@ pub fn tally(marks: [Mark], cells: [Int]) -> (Int, Int) {
 }
 
 fn mark_the_rest(edit marks: List<Mark>, cells: [Int], is_filled: Bool) {
+  claim marks.size == (old marks).size
+  claim every cell, mark in old marks {
+    marks[cell] == if mark is :undecided and cells.has(cell) { Mark.of(is_filled) } else { mark }
+  }
+
   for cell in cells {
     if marks[cell] is :undecided { marks[cell] = Mark.of(is_filled) }
   }

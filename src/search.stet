@@ -2,19 +2,30 @@
 import ./balance
 import ./budget { Budget }
 import ./puzzle { Mark }
-import ./rules { Answer, Rule, mark_forced, steps_per_pass, tally }
+import ./rules {
+  Answer, Rule, agrees, filled_among, full_marks_obey, mark_forced, obeys, steps_per_pass, tally,
+}
 
 // What each costs, in passes over the rules. A search pays for copying them too.
 const passes_per_search = 10
 const passes_per_choice = balance.passes + 3
 
-// Returns an answer that obeys the rules and agrees with the marks, or none if no answer does.
+// What was found obeys the rules and agrees with the marks, and it's none only if no answer does.
+pub spec fn settles(found: Answer?, rules: [Rule], marks: [Mark]) -> Bool {
+  match found {
+    some(answer) => obeys(answer, rules) and agrees(answer, marks)
+    none => every answer: Answer { not (obeys(answer, rules) and agrees(answer, marks)) }
+  }
+}
+
 pub fn find(rules: [Rule], take marks: List<Mark>, edit budget: Budget) -> Answer? {
+  claim if succeeds { settles(result, rules, old marks) }
+
   budget.spend(passes_per_search * steps_per_pass(rules, marks))
   explore(rules, marks, List.filled(rules.size, 0), edit budget)
 }
 
-// The same, for an answer that also fills exactly `count` of these cells.
+// Looks for an answer that also fills exactly `count` of these cells.
 pub fn find_with_count(
   rules: [Rule],
   marks: [Mark],
@@ -22,6 +33,16 @@ pub fn find_with_count(
   count: Int,
   edit budget: Budget,
 ) -> Answer? {
+  claim if succeeds {
+    match result {
+      some(answer) =>
+        obeys(answer, rules) and agrees(answer, marks) and filled_among(answer, cells) == count
+      none => every answer: Answer {
+        if obeys(answer, rules) and agrees(answer, marks) { filled_among(answer, cells) != count }
+      }
+    }
+  }
+
   find(rules + [Rule { cells, count }], marks, edit budget)
 }
 
@@ -33,8 +54,14 @@ fn explore(
   take weights: List<Int>,
   edit budget: Budget,
 ) -> Answer? {
+  claim if succeeds { settles(result, rules, old marks) }
+
   if not mark_forced(rules, edit marks, edit budget) { return none }
-  if not marks.has(:undecided) { return marks.map(mark => mark == :filled) }
+  if not marks.has(:undecided) {
+    answer = marks.map(mark => mark == :filled)
+    proof full_marks_obey(answer, marks, rules)
+    return answer
+  }
 
   budget.spend(passes_per_choice * steps_per_pass(rules, marks))
   rooms = rules.map(rule => tally(marks, rule.cells).1)
@@ -42,17 +69,18 @@ fn explore(
   if balance.rules_out(rules, marks, weights) { return none }
 
   cell = tightest_cell(rules, marks, rooms)
-  for is_filled in [leanings[cell], not leanings[cell]] {
-    marks[cell] = Mark.of(is_filled)
-    if explore(rules, copy marks, copy weights, edit budget) is some(answer) { return answer }
-  }
+  marks[cell] = Mark.of(leanings[cell])
+  if explore(rules, copy marks, copy weights, edit budget) is some(answer) { return answer }
 
-  none
+  marks[cell] = Mark.of(not leanings[cell])
+  explore(rules, marks, weights, edit budget)
 }
 
 // Returns the undecided cell whose rules are nearest to being full, since a wrong choice there
 // shows soonest. `rooms` has the number of undecided cells in each rule.
 fn tightest_cell(rules: [Rule], marks: [Mark], rooms: [Int]) -> Int {
+  claim 0 <= result < marks.size and marks[result] is :undecided
+
   var tightness = List.filled(marks.size, 0)
   for at, rule in rules {
     if rooms[at] == 0 { continue }
