@@ -1,5 +1,5 @@
 // A line of cells at 45 degrees, from one edge of the grid to another.
-import ./pattern { Pattern, is_filled, matches_lines }
+import ./pattern { Pattern, filled_in, fits, is_filled, matches, matches_lines }
 import ./puzzle { Cell, Puzzle }
 import ./weights { Weights }
 
@@ -32,14 +32,36 @@ pub fn Diagonal.has(self, cell: Cell) -> Bool {
 
 // From the top down. This takes no longer than the diagonal is, however tall the grid.
 pub fn Diagonal.cells_in(self, puzzle: Puzzle) -> List<Cell> {
+  claim every pattern: Pattern {
+    if fits(puzzle, pattern) { filled_in(pattern, result) == filled_on(pattern, self) }
+  }
+
   (step, entry) = match @slope {
     :rightward => (1, -@top_column)
     :leftward => (-1, @top_column - puzzle.width() + 1)
   }
 
   var cells = List<Cell>()
-  for row in max(entry, 0)..min(entry + puzzle.width(), puzzle.height()) {
+  first = max(entry, 0)
+  for row in first..min(entry + puzzle.width(), puzzle.height()) {
+    invariant cells.size == row - first
+    invariant every at, cell in cells {
+      cell.row == first + at and cell.column == @column_in(cell.row)
+    }
+
     cells.push(Cell { row, column: @top_column + step * row })
+  }
+
+  prove every pattern: Pattern {
+    if fits(puzzle, pattern) { filled_in(pattern, cells) == filled_on(pattern, self) }
+  } by {
+    counts_along(
+      pattern,
+      cells,
+      first,
+      pattern.size,
+      row => Int(is_filled(pattern, row, @column_in(row))),
+    )
   }
 
   cells
@@ -69,7 +91,7 @@ pub fn count_filled(pattern: Pattern, diagonal: Diagonal) -> Int {
 // Every matching pattern has the same count on this diagonal, so measuring it would tell nothing.
 pub spec fn is_fixed(puzzle: Puzzle, pattern: Pattern, diagonal: Diagonal) -> Bool {
   every other: Pattern {
-    if matches_lines(puzzle, other) { filled_on(other, diagonal) == filled_on(pattern, diagonal) }
+    if matches(puzzle, other) { filled_on(other, diagonal) == filled_on(pattern, diagonal) }
   }
 }
 

@@ -1,28 +1,86 @@
 // Numbers the cells that a puzzle leaves undecided, and turns its counts into rules about them. A
 // search then costs the same however large the rest of the grid is.
-import ./diagonal { Diagonal }
-import ./pattern { Pattern }
-import ./puzzle { Cell, Mark, Puzzle }
-import ./rules { Answer, Rule }
+import ./diagonal { Diagonal, counts_along, filled_on }
+import ./pattern { Pattern, filled_in, fits, is_filled, matches, matches_lines, meets }
+import ./puzzle { Cell, DiagonalCount, Mark, Puzzle, are_in_order }
+import ./rules { Answer, Rule, filled_among, obeys }
+
+part proofs/numbering
 
 pub type Numbering {
   pub readonly puzzle: Puzzle,
   pub readonly cells: List<Cell>,  // by number, which is in reading order
   numbers: Map<Cell, Int>,
 }
+  claim are_in_order(@cells)
+  claim every cell in @cells { @puzzle.has_mark(cell.row, cell.column, :undecided) }
+  claim every number, cell in @cells { @numbers.get(cell) == number }
+  claim every row in 0..@puzzle.height() {
+    every column in 0..@puzzle.width() {
+      if @puzzle.has_mark(row, column, :undecided) { @cells.has(Cell { row, column }) }
+    }
+  }
+
+// The pattern has the puzzle's known cells, and the answer has the rest of it.
+pub spec fn Numbering.stands_for(self, answer: [Bool], pattern: Pattern) -> Bool {
+  fits(@puzzle, pattern)
+    and answer.size == @cells.size
+    and (every number, cell in @cells {
+      answer[number] == is_filled(pattern, cell.row, cell.column)
+    })
+    and every row in 0..@puzzle.height() {
+      every column in 0..@puzzle.width() {
+        @puzzle.known[row][column]
+          != if is_filled(pattern, row, column) { Mark.empty } else { Mark.filled }
+      }
+    }
+}
+
+// An answer is as far from the rule's count as its pattern's `filled` is from `count`.
+pub spec fn Numbering.measures(self, rule: Rule, count: Int, filled: fn(Pattern) -> Int) -> Bool {
+  every answer: Answer {
+    every pattern: Pattern {
+      if @stands_for(answer, pattern) {
+        filled_among(answer, rule.cells) - rule.count == filled(pattern) - count
+      }
+    }
+  }
+}
+
+// The rules say the same as the rows, the columns and these diagonals.
+pub spec fn Numbering.expresses(self, rules: [Rule], counts: [DiagonalCount]) -> Bool {
+  every answer: Answer {
+    every pattern: Pattern {
+      if @stands_for(answer, pattern) {
+        obeys(answer, rules) == (matches_lines(@puzzle, pattern) and meets(pattern, counts))
+      }
+    }
+  }
+}
 
 pub fn Numbering.new(take puzzle: Puzzle) -> Numbering {
+  claim result.puzzle == old puzzle
+
   cells = puzzle.unknown_cells()
   var numbers = Map<Cell, Int>()
-  for number, cell in cells { numbers[cell] = number }
+  for number, cell in cells {
+    invariant every done in 0..number { numbers.get(cells[done]) == done }
+
+    numbers[cell] = number
+  }
+
   Numbering { puzzle, cells, numbers }
 }
 
 pub fn Numbering.answer_of(self, pattern: Pattern) -> Answer {
+  claim if matches_lines(@puzzle, pattern) { @stands_for(result, pattern) }
+
   @cells.map(cell => pattern[cell.row][cell.column])
 }
 
 pub fn Numbering.pattern_of(self, answer: Answer) -> Pattern {
+  claim if answer.size == @cells.size { @stands_for(answer, result) }
+
   List.filled_by(@puzzle.height(), row => List.filled_by(@puzzle.width(), column => {
     match @puzzle.known[row][column] {
       :filled => true
@@ -34,6 +92,14 @@ pub fn Numbering.pattern_of(self, answer: Answer) -> Pattern {
 
 // Returns the known cells, with each numbered one's mark in its place.
 pub fn Numbering.grid_of(self, marks: [Mark]) -> List<List<Mark>> {
+  claim result.size == @puzzle.height() and every row in result { row.size == @puzzle.width() }
+  claim every number, cell in @cells { marks.get(number) == result[cell.row][cell.column] }
+  claim every row in 0..@puzzle.height() {
+    every column in 0..@puzzle.width() {
+      @puzzle.known[row][column] is :undecided or result[row][column] == @puzzle.known[row][column]
+    }
+  }
+
   List.filled_by(@puzzle.height(), row => List.filled_by(@puzzle.width(), column => {
     known = @puzzle.known[row][column]
     if known is :undecided { marks[@numbers[Cell { row, column }]] } else { known }
@@ -42,15 +108,19 @@ pub fn Numbering.grid_of(self, marks: [Mark]) -> List<List<Mark>> {
 
 // The rules for the rows and the columns.
 pub fn Numbering.line_rules(self) -> List<Rule> {
+  claim @expresses(result, [])
+
   var rules = List<Rule>()
   for row, count in @puzzle.row_counts {
-    line = List.filled_by(@puzzle.width(), column => Cell { row, column })
-    add_rule(edit rules, @rule_for(line, count))
+    invariant @expresses_lines(rules, row, 0)
+
+    add_rule(edit rules, @row_rule(row, count))
   }
 
   for column, count in @puzzle.column_counts {
-    line = List.filled_by(@puzzle.height(), row => Cell { row, column })
-    add_rule(edit rules, @rule_for(line, count))
+    invariant @expresses_lines(rules, @puzzle.height(), column)
+
+    add_rule(edit rules, @column_rule(column, count))
   }
 
   rules
@@ -58,21 +128,57 @@ pub fn Numbering.line_rules(self) -> List<Rule> {
 
 // The rules for the rows, the columns and the measured diagonals.
 pub fn Numbering.all_rules(self) -> List<Rule> {
+  claim @expresses(result, @puzzle.diagonal_counts)
+
   var rules = @line_rules()
-  for measured in @puzzle.diagonal_counts {
+  for at, measured in @puzzle.diagonal_counts {
+    invariant @expresses(rules, @puzzle.diagonal_counts[..at])
+
     add_rule(edit rules, @diagonal_rule(measured.diagonal, measured.count))
   }
 
   rules
 }
 
+fn Numbering.row_rule(self, row: Int, count: Int) -> Rule {
+  claim @measures(result, count, pattern => filled_in_row(pattern, row, @puzzle.width()))
+
+  line = List.filled_by(@puzzle.width(), column => Cell { row, column })
+  prove every pattern: Pattern {
+    filled_in(pattern, line) == filled_in_row(pattern, row, line.size)
+  } by {
+    counts_along(pattern, line, 0, line.size, column => Int(is_filled(pattern, row, column)))
+  }
+
+  @rule_for(line, count)
+}
+
+fn Numbering.column_rule(self, column: Int, count: Int) -> Rule {
+  claim @measures(result, count, pattern => filled_in_column(pattern, column, @puzzle.height()))
+
+  line = List.filled_by(@puzzle.height(), row => Cell { row, column })
+  prove every pattern: Pattern {
+    filled_in(pattern, line) == filled_in_column(pattern, column, line.size)
+  } by {
+    counts_along(pattern, line, 0, line.size, row => Int(is_filled(pattern, row, column)))
+  }
+
+  @rule_for(line, count)
+}
+
 pub fn Numbering.diagonal_rule(self, diagonal: Diagonal, count: Int) -> Rule {
+  claim @measures(result, count, pattern => filled_on(pattern, diagonal))
+
   @rule_for(diagonal.cells_in(@puzzle), count)
 }
 
 fn Numbering.rule_for(self, line: [Cell], count: Int) -> Rule {
+  claim @measures(result, count, pattern => filled_in(pattern, line))
+
   var rule = Rule { cells: [], count }
-  for cell in line {
+  for at, cell in line {
+    invariant @measures(rule, count, pattern => filled_in(pattern, line[..at]))
+
     match @puzzle.known[cell.row][cell.column] {
       :filled => rule.count -= 1
       :empty => {}
@@ -85,5 +191,10 @@ fn Numbering.rule_for(self, line: [Cell], count: Int) -> Rule {
 
 // Leaves out a rule that says nothing, as nearly all do in a large grid with few undecided cells.
 pub fn add_rule(edit rules: List<Rule>, take rule: Rule) {
+  claim every answer: Answer {
+    obeys(answer, rules)
+      == (obeys(answer, old rules) and filled_among(answer, (old rule).cells) == (old rule).count)
+  }
+
   if not rule.cells.is_empty() or rule.count != 0 { rules.push(rule) }
 }

@@ -1,5 +1,6 @@
 // A grid of filled and empty cells, and what it means for one to match a puzzle.
-import ./puzzle { Mark, Puzzle }
+import ./diagonal { filled_on }
+import ./puzzle { Cell, DiagonalCount, Mark, Puzzle }
 
 // Whether each cell is filled, by row and then by column.
 pub type Pattern = List<List<Bool>>
@@ -11,6 +12,19 @@ pub spec fn fits(puzzle: Puzzle, pattern: Pattern) -> Bool {
 // A cell outside the pattern is empty, so that a claim can name any cell.
 pub spec fn is_filled(pattern: Pattern, row: Int, column: Int) -> Bool {
   0 <= row < pattern.size and 0 <= column < pattern[row].size and pattern[row][column]
+}
+
+pub spec fn filled_in(pattern: Pattern, cells: [Cell]) -> Int {
+  cells.count(cell => is_filled(pattern, cell.row, cell.column))
+}
+
+// The definition of an answer, which the user's rules are stated against.
+pub spec fn matches(puzzle: Puzzle, pattern: Pattern) -> Bool {
+  matches_lines(puzzle, pattern) and meets(pattern, puzzle.diagonal_counts)
+}
+
+pub spec fn meets(pattern: Pattern, counts: [DiagonalCount]) -> Bool {
+  every measured in counts { filled_on(pattern, measured.diagonal) == measured.count }
 }
 
 // The pattern has the right count in each row and column, and agrees with the known cells.

@@ -18,6 +18,17 @@ pub fn Mark.of(is_filled: Bool) -> Mark {
 // Rows and columns are numbered from 0 in the code, and from 1 for the user.
 pub data Cell { row: Int, column: Int }
 
+// In reading order.
+pub spec fn Cell.is_before(self, other: Cell) -> Bool {
+  @row < other.row or (@row == other.row and @column < other.column)
+}
+
+pub spec fn are_in_order(cells: [Cell]) -> Bool {
+  every at, cell in cells {
+    every earlier in 0..at { cells[earlier].is_before(cell) }
+  }
+}
+
 pub data DiagonalCount { diagonal: Diagonal, count: Count }
 
 pub data Puzzle {
@@ -63,7 +74,7 @@ spec fn Puzzle.undecided_left_of(self, row: Int, end: Int) -> [Cell] {
 }
 
 pub fn Puzzle.unknown_cells(self) -> List<Cell> {
-  claim result == @undecided_cells()
+  claim result == @undecided_cells() and are_in_order(result)
   claim every cell in result { @has_mark(cell.row, cell.column, :undecided) }
   claim every row in 0..@height() {
     every column in 0..@width() {
@@ -74,8 +85,11 @@ pub fn Puzzle.unknown_cells(self) -> List<Cell> {
   var cells = List<Cell>()
   for row in 0..@height() {
     invariant cells == @undecided_above(row)
+    invariant are_in_order(cells) and every cell in cells { cell.row < row }
 
     for column in 0..@width() {
+      invariant are_in_order(cells) and every cell in cells { cell.is_before(Cell { row, column }) }
+
       if @known[row][column] is :undecided { cells.push(Cell { row, column }) }
     }
   }

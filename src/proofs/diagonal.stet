@@ -60,3 +60,27 @@ proof fn sums_differ_alike(
 
   if size > 0 { sums_differ_alike(size - 1, a, b, c, d) }
 }
+
+// A sum over positions is a count over a list of cells, if the cells are those from `first` on and
+// every other position adds nothing.
+pub proof fn counts_along(
+  pattern: Pattern,
+  cells: [Cell],
+  first: Int,
+  end: Int,
+  term: fn(Int) -> Int,
+) {
+  require first >= 0
+  require every at in 0..end {
+    term(at) == Int(
+      first <= at < first + cells.size
+        and is_filled(pattern, cells[at - first].row, cells[at - first].column)
+    )
+  }
+
+  claim range_list(0, end).sum(term)
+    == filled_in(pattern, cells[..min(max(end - first, 0), cells.size)])
+  decreases end
+
+  if end > 0 { counts_along(pattern, cells, first, end - 1, term) }
+}
