@@ -14,6 +14,7 @@ part proofs/certainty
 pub fn settle(puzzle: Puzzle, pattern: Pattern) -> Puzzle {
   proved require matches_lines(puzzle, pattern)
   claim result.row_counts == puzzle.row_counts and result.column_counts == puzzle.column_counts
+  claim result.diagonal_counts == puzzle.diagonal_counts
   claim every other: Pattern { matches_lines(result, other) == matches_lines(puzzle, other) }
 
   components = exchanges.exchange_graph(puzzle, pattern).strongly_connected_components()

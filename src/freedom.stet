@@ -6,22 +6,21 @@
 import graph { Graph }
 import ./exchanges
 import ./forest { Forest }
-import ./pattern { Pattern, fits, is_filled, matches_lines }
+import ./pattern { Pattern, fits, is_filled, matches, matches_lines }
 import ./puzzle { Cell, Puzzle }
 
 part proofs/freedom
 
 pub spec fn can_differ(puzzle: Puzzle, pattern: Pattern, row: Int, column: Int) -> Bool {
   any other: Pattern {
-    matches_lines(puzzle, other)
-      and is_filled(other, row, column) != is_filled(pattern, row, column)
+    matches(puzzle, other) and is_filled(other, row, column) != is_filled(pattern, row, column)
   }
 }
 
 // Returns whether every one of the puzzle's unknown cells can differ from this pattern. `paths` is
 // their exchange graph.
 pub fn check_unknown_cells(puzzle: Puzzle, pattern: Pattern, paths: Graph) -> Bool {
-  proved require matches_lines(puzzle, pattern)
+  proved require matches_lines(puzzle, pattern), puzzle.diagonal_counts.is_empty()
   claim if result {
     every row in 0..puzzle.height() {
       every column in 0..puzzle.width() {

@@ -1,7 +1,7 @@
 // Loops of cells that can be exchanged without changing the counts.
 import graph { Graph }
 import ./exchanges
-import ./pattern { Pattern, fits, is_filled, matches_lines }
+import ./pattern { Pattern, fits, is_filled, matches, matches_lines }
 import ./puzzle { Cell, Mark, Puzzle }
 import ./routes { Routes }
 
@@ -12,6 +12,10 @@ pub data Move { row: Int, emptied: Int, filled: Int }
 
 pub fn Move.changes(self, cell: Cell) -> Bool {
   @row == cell.row and (@emptied == cell.column or @filled == cell.column)
+}
+
+pub fn Move.is_among(self, cells: [Cell]) -> Bool {
+  cells.has(Cell { row: @row, column: @emptied }) and cells.has(Cell { row: @row, column: @filled })
 }
 
 // Each move empties a cell in the column that the move before it filled, and the first follows the
@@ -46,6 +50,37 @@ pub spec fn includes(entry: [Loop], row: Int, column: Int) -> Bool {
   any moves in entry { passes_through(moves, row, column) }
 }
 
+// One or more loops that share no cell.
+pub spec fn is_entry(puzzle: Puzzle, pattern: Pattern, entry: [Loop]) -> Bool {
+  entry.size > 0 and every at, moves in entry {
+    is_loop(puzzle, pattern, moves) and every move in moves {
+      not includes(entry[..at], move.row, move.emptied)
+        and not includes(entry[..at], move.row, move.filled)
+    }
+  }
+}
+
+// Exchanging the entry's cells, and no others, gives a matching pattern.
+pub spec fn can_exchange(puzzle: Puzzle, pattern: Pattern, entry: [Loop]) -> Bool {
+  any other: Pattern {
+    matches(puzzle, other) and differ_just_in(puzzle, pattern, other, entry)
+  }
+}
+
+pub spec fn differ_just_in(
+  puzzle: Puzzle,
+  pattern: Pattern,
+  other: Pattern,
+  entry: [Loop],
+) -> Bool {
+  every row in 0..puzzle.height() {
+    every column in 0..puzzle.width() {
+      (is_filled(other, row, column) != is_filled(pattern, row, column))
+        == includes(entry, row, column)
+    }
+  }
+}
+
 // Every undecided cell is in one of these entries.
 pub spec fn covers(entries: [Entry], marks: [List<Mark>]) -> Bool {
   every row, row_marks in marks {
@@ -64,6 +99,7 @@ pub spec fn has_no_repeats(entries: [Entry]) -> Bool {
 // Returns the pattern with a loop's cells exchanged.
 pub fn exchange(puzzle: Puzzle, pattern: Pattern, moves: Loop) -> Pattern {
   proved require matches_lines(puzzle, pattern), is_loop(puzzle, pattern, moves)
+  claim never panics
   claim matches_lines(puzzle, result) and result != pattern
   claim every row in 0..puzzle.height() {
     every column in 0..puzzle.width() {

@@ -11,7 +11,7 @@ import ./exchanges
 import ./forest { Forest }
 import ./loops { Loop }
 import ./numbering { Numbering }
-import ./pattern { Pattern, matches_lines }
+import ./pattern { Pattern, matches, matches_lines }
 import ./puzzle { Cell, Puzzle }
 import ./routes { Routes }
 import ./survey { Survey }
@@ -21,7 +21,7 @@ pub data Measurement { diagonal: Diagonal, count: Int, other: Pattern, other_cou
 
 pub spec fn tells_apart(puzzle: Puzzle, pattern: Pattern, measurement: Measurement) -> Bool {
   Measurement { diagonal, count, other, other_count } = measurement
-  matches_lines(puzzle, other)
+  matches(puzzle, other)
     and count == filled_on(pattern, diagonal)
     and other_count == filled_on(other, diagonal)
     and count != other_count
@@ -52,7 +52,7 @@ pub spec fn is_preferred(cells: [Cell], one: Diagonal, other: Diagonal) -> Bool 
 // `settled` comes from `certainty.settle`, so that each of its unknown cells is on some loop, and
 // `paths` is its exchange graph.
 pub fn suggest(settled: Puzzle, pattern: Pattern, paths: Graph) -> Measurement? {
-  proved require matches_lines(settled, pattern)
+  proved require matches_lines(settled, pattern), settled.diagonal_counts.is_empty()
   claim if result is some(measurement) { tells_apart(settled, pattern, measurement) }
   claim if result is some(measurement) {
     every diagonal: Diagonal {
@@ -109,12 +109,42 @@ pub fn suggest_by_search(
   undecided: [Cell],
   edit budget: Budget,
 ) -> Measurement? {
-  for diagonal in diagonals_through(undecided) {
+  spec puzzle = numbering.puzzle
+
+  proved require numbering.expresses(survey.rules, puzzle.diagonal_counts)
+  proved require numbering.stands_for(survey.winner, pattern)
+  proved require every diagonal: Diagonal {
+    if count_on(undecided, diagonal) <= 0 { is_fixed(puzzle, pattern, diagonal) }
+  }
+
+  claim if succeeds and result is some(measurement) { tells_apart(puzzle, pattern, measurement) }
+  claim if succeeds and result is some(measurement) {
+    every diagonal: Diagonal {
+      diagonal == measurement.diagonal
+        or is_fixed(puzzle, pattern, diagonal)
+        or is_preferred(undecided, measurement.diagonal, diagonal)
+    }
+  }
+
+  claim if succeeds and result is none {
+    every diagonal: Diagonal { is_fixed(puzzle, pattern, diagonal) }
+  }
+
+  candidates = diagonals_through(undecided)
+  for at, diagonal in candidates {
+    invariant every tried in 0..at { is_fixed(puzzle, pattern, candidates[tried]) }
+
     cells = numbering.diagonal_rule(diagonal, 0).cells
     if survey.with_other_count(cells, edit budget) is some(answer) {
       other = numbering.pattern_of(answer)
       (count, other_count) = (count_filled(pattern, diagonal), count_filled(other, diagonal))
       return Measurement { diagonal, count, other, other_count }
+    }
+
+    prove every other: Pattern {
+      if matches(puzzle, other) { filled_on(other, diagonal) == filled_on(pattern, diagonal) }
+    } by {
+      prove numbering.stands_for(numbering.answer_for(other), other)
     }
   }
 

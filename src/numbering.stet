@@ -58,6 +58,17 @@ pub spec fn Numbering.expresses(self, rules: [Rule], counts: [DiagonalCount]) ->
   }
 }
 
+pub spec fn Numbering.is_grid_of(self, grid: [List<Mark>], marks: [Mark]) -> Bool {
+  grid.size == @puzzle.height()
+    and (every row in grid { row.size == @puzzle.width() })
+    and (every number, cell in @cells { marks.get(number) == grid[cell.row][cell.column] })
+    and every row in 0..@puzzle.height() {
+      every column in 0..@puzzle.width() {
+        @puzzle.known[row][column] is :undecided or grid[row][column] == @puzzle.known[row][column]
+      }
+    }
+}
+
 pub fn Numbering.new(take puzzle: Puzzle) -> Numbering {
   claim result.puzzle == old puzzle
 
@@ -92,13 +103,7 @@ pub fn Numbering.pattern_of(self, answer: Answer) -> Pattern {
 
 // Returns the known cells, with each numbered one's mark in its place.
 pub fn Numbering.grid_of(self, marks: [Mark]) -> List<List<Mark>> {
-  claim result.size == @puzzle.height() and every row in result { row.size == @puzzle.width() }
-  claim every number, cell in @cells { marks.get(number) == result[cell.row][cell.column] }
-  claim every row in 0..@puzzle.height() {
-    every column in 0..@puzzle.width() {
-      @puzzle.known[row][column] is :undecided or result[row][column] == @puzzle.known[row][column]
-    }
-  }
+  claim @is_grid_of(result, marks)
 
   List.filled_by(@puzzle.height(), row => List.filled_by(@puzzle.width(), column => {
     known = @puzzle.known[row][column]

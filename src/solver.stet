@@ -11,10 +11,13 @@ import ./freedom { can_differ }
 import ./loops { Entry }
 import ./measurement { Measurement }
 import ./numbering { Numbering }
-import ./pattern { Pattern, is_filled, matches_lines }
-import ./puzzle { Mark, Puzzle }
+import ./pattern { Pattern, is_filled, matches, matches_lines }
+import ./puzzle { Cell, Mark, Puzzle }
+import ./rules { Answer, Rule, obeys }
 import ./search
 import ./survey { Survey }
+
+part proofs/solver
 
 pub data Solution {
   pattern: Pattern,
@@ -40,7 +43,7 @@ const steps_per_cell = 1000
 
 pub fn solve(puzzle: Puzzle, max_loops: Int, max_steps: Int = default_max_steps) -> Outcome
     uses nothing {
-  claim if result is :solved(solution) { matches_lines(puzzle, solution.pattern) }
+  claim if result is :solved(solution) { matches(puzzle, solution.pattern) }
 
   // There's a mark for each cell, and for nothing else.
   claim if result is :solved(solution) {
@@ -51,7 +54,7 @@ pub fn solve(puzzle: Puzzle, max_loops: Int, max_steps: Int = default_max_steps)
   // No matching pattern differs at a cell that's called certain.
   claim if result is :solved(solution) {
     every other: Pattern {
-      if matches_lines(puzzle, other) { agrees_where_certain(other, solution.marks) }
+      if matches(puzzle, other) { agrees_where_certain(other, solution.marks) }
     }
   }
 
@@ -64,12 +67,12 @@ pub fn solve(puzzle: Puzzle, max_loops: Int, max_steps: Int = default_max_steps)
     }
   }
 
-  // Exchanging any one loop gives another matching pattern.
+  // Each entry is made of loops that share no cell, and exchanging it gives another matching
+  // pattern.
   claim if result is :solved(solution) {
     every entry in solution.entries {
-      entry.size == 1
-        and loops.is_loop(puzzle, solution.pattern, entry[0])
-        and matches_lines(puzzle, loops.exchange(puzzle, solution.pattern, entry[0]))
+      loops.is_entry(puzzle, solution.pattern, entry)
+        and loops.can_exchange(puzzle, solution.pattern, entry)
     }
   }
 
@@ -104,6 +107,24 @@ pub fn solve(puzzle: Puzzle, max_loops: Int, max_steps: Int = default_max_steps)
     every other: Pattern { not matches_lines(puzzle, other) }
   }
 
+  // The right diagonal is blamed, with just the counts that it could have, and no pattern matches.
+  claim if result is :blamed(found) {
+    blame.is_fair(puzzle, found) and every other: Pattern { not matches(puzzle, other) }
+  }
+
+  // With measured diagonals, the pattern that's shown beats every other.
+  claim if result is :solved(solution) and not puzzle.diagonal_counts.is_empty() {
+    every other: Pattern {
+      if matches(puzzle, other) { never_loses(puzzle, solution.pattern, other) }
+    }
+  }
+
+  // Without any, it never gives up, and each entry is one loop.
+  claim if puzzle.diagonal_counts.is_empty() {
+    result is :impossible(_)
+      or (result is :solved(solution) and every entry in solution.entries { entry.size == 1 })
+  }
+
   pattern = match take flow.reconstruct(puzzle) {
     :found(found) => found
     :impossible(found) => {
@@ -114,7 +135,20 @@ pub fn solve(puzzle: Puzzle, max_loops: Int, max_steps: Int = default_max_steps)
 
   settled = certainty.settle(puzzle, pattern)
   if not puzzle.diagonal_counts.is_empty() {
-    return solve_measured(settled, pattern, max_loops, max_steps) catch _ { :too_hard }
+    spec before = settled
+    outcome = solve_measured(settled, pattern, max_loops, max_steps) catch _ { return :too_hard }
+    prove if outcome is :solved(solution) {
+      every entry in solution.entries {
+        loops.is_entry(puzzle, solution.pattern, entry)
+          and loops.can_exchange(puzzle, solution.pattern, entry)
+      }
+    } by {
+      if outcome is :solved(found) {
+        entries_carry_over(puzzle, before, found.pattern, found.entries)
+      }
+    }
+
+    return outcome
   }
 
   paths = exchanges.exchange_graph(settled, pattern)
@@ -122,35 +156,76 @@ pub fn solve(puzzle: Puzzle, max_loops: Int, max_steps: Int = default_max_steps)
     panic("an undecided cell is on no cycle")
   }
 
+  listed = loops.find_loops(settled, pattern, paths, max_loops)
+  prove every entry in listed {
+    loops.is_entry(puzzle, pattern, entry) and loops.can_exchange(puzzle, pattern, entry)
+  } by {
+    loops.one_loop_is_enough(puzzle, pattern, entry)
+  }
+
   :solved(Solution {
     pattern,
     marks: settled.known,
-    entries: loops.find_loops(settled, pattern, paths, max_loops),
+    entries: listed,
     measurement: measurement.suggest(settled, pattern, paths),
   })
 }
 
 // `settled` comes from `certainty.settle`, and `start` matches all of it but its diagonals.
 fn solve_measured(take settled: Puzzle, start: Pattern, max_loops: Int, max_steps: Int) -> Outcome {
+  proved require matches_lines(settled, start)
+  claim if succeeds { is_right(old settled, max_loops, result) }
+
   size = settled.known.sum(marks => marks.count(mark => mark == :undecided))
   var budget = if size <= always_answered { Budget.unlimited() } else { Budget.of(max_steps) }
   budget.spend(steps_per_cell * size)
 
   numbering = Numbering(settled)
   rules = numbering.all_rules()
-  answer = search.find(rules, List.filled(numbering.cells.size, Mark.undecided), edit budget)
-    else return :blamed(blame.find_blame(numbering, start, edit budget))
+  answer = search.find(rules, List.filled(numbering.cells.size, Mark.undecided), edit budget) else {
+    proof no_answer_means_no_pattern(numbering, rules)
+    return :blamed(blame.find_blame(numbering, start, edit budget))
+  }
 
   survey = Survey(rules, answer, edit budget)
   pattern = numbering.pattern_of(survey.winner)
   marks = numbering.grid_of(survey.marks)
   undecided = Puzzle { ..numbering.puzzle, known: marks }.unknown_cells()
+  proof the_survey_holds_for_patterns(numbering, survey, pattern, marks)
+  prove every line: Diagonal {
+    if measurement.count_on(undecided, line) <= 0 {
+      diagonal.is_fixed(numbering.puzzle, pattern, line)
+    }
+  } by {
+    certain_cells_fix_the_count(numbering.puzzle, pattern, marks, undecided, line)
+  }
+
+  listed = entries.find_entries(numbering, survey, pattern, max_loops, edit budget)
+  prove if listed.size < max_loops { loops.covers(listed, marks) } by {
+    numbered_cells_cover_the_grid(numbering, survey.marks, marks, listed)
+  }
+
   :solved(Solution {
-    entries: entries.find_entries(numbering, survey, pattern, max_loops, edit budget),
+    entries: listed,
     measurement: measurement.suggest_by_search(numbering, survey, pattern, undecided, edit budget),
     pattern,
     marks,
   })
+}
+
+// Wherever only the other pattern is filled, the two have already differed at an earlier cell.
+pub spec fn never_loses(puzzle: Puzzle, pattern: Pattern, other: Pattern) -> Bool {
+  every row in 0..puzzle.height() {
+    every column in 0..puzzle.width() {
+      if is_filled(other, row, column) and not is_filled(pattern, row, column) {
+        any earlier: Cell {
+          earlier.is_before(Cell { row, column })
+            and is_filled(other, earlier.row, earlier.column)
+              != is_filled(pattern, earlier.row, earlier.column)
+        }
+      }
+    }
+  }
 }
 
 pub spec fn agrees_where_certain(pattern: Pattern, marks: [List<Mark>]) -> Bool {

@@ -143,6 +143,7 @@ proof fn flip_extends_the_path(puzzle: Puzzle, before: Pattern, start: Int, row:
 
 // Flip the cell, and then the cells on a shortest path back to where its edge starts.
 proof fn cycle_frees_the_cell(puzzle: Puzzle, pattern: Pattern, row: Int, column: Int, steps: Int) {
+  require puzzle.diagonal_counts.is_empty()
   require matches_lines(puzzle, pattern), puzzle.has_mark(row, column, :undecided)
   require leads_to(
     puzzle,
@@ -177,6 +178,7 @@ proof fn walk_back(
 ) {
   spec start = start_of(puzzle, pattern, row, column)
 
+  require puzzle.diagonal_counts.is_empty()
   require is_filled(changed, row, column) != is_filled(pattern, row, column)
   require is_midway(puzzle, changed, start, node), leads_to(puzzle, pattern, node, start, steps)
   require every r in 0..puzzle.height() {
@@ -192,7 +194,7 @@ proof fn walk_back(
   decreases steps
 
   if node == start {
-    prove matches_lines(puzzle, changed)
+    prove matches(puzzle, changed)
   } else if leads_to(puzzle, pattern, node, start, steps - 1) {
     walk_back(puzzle, pattern, row, column, changed, node, steps - 1)
   } else {

@@ -64,3 +64,12 @@ proof fn move_passes_the_surplus_on(
     )
   }
 }
+
+pub proof fn one_loop_is_enough(puzzle: Puzzle, pattern: Pattern, entry: [Loop]) {
+  require matches_lines(puzzle, pattern), puzzle.diagonal_counts.is_empty()
+  require entry.size == 1, is_loop(puzzle, pattern, entry[0])
+  claim is_entry(puzzle, pattern, entry) and can_exchange(puzzle, pattern, entry)
+
+  other = exchange(puzzle, pattern, entry[0])
+  prove matches(puzzle, other) and differ_just_in(puzzle, pattern, other, entry)
+}

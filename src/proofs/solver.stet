@@ -1,0 +1,197 @@
+part of solver
+
+// All that `solve` claims, for a puzzle whose rows, columns and known cells don't conflict.
+spec fn is_right(puzzle: Puzzle, max_loops: Int, outcome: Outcome) -> Bool {
+  match outcome {
+    :solved(solution) => is_surveyed(puzzle, solution.pattern, solution.marks)
+      and are_entries_right(puzzle, max_loops, solution)
+      and is_suggestion_right(puzzle, solution)
+    :blamed(found) => blame.is_fair(puzzle, found)
+      and every other: Pattern { not matches(puzzle, other) }
+    :impossible(_) | :too_hard => false
+  }
+}
+
+spec fn is_sized(puzzle: Puzzle, marks: [List<Mark>]) -> Bool {
+  marks.size == puzzle.height() and every row in marks { row.size == puzzle.width() }
+}
+
+spec fn is_surveyed(puzzle: Puzzle, pattern: Pattern, marks: [List<Mark>]) -> Bool {
+  matches(puzzle, pattern)
+    and is_sized(puzzle, marks)
+    and (every other: Pattern {
+      if matches(puzzle, other) {
+        agrees_where_certain(other, marks) and never_loses(puzzle, pattern, other)
+      }
+    })
+    and every row, row_marks in marks {
+      every column, mark in row_marks {
+        if mark is :undecided { can_differ(puzzle, pattern, row, column) }
+      }
+    }
+}
+
+spec fn are_entries_right(puzzle: Puzzle, max_loops: Int, solution: Solution) -> Bool {
+  solution.entries.size <= max(max_loops, 0)
+    and loops.has_no_repeats(solution.entries)
+    and (solution.entries.size >= max_loops or loops.covers(solution.entries, solution.marks))
+    and every entry in solution.entries {
+      loops.is_entry(puzzle, solution.pattern, entry)
+        and loops.can_exchange(puzzle, solution.pattern, entry)
+    }
+}
+
+spec fn is_suggestion_right(puzzle: Puzzle, solution: Solution) -> Bool {
+  is_sized(puzzle, solution.marks) and match solution.measurement {
+    some(suggested) => measurement.tells_apart(puzzle, solution.pattern, suggested)
+      and every line: Diagonal {
+        line == suggested.diagonal
+          or diagonal.is_fixed(puzzle, solution.pattern, line)
+          or measurement.is_preferred(
+            Puzzle { ..puzzle, known: solution.marks }.undecided_cells(),
+            suggested.diagonal,
+            line,
+          )
+      }
+    none => every line: Diagonal { diagonal.is_fixed(puzzle, solution.pattern, line) }
+  }
+}
+
+proof fn no_answer_means_no_pattern(numbering: Numbering, rules: [Rule]) {
+  require numbering.expresses(rules, numbering.puzzle.diagonal_counts)
+  require every answer: Answer {
+    answer.size != numbering.cells.size or not obeys(answer, rules)
+  }
+
+  claim every other: Pattern { not matches(numbering.puzzle, other) } by {
+    if matches(numbering.puzzle, other) {
+      prove numbering.stands_for(numbering.answer_for(other), other)
+    }
+  }
+}
+
+proof fn the_survey_holds_for_patterns(
+  numbering: Numbering,
+  survey: Survey,
+  pattern: Pattern,
+  marks: [List<Mark>],
+) {
+  spec puzzle = numbering.puzzle
+
+  require numbering.expresses(survey.rules, puzzle.diagonal_counts)
+  require numbering.stands_for(survey.winner, pattern)
+  require numbering.is_grid_of(marks, survey.marks)
+
+  claim is_surveyed(puzzle, pattern, marks)
+
+  prove every other: Pattern {
+    if matches(puzzle, other) {
+      agrees_where_certain(other, marks) and never_loses(puzzle, pattern, other)
+    }
+  } by {
+    answer = numbering.answer_for(other)
+    prove numbering.stands_for(answer, other) and obeys(answer, survey.rules)
+    marks_carry_over(numbering, survey.marks, marks, answer, other)
+    the_order_carries_over(numbering, survey.winner, pattern, answer, other)
+  }
+
+  prove every number, cell in numbering.cells {
+    if survey.marks[number] is :undecided { can_differ(puzzle, pattern, cell.row, cell.column) }
+  } by {
+    prove every answer: Answer {
+      if answer.size == numbering.cells.size
+          and obeys(answer, survey.rules)
+          and answer[number] != survey.winner[number] {
+        can_differ(puzzle, pattern, cell.row, cell.column)
+      }
+    } by {
+      prove numbering.stands_for(answer, numbering.pattern_for(answer))
+    }
+  }
+}
+
+proof fn marks_carry_over(
+  numbering: Numbering,
+  marks: [Mark],
+  grid: [List<Mark>],
+  answer: Answer,
+  pattern: Pattern,
+) {
+  require numbering.is_grid_of(grid, marks),
+    numbering.stands_for(answer, pattern),
+    rules.agrees(answer, marks)
+  claim agrees_where_certain(pattern, grid)
+}
+
+proof fn the_order_carries_over(
+  numbering: Numbering,
+  winner: Answer,
+  pattern: Pattern,
+  answer: Answer,
+  other: Pattern,
+) {
+  require numbering.stands_for(winner, pattern), numbering.stands_for(answer, other)
+  require survey.never_loses(winner, answer)
+  claim never_loses(numbering.puzzle, pattern, other)
+}
+
+proof fn certain_cells_fix_the_count(
+  puzzle: Puzzle,
+  pattern: Pattern,
+  marks: [List<Mark>],
+  undecided: [Cell],
+  line: Diagonal,
+) {
+  require is_surveyed(puzzle, pattern, marks), measurement.count_on(undecided, line) <= 0
+  require every row, row_marks in marks {
+    every column, mark in row_marks {
+      if mark is :undecided { undecided.has(Cell { row, column }) }
+    }
+  }
+
+  claim diagonal.is_fixed(puzzle, pattern, line)
+
+  prove every other: Pattern {
+    if matches(puzzle, other) {
+      diagonal.filled_on(other, line) == diagonal.filled_on(pattern, line)
+    }
+  } by {
+    sum_same(
+      range_list(0, puzzle.height()),
+      row => Int(is_filled(other, row, line.column_in(row))),
+      row => Int(is_filled(pattern, row, line.column_in(row))),
+    )
+  }
+}
+
+proof fn numbered_cells_cover_the_grid(
+  numbering: Numbering,
+  marks: [Mark],
+  grid: [List<Mark>],
+  listed: [Entry],
+) {
+  require numbering.is_grid_of(grid, marks)
+  require every number, cell in numbering.cells {
+    marks[number] != :undecided or entries.is_listed(listed, cell)
+  }
+
+  claim loops.covers(listed, grid)
+}
+
+// An entry for the settled puzzle is one for the puzzle that was given.
+proof fn entries_carry_over(puzzle: Puzzle, settled: Puzzle, pattern: Pattern, listed: [Entry]) {
+  require every other: Pattern { matches(settled, other) == matches(puzzle, other) }
+  require settled.height() == puzzle.height(), settled.width() == puzzle.width()
+  require every row in 0..puzzle.height() {
+    every column in 0..puzzle.width() {
+      if settled.has_mark(row, column, :undecided) { puzzle.has_mark(row, column, :undecided) }
+    }
+  }
+
+  require every entry in listed {
+    loops.is_entry(settled, pattern, entry) and loops.can_exchange(settled, pattern, entry)
+  }
+
+  claim every entry in listed { loops.is_entry(puzzle, pattern, entry) }
+  claim every entry in listed { loops.can_exchange(puzzle, pattern, entry) }
+}
