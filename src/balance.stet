@@ -83,14 +83,8 @@ fn weigh_cells(rules: [Rule], weights: [Int], size: Size) -> List<Int> {
 
   var cell_weights = List.filled(size, 0)
   for at, rule in rules {
-    invariant cell_weights.size == size
-    invariant every answer: Answer {
-      weight_by_cells(answer, cell_weights, size) == weight_by_rules(answer, rules, weights, at)
-    }
-
     weight = weights[at]
     for done, cell in rule.cells {
-      invariant cell_weights.size == size
       invariant every answer: Answer {
         weight_by_cells(answer, cell_weights, size)
           == weight_by_rules(answer, rules, weights, at)

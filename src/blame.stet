@@ -47,7 +47,6 @@ pub fn find_blame(numbering: Numbering, pattern: Pattern, edit budget: Budget) -
   marks = List.filled(numbering.cells.size, Mark.undecided)
   var rules = numbering.line_rules(), answer = numbering.answer_of(pattern)
   for position, measured in numbering.puzzle.diagonal_counts {
-    invariant numbering.expresses(rules, numbering.puzzle.diagonal_counts[..position])
     invariant answer.size == marks.size and obeys(answer, rules)
 
     rule = numbering.diagonal_rule(measured.diagonal, measured.count)
@@ -90,7 +89,6 @@ fn possible_counts(
 
   var counts = List<Int>()
   for count in 0..cells.size + 1 {
-    invariant is_ascending(counts) and every total in counts { total < known + count }
     invariant every total: Int {
       counts.has(total) == (total < known + count and can_fill(rules, marks, cells, total - known))
     }

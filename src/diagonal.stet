@@ -45,9 +45,6 @@ pub fn Diagonal.cells_in(self, puzzle: Puzzle) -> List<Cell> {
   first = max(entry, 0)
   for row in first..min(entry + puzzle.width(), puzzle.height()) {
     invariant cells.size == row - first
-    invariant every at, cell in cells {
-      cell.row == first + at and cell.column == @column_in(cell.row)
-    }
 
     cells.push(Cell { row, column: @top_column + step * row })
   }

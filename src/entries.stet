@@ -51,13 +51,6 @@ pub fn find_entries(
       is_waiting[at] == (survey.marks[at] is :undecided and not is_listed(entries, each_cell))
     }
 
-    invariant every done in 0..number { not is_waiting[done] }
-    invariant every entry in entries {
-      is_entry(puzzle, pattern, entry) and can_exchange(puzzle, pattern, entry)
-    }
-
-    invariant has_no_repeats(entries)
-
     if entries.size >= limit { break }
     if not is_waiting[number] { continue }
 
@@ -82,7 +75,6 @@ fn differences(numbering: Numbering, one: Answer, other: Answer) -> List<Cell> {
 
   var cells = List<Cell>()
   for number, cell in numbering.cells {
-    invariant every listed in cells { numbering.cells.has(listed) }
     invariant every at, each_cell in numbering.cells {
       cells.has(each_cell) == (at < number and one.get(at) != other.get(at))
     }

@@ -130,10 +130,7 @@ pub fn suggest_by_search(
     every diagonal: Diagonal { is_fixed(puzzle, pattern, diagonal) }
   }
 
-  candidates = diagonals_through(undecided)
-  for at, diagonal in candidates {
-    invariant every tried in 0..at { is_fixed(puzzle, pattern, candidates[tried]) }
-
+  for diagonal in diagonals_through(undecided) {
     cells = numbering.diagonal_rule(diagonal, 0).cells
     if survey.with_other_count(cells, edit budget) is some(answer) {
       other = numbering.pattern_of(answer)

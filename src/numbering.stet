@@ -1,6 +1,6 @@
 // Numbers the cells that a puzzle leaves undecided, and turns its counts into rules about them. A
 // search then costs the same however large the rest of the grid is.
-import ./diagonal { Diagonal, counts_along, filled_on }
+import ./diagonal { Diagonal, filled_on }
 import ./pattern { Pattern, filled_in, fits, is_filled, matches, matches_lines, meets }
 import ./puzzle { Cell, DiagonalCount, Mark, Puzzle, are_in_order }
 import ./rules { Answer, Rule, filled_among, obeys }
@@ -74,11 +74,7 @@ pub fn Numbering.new(take puzzle: Puzzle) -> Numbering {
 
   cells = puzzle.unknown_cells()
   var numbers = Map<Cell, Int>()
-  for number, cell in cells {
-    invariant every done in 0..number { numbers.get(cells[done]) == done }
-
-    numbers[cell] = number
-  }
+  for number, cell in cells { numbers[cell] = number }
 
   Numbering { puzzle, cells, numbers }
 }
@@ -116,11 +112,7 @@ pub fn Numbering.line_rules(self) -> List<Rule> {
   claim @expresses(result, [])
 
   var rules = List<Rule>()
-  for row, count in @puzzle.row_counts {
-    invariant @expresses_lines(rules, row, 0)
-
-    add_rule(edit rules, @row_rule(row, count))
-  }
+  for row, count in @puzzle.row_counts { add_rule(edit rules, @row_rule(row, count)) }
 
   for column, count in @puzzle.column_counts {
     invariant @expresses_lines(rules, @puzzle.height(), column)
@@ -136,9 +128,7 @@ pub fn Numbering.all_rules(self) -> List<Rule> {
   claim @expresses(result, @puzzle.diagonal_counts)
 
   var rules = @line_rules()
-  for at, measured in @puzzle.diagonal_counts {
-    invariant @expresses(rules, @puzzle.diagonal_counts[..at])
-
+  for measured in @puzzle.diagonal_counts {
     add_rule(edit rules, @diagonal_rule(measured.diagonal, measured.count))
   }
 
@@ -149,12 +139,6 @@ fn Numbering.row_rule(self, row: Int, count: Int) -> Rule {
   claim @measures(result, count, pattern => filled_in_row(pattern, row, @puzzle.width()))
 
   line = List.filled_by(@puzzle.width(), column => Cell { row, column })
-  prove every pattern: Pattern {
-    filled_in(pattern, line) == filled_in_row(pattern, row, line.size)
-  } by {
-    counts_along(pattern, line, 0, line.size, column => Int(is_filled(pattern, row, column)))
-  }
-
   @rule_for(line, count)
 }
 
@@ -162,12 +146,6 @@ fn Numbering.column_rule(self, column: Int, count: Int) -> Rule {
   claim @measures(result, count, pattern => filled_in_column(pattern, column, @puzzle.height()))
 
   line = List.filled_by(@puzzle.height(), row => Cell { row, column })
-  prove every pattern: Pattern {
-    filled_in(pattern, line) == filled_in_column(pattern, column, line.size)
-  } by {
-    counts_along(pattern, line, 0, line.size, row => Int(is_filled(pattern, row, column)))
-  }
-
   @rule_for(line, count)
 }
 

@@ -2,9 +2,7 @@
 import ./balance
 import ./budget { Budget }
 import ./puzzle { Mark }
-import ./rules {
-  Answer, Rule, agrees, filled_among, full_marks_obey, mark_forced, obeys, steps_per_pass, tally,
-}
+import ./rules { Answer, Rule, agrees, filled_among, mark_forced, obeys, steps_per_pass, tally }
 
 // What each costs, in passes over the rules. A search pays for copying them too.
 const passes_per_search = 10
@@ -57,11 +55,7 @@ fn explore(
   claim if succeeds { settles(result, rules, old marks) }
 
   if not mark_forced(rules, edit marks, edit budget) { return none }
-  if not marks.has(:undecided) {
-    answer = marks.map(mark => mark == :filled)
-    proof full_marks_obey(answer, marks, rules)
-    return answer
-  }
+  if not marks.has(:undecided) { return marks.map(mark => mark == :filled) }
 
   budget.spend(passes_per_choice * steps_per_pass(rules, marks))
   rooms = rules.map(rule => tally(marks, rule.cells).1)

@@ -182,10 +182,8 @@ fn solve_measured(take settled: Puzzle, start: Pattern, max_loops: Int, max_step
 
   numbering = Numbering(settled)
   rules = numbering.all_rules()
-  answer = search.find(rules, List.filled(numbering.cells.size, Mark.undecided), edit budget) else {
-    proof no_answer_means_no_pattern(numbering, rules)
-    return :blamed(blame.find_blame(numbering, start, edit budget))
-  }
+  answer = search.find(rules, List.filled(numbering.cells.size, Mark.undecided), edit budget)
+    else return :blamed(blame.find_blame(numbering, start, edit budget))
 
   survey = Survey(rules, answer, edit budget)
   pattern = numbering.pattern_of(survey.winner)

@@ -66,7 +66,7 @@ fn find_certain(rules: [Rule], answer: Answer, edit budget: Budget) -> List<Mark
   var marks = List.filled(answer.size, Mark.undecided)
   var has_differed = List.filled(answer.size, false)
   for cell, is_filled in answer {
-    invariant marks.size == answer.size and has_differed.size == answer.size
+    // Each search may assume the cells that are already certain, since no answer differs there.
     invariant are_safe(marks, rules)
     invariant every at in 0..answer.size {
       if has_differed[at] { can_be(rules, answer.size, at, not answer[at]) }

@@ -63,13 +63,7 @@ proof fn sums_differ_alike(
 
 // A sum over positions is a count over a list of cells, if the cells are those from `first` on and
 // every other position adds nothing.
-pub proof fn counts_along(
-  pattern: Pattern,
-  cells: [Cell],
-  first: Int,
-  end: Int,
-  term: fn(Int) -> Int,
-) {
+proof fn counts_along(pattern: Pattern, cells: [Cell], first: Int, end: Int, term: fn(Int) -> Int) {
   require first >= 0
   require every at in 0..end {
     term(at) == Int(

@@ -27,16 +27,6 @@ proof fn the_change_is_an_exchange(
   claim can_exchange(puzzle, pattern, entry)
 
   exchanged = numbering.pattern_for(other)
-  prove numbering.stands_for(other, exchanged) and matches(puzzle, exchanged)
-  prove every row in 0..puzzle.height() {
-    every column in 0..puzzle.width() {
-      (is_filled(exchanged, row, column) != is_filled(pattern, row, column))
-        == includes(entry, row, column)
-    }
-  } by {
-    prove includes(entry, row, column) == changed.has(Cell { row, column })
-    cases puzzle.has_mark(row, column, :undecided)
-  }
 
   prove loops.differ_just_in(puzzle, pattern, exchanged, entry)
 }

@@ -46,14 +46,3 @@ proof fn tally_bounds_the_count(answer: [Bool], marks: [Mark], cells: [Int]) {
     tally_bounds_the_count(answer, marks, cells[..cells.size - 1])
   }
 }
-
-pub proof fn full_marks_obey(answer: [Bool], marks: [Mark], rules: [Rule]) {
-  require agrees(answer, marks), not marks.has(:undecided)
-  require every rule in rules { has_room(marks, rule) }
-  claim obeys(answer, rules)
-
-  prove every rule in rules { filled_among(answer, rule.cells) == rule.count } by {
-    tally_bounds_the_count(answer, marks, rule.cells)
-    prove marked_among(marks, rule.cells, :undecided) == 0
-  }
-}

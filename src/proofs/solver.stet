@@ -57,19 +57,6 @@ spec fn is_suggestion_right(puzzle: Puzzle, solution: Solution) -> Bool {
   }
 }
 
-proof fn no_answer_means_no_pattern(numbering: Numbering, rules: [Rule]) {
-  require numbering.expresses(rules, numbering.puzzle.diagonal_counts)
-  require every answer: Answer {
-    answer.size != numbering.cells.size or not obeys(answer, rules)
-  }
-
-  claim every other: Pattern { not matches(numbering.puzzle, other) } by {
-    if matches(numbering.puzzle, other) {
-      prove numbering.stands_for(numbering.answer_for(other), other)
-    }
-  }
-}
-
 proof fn the_survey_holds_for_patterns(
   numbering: Numbering,
   survey: Survey,
@@ -90,7 +77,6 @@ proof fn the_survey_holds_for_patterns(
     }
   } by {
     answer = numbering.answer_for(other)
-    prove numbering.stands_for(answer, other) and obeys(answer, survey.rules)
     marks_carry_over(numbering, survey.marks, marks, answer, other)
     the_order_carries_over(numbering, survey.winner, pattern, answer, other)
   }
