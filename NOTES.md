@@ -50,4 +50,6 @@ None.
   memory, but the system may instead kill it with no message.
 - If the reader of the report goes away, as with `| head`, the command ends quietly with exit code
   141.
+- `--loops` affects how much work a puzzle with diagonals takes, so one that's too hard with a high
+  limit may be answered with a lower one.
 - The same puzzle always gives the same report.

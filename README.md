@@ -1,7 +1,8 @@
 # shapes
 
 Rebuilds a pattern of filled grid cells from its row and column counts. It shows a matching pattern,
-loops of cells that can be exchanged, which cells are certain, and which diagonal to count next.
+loops of cells that can be exchanged, which cells are certain, and which diagonal to count next. Give
+it that count, and it goes on from there.
 
 ## Running it
 
@@ -65,49 +66,110 @@ the rows and columns that conflict:
       At most 0 can be filled there for column 1: 1 in all, with 1 known elsewhere.
 
 Five loops are listed at most, and `--loops N` changes that. The exit code is 0 if a pattern matches,
-1 if none does, 2 for a mistake in the input or the options, and 3 if the output couldn't be written.
+1 if none does, 2 for a mistake in the input or the options, 3 if the output couldn't be written, and
+4 if the puzzle is too hard.
 
-A grid of 2,000 by 2,000 takes 1 to 3 seconds and 230 MB, and one of 10,000 by 10,000 about 6 GB and
-a minute or more. Listing every loop of a million cells usually takes about a second. But known cells
-can force the loops to be long, and the report is held in memory: one puzzle of 500 by 500 gives a
-report of 700 MB, and needs 2 GB.
+With no measured diagonal, a grid of 2,000 by 2,000 takes 1 to 3 seconds and 230 MB, and one of
+10,000 by 10,000 about 6 GB and a minute or more. Listing every loop of a million cells usually takes
+about a second. But known cells can force the loops to be long, and the report is held in memory: one
+puzzle of 500 by 500 gives a report of 700 MB, and needs 2 GB.
+
+## Measured diagonals
+
+For each diagonal that you've counted, add a line such as `diagonal r2c1 to r3c2: 1` anywhere in the
+puzzle, with its ends in either order. A diagonal of one cell is written `diagonal r1c3: 1`. It has
+to be a whole diagonal of the grid, and can be given only once.
+
+    $ printf 'rows: 3 1 1\ncolumns: 2 2 1\ndiagonal r2c1 to r3c2: 0\n' | tmp/main
+    Measured diagonals
+
+      r2c1 to r3c2: 0
+
+    The only matching pattern
+
+         c1 c2 c3
+      r1  #  #  #   3
+      r2  .  #  .   1
+      r3  #  .  .   1
+          2  2  1
+
+    Every cell is certain, so there's nothing left to measure.
+
+A pattern now matches only if it has these counts too. Some loops keep them only when exchanged
+together. Those make one numbered entry, and `--loops` counts entries:
+
+      1. empty r1c1, fill r1c2, empty r2c2, fill r2c1
+         together with empty r3c4, fill r3c3, empty r4c3, fill r4c4
+
+If the diagonals can't all be met, the first that can't is blamed:
+
+    The count of diagonal r1c1 to r3c3 is 2, but the rows, columns, known cells and earlier diagonals allow only 0, 1 or 3.
+
+**Some puzzles with diagonals are too hard.** The command then prints no report, says "too hard" and
+exits with 4, within about ten seconds more than the puzzle takes without its diagonals (1 to 5 where
+it was measured). The limit is a fixed number of steps, so it's the same on every machine. It doesn't
+apply if the rows, columns and known cells leave at most 20 cells undecided, so such a puzzle is
+always answered, however large its grid. Every step of a lesson of up to 8 by 8 should take two
+seconds at most.
+
+These lessons had a random hidden pattern and no known cells, and followed each suggestion:
+
+| Grid | In practice | Slowest step |
+|-|-|-|
+| 8 by 8 | All of 10,000 lessons were finished | 0.1 s |
+| 9 by 9 | All of 300 | 0.4 s |
+| 10 by 10 | All of 100, but one came close to the limit | 3 s |
+| 11 by 11 | A third of 24 gave up partway | 3 s |
+| 25 by 25 | The first three diagonals were answered in all of 12 | 1.5 s |
+| 40 by 40 | Even one diagonal was too hard | 2 s |
 
 ## What's proved, checked and tested
 
-The searches (network flow, components, forests and paths) aren't proved. What they find is **checked
-on every run**, and the program crashes before printing anything if a check fails. Given those
-checks, these are **proved** for every puzzle:
+The search that handles measured diagonals is proved. The others (network flow, components, forests
+and paths) aren't. What they find is **checked on every run**, and the program crashes before printing
+anything if a check fails. Given those checks, these are **proved** for every puzzle that it doesn't
+give up on:
 
-- The pattern that's offered matches every count and known cell.
+- The pattern that's offered matches every known cell and every count, including measured diagonals.
+  If there are any of those, it beats every other matching pattern, as NOTES.md says.
 - Every cell gets one mark. No matching pattern differs at a cell that's called certain, and some
   matching pattern does differ at each cell that's called undecided.
-- Exchanging a listed loop changes just that loop's cells, and gives another matching pattern.
-- The list of loops keeps to its limit, and stops short of it only once every undecided cell is on a
-  loop.
+- A numbered entry is made of loops that share no cell, and exchanging just their cells gives another
+  matching pattern. With no measured diagonal, it's one loop.
+- The list of entries keeps to its limit, and stops short of it only once every undecided cell is in
+  an entry.
 - The second pattern shown for a diagonal matches too, and the two counts are right and differ.
 - Of the diagonals whose count can vary, the one that's suggested has the most undecided cells, with
   ties settled as NOTES.md says.
 - If no diagonal is suggested, all matching patterns have the same count on every diagonal.
-- If the counts are called impossible, no pattern matches, and the totals worked out for the
-  conflict's rows and columns are right and can't both be met.
+- If the counts are called impossible, no pattern matches. If rows and columns are blamed, the totals
+  worked out for them are right and can't both be met. If a diagonal is blamed, it's the first that
+  can't be met, and the counts that are listed are exactly those that it could have, ascending.
+
+It's also proved that it never gives up on a puzzle with no measured diagonal.
 
 **The proofs stop at `solve`,** in src/solver.stet. They start from a puzzle that has been read, and
 end before anything is worded or drawn. They don't say that a run finishes, or that it doesn't crash.
 The compiler also checks that reading, solving and wording use no clock, random numbers or files.
 
 The rest is **only tested**, mostly against a list of all the answers to 1,500 puzzles of up to 20
-cells (src/model.tests):
+cells, and 1,500 of up to 25 with measured diagonals (src/model.tests):
 
 - That the searches always pass their checks. This is also tried on random puzzles of up to 16 by 16.
-- That each loop is a shortest one through the first undecided cell that's on no earlier loop, on
+- That each entry is a smallest change to the first undecided cell that's in no earlier entry, and
+  the order and starting rows of its loops. With no measured diagonal, the size is also tried on
   random puzzles of up to 16 by 16.
-- Which conflict is shown, when there are several.
+- Which rows and columns are shown, when several conflict.
+- Which puzzles with diagonals are answered, including those with at most 20 undecided cells.
+  test/diagonals.py runs 80 lessons of up to 8 by 8 with two seconds for each step, 20 undecided cells
+  in huge grids, and puzzles that are too hard.
 - Reading the puzzle. Random puzzles are written out in different ways, and have to read back the
   same.
 - The printed report. src/reader.tests reads its grids, brackets, loops, names and numbers back from
   the text, and checks them against the puzzle. test/large.py, which needs Python 3, checks the
   built program's report on grids of a million cells.
-- Speed. test/large.py gives each run 20 seconds, and lists every loop of square, tall and wide grids.
+- Speed. Both scripts give each run 20 seconds, and test/large.py lists every loop of square, tall and
+  wide grids.
 - The options and exit codes, in src/main.tests and test/run.sh.
 
 Running out of memory isn't tested, and the times above were measured by hand.

@@ -16,7 +16,7 @@ import ./solver
 // "diagonal r1c3: 1" if it has just one cell.
 data Options {
   file: cli.FileOrDash?,  // the puzzle (default: standard input)
-  loops: LoopLimit = 5,   // list at most N loops
+  loops: LoopLimit = 5,   // list at most N loops, or sets of loops that go together
 }
 
 type LoopLimit = Int where 1 <= it

@@ -32,7 +32,7 @@ pub type Outcome =
   | blamed(Blame)         // they don't, but no pattern has the measured diagonals' counts too
   | too_hard
 
-// The ticket allows about ten seconds. README.md has the times that this gives.
+// The command has to give up within about ten seconds. README.md has the times that this gives.
 const default_max_steps = 6_000_000_000
 
 // A puzzle is never too hard if its rows, columns and known cells leave this few cells undecided.
