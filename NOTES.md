@@ -1,7 +1,10 @@
 # Notes
 
 ## Open questions about the spec
-None.
+- With `--direction`, what should the report say when only diagonals that run the other way would
+  help? The ticket says that it ends "as it does today", but today's "No diagonal count would help"
+  would then be false, and break rule 5. So it names the direction there, as in "No down-left diagonal
+  would help", and then names a cell as usual. Is that wording right?
 
 ## Rules that must always hold
 1. Every pattern that I'm offered matches all my row counts, column counts, known cells and measured
@@ -12,18 +15,22 @@ None.
    numbers really conflict, or else the first diagonal that can't be met along with those before it,
    with exactly the counts that it could have.
 4. Exchanging all the cells of a numbered entry changes no count and no known cell.
-5. A suggested diagonal has different counts in two matching patterns, and I'm told that no diagonal
-   helps only if none does.
+5. A suggested diagonal has different counts in two matching patterns, and runs the way that I asked
+   with `--direction`. I'm told that no diagonal helps only if none does, in either direction.
 6. The command never guesses. If it can't settle a puzzle with measured diagonals, it gives up and
    prints no report. Whether it does never depends on the machine or the clock.
 
 ## Other rules
 - Diagonals run at 45 degrees, in either direction, from edge to edge without wrapping. A corner
-  cell is a diagonal by itself.
+  cell is a diagonal by itself. The top right and bottom left ones are down-right, and the other two
+  are down-left.
 - Of the diagonals whose count can vary, the one with the most undecided cells is suggested. A tie
   goes to the one that has the earliest undecided cell in reading order, and then to the one that
-  runs down to the right.
-- If no diagonal would help, the report says so, and names an undecided cell to look at.
+  runs down to the right. With `--direction`, the choice is among those that run that way.
+- If no diagonal would help, the report says so, and names an undecided cell to look at. If some
+  would, but none that runs the way I asked, it says just that of my direction, and names the cell.
+- `--direction` changes only that last part of a report. Measured diagonals count whichever way they
+  run.
 - Each numbered entry is a smallest set of cells whose exchange gives another matching pattern, and
   which includes the first undecided cell that's in no earlier entry. Entries may overlap, so each
   applies by itself to the first pattern. With no measured diagonal, an entry is always one loop.
@@ -51,5 +58,6 @@ None.
 - If the reader of the report goes away, as with `| head`, the command ends quietly with exit code
   141.
 - `--loops` affects how much work a puzzle with diagonals takes, so one that's too hard with a high
-  limit may be answered with a lower one.
+  limit may be answered with a lower one. So does `--direction`: a puzzle near the limit may be too
+  hard with it and not without, or the reverse.
 - The same puzzle always gives the same report.
