@@ -6,7 +6,10 @@ import ./weights { Weights }
 part proofs/diagonal
 
 // The way that a diagonal leads as it goes down.
-pub type Slope = rightward | leftward
+pub table Slope | word: Str {
+  rightward     | "down-right"
+  leftward      | "down-left"
+}
 
 // `top_column` is where the diagonal meets row 0, which may be beside the grid.
 pub data Diagonal { slope: Slope, top_column: Int }
@@ -22,6 +25,13 @@ pub fn Diagonal.through(cell: Cell, slope: Slope) -> Diagonal {
 
 pub spec fn Diagonal.column_in(self, row: Int) -> Int {
   if @slope is :rightward { @top_column + row } else { @top_column - row }
+}
+
+// With no direction, either slope will do.
+pub fn Diagonal.runs(self, direction: Slope?) -> Bool {
+  claim result == (direction is none or direction == @slope)
+
+  @slope == (direction else @slope)
 }
 
 pub fn Diagonal.has(self, cell: Cell) -> Bool {

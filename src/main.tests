@@ -39,7 +39,7 @@ test "from typed text to printed report, the tool agrees with the model" with sc
       if answers.is_empty() {
         _ = reader.check_conflict(puzzle, result.stdout)
       } else {
-        reader.check_solution(puzzle, answers, max_loops, result.stdout)
+        reader.check_solution(puzzle, answers, max_loops, none, result.stdout)
       }
     }
   })
@@ -52,7 +52,7 @@ test "with measured diagonals too, the tool agrees with the model" with scenario
       max_loops = 1 + rng.below(4)
       result = run_command("--loops {max_loops}", input: model.write_puzzle(edit rng, puzzle))
       expect result.exit_code == Int(model.all_answers(puzzle).is_empty()) and result.stderr == ""
-      reader.check_report(puzzle, max_loops, result.stdout)
+      reader.check_report(puzzle, max_loops, none, result.stdout)
     }
   })
 }

@@ -6,7 +6,9 @@
 // loop might upset a measured diagonal, so once there's one of those, it takes a search instead.
 import graph { Graph }
 import ./budget { Budget }
-import ./diagonal { Diagonal, count_filled, filled_on, is_fixed, is_leveled, levels_fix_the_count }
+import ./diagonal {
+  Diagonal, Slope, count_filled, filled_on, is_fixed, is_leveled, levels_fix_the_count,
+}
 import ./exchanges
 import ./forest { Forest }
 import ./loops { Loop }
@@ -18,6 +20,43 @@ import ./survey { Survey }
 
 // The diagonal has `count` filled cells in the first pattern, and `other_count` in `other`.
 pub data Measurement { diagonal: Diagonal, count: Int, other: Pattern, other_count: Int }
+
+pub type Advice =
+  | measure(Measurement)
+  | none_that_way(Slope)  // no diagonal of this slope would help, though one of the other would
+  | none_at_all           // no diagonal of either slope would help
+
+// What to say of the first diagonal in `rank_diagonals` whose count can vary.
+fn Advice.of(take first: Measurement, direction: Slope?) -> Advice {
+  if direction is some(slope) and slope != first.diagonal.slope { return :none_that_way(slope) }
+  :measure(first)
+}
+
+// `undecided` has the undecided cells in reading order.
+pub spec fn is_right_advice(
+  puzzle: Puzzle,
+  pattern: Pattern,
+  undecided: [Cell],
+  direction: Slope?,
+  advice: Advice,
+) -> Bool {
+  match advice {
+    :measure(suggested) => suggested.diagonal.runs(direction)
+      and tells_apart(puzzle, pattern, suggested)
+      and every diagonal: Diagonal {
+        diagonal == suggested.diagonal
+          or not diagonal.runs(direction)
+          or is_fixed(puzzle, pattern, diagonal)
+          or is_preferred(undecided, suggested.diagonal, diagonal)
+      }
+    :none_that_way(slope) => direction == slope
+      and (every diagonal: Diagonal {
+        diagonal.slope != slope or is_fixed(puzzle, pattern, diagonal)
+      })
+      and any diagonal: Diagonal { not is_fixed(puzzle, pattern, diagonal) }
+    :none_at_all => every diagonal: Diagonal { is_fixed(puzzle, pattern, diagonal) }
+  }
+}
 
 pub spec fn tells_apart(puzzle: Puzzle, pattern: Pattern, measurement: Measurement) -> Bool {
   Measurement { diagonal, count, other, other_count } = measurement
@@ -48,27 +87,16 @@ pub spec fn is_preferred(cells: [Cell], one: Diagonal, other: Diagonal) -> Bool 
     or (count_on(cells, one) == count_on(cells, other) and wins_tie(cells, one, other))
 }
 
-// Of the diagonals whose count can vary, picks the one with the most undecided cells.
-// `settled` comes from `certainty.settle`, so that each of its unknown cells is on some loop, and
-// `paths` is its exchange graph.
-pub fn suggest(settled: Puzzle, pattern: Pattern, paths: Graph) -> Measurement? {
+// Of the diagonals that run in this direction and whose count can vary, picks the one with the most
+// undecided cells. `settled` comes from `certainty.settle`, so that each of its unknown cells is on
+// some loop, and `paths` is its exchange graph.
+pub fn suggest(settled: Puzzle, pattern: Pattern, paths: Graph, direction: Slope?) -> Advice {
   proved require matches_lines(settled, pattern), settled.diagonal_counts.is_empty()
-  claim if result is some(measurement) { tells_apart(settled, pattern, measurement) }
-  claim if result is some(measurement) {
-    every diagonal: Diagonal {
-      diagonal == measurement.diagonal
-        or is_fixed(settled, pattern, diagonal)
-        or is_preferred(settled.undecided_cells(), measurement.diagonal, diagonal)
-    }
-  }
-
-  claim if result is none {
-    every diagonal: Diagonal { is_fixed(settled, pattern, diagonal) }
-  }
+  claim is_right_advice(settled, pattern, settled.undecided_cells(), direction, result)
 
   undecided = settled.unknown_cells()
   forest = Forest.spanning(paths)
-  candidates = diagonals_through(undecided)
+  candidates = rank_diagonals(undecided, direction)
   prove every diagonal: Diagonal {
     if not candidates.has(diagonal) { is_fixed(settled, pattern, diagonal) }
   } by {
@@ -94,10 +122,10 @@ pub fn suggest(settled: Puzzle, pattern: Pattern, paths: Graph) -> Measurement? 
     count = count_filled(pattern, diagonal)
     other_count = count_filled(other, diagonal)
     if count == other_count { panic("a loop with one cell off its level keeps the count") }
-    return Measurement { diagonal, count, other, other_count }
+    return Advice.of(Measurement { diagonal, count, other, other_count }, direction)
   }
 
-  none
+  :none_at_all
 }
 
 // The same choice, for a puzzle with measured diagonals. `pattern` is the survey's winner, and
@@ -107,8 +135,9 @@ pub fn suggest_by_search(
   survey: Survey,
   pattern: Pattern,
   undecided: [Cell],
+  direction: Slope?,
   edit budget: Budget,
-) -> Measurement? {
+) -> Advice {
   spec puzzle = numbering.puzzle
 
   proved require numbering.expresses(survey.rules, puzzle.diagonal_counts)
@@ -117,25 +146,16 @@ pub fn suggest_by_search(
     if count_on(undecided, diagonal) <= 0 { is_fixed(puzzle, pattern, diagonal) }
   }
 
-  claim if succeeds and result is some(measurement) { tells_apart(puzzle, pattern, measurement) }
-  claim if succeeds and result is some(measurement) {
-    every diagonal: Diagonal {
-      diagonal == measurement.diagonal
-        or is_fixed(puzzle, pattern, diagonal)
-        or is_preferred(undecided, measurement.diagonal, diagonal)
-    }
+  claim if succeeds {
+    is_right_advice(puzzle, pattern, undecided, direction, result)
   }
 
-  claim if succeeds and result is none {
-    every diagonal: Diagonal { is_fixed(puzzle, pattern, diagonal) }
-  }
-
-  for diagonal in diagonals_through(undecided) {
+  for diagonal in rank_diagonals(undecided, direction) {
     cells = numbering.diagonal_rule(diagonal, 0).cells
     if survey.with_other_count(cells, edit budget) is some(answer) {
       other = numbering.pattern_of(answer)
       (count, other_count) = (count_filled(pattern, diagonal), count_filled(other, diagonal))
-      return Measurement { diagonal, count, other, other_count }
+      return Advice.of(Measurement { diagonal, count, other, other_count }, direction)
     }
 
     prove every other: Pattern {
@@ -145,7 +165,22 @@ pub fn suggest_by_search(
     }
   }
 
-  none
+  :none_at_all
+}
+
+// The diagonals through these cells, best first. Those that run the other way come last, and are
+// only tried so that "no diagonal would help" is never said falsely.
+fn rank_diagonals(cells: [Cell], direction: Slope?) -> List<Diagonal> {
+  claim every diagonal: Diagonal { result.has(diagonal) == (count_on(cells, diagonal) > 0) }
+  claim every later in 0..result.size {
+    every earlier in 0..later {
+      if result[later].runs(direction) {
+        result[earlier].runs(direction) and is_preferred(cells, result[earlier], result[later])
+      }
+    }
+  }
+
+  diagonals_through(cells).sorted_by(diagonal => not diagonal.runs(direction))
 }
 
 // The sort is stable, so ties keep the order in which the diagonals were first met.

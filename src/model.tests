@@ -1,7 +1,7 @@
 // A slow, plain model of the spec, and the puzzles that tests compare the program with it on.
 // It calls none of the program's logic.
 import random
-import ./diagonal { Diagonal }
+import ./diagonal { Diagonal, Slope }
 import ./pattern { Pattern }
 import ./puzzle { Count, DiagonalCount, Mark, Puzzle }
 
@@ -72,11 +72,20 @@ pub fn all_cells(height: Int, width: Int) -> List<(Int, Int)> {
   List.filled_by(height * width, at => (at / width, at % width))
 }
 
-// The cells of each diagonal. Those that run down to the right come first.
-pub fn all_diagonals(height: Int, width: Int) -> List<List<(Int, Int)>> {
+// What a user can ask for: nothing, down-right or down-left.
+pub const directions: List<Slope?> = [none, Slope.rightward, Slope.leftward]
+
+// The cells of each diagonal that runs in this direction. With none, those that run down to the
+// right come first.
+pub fn all_diagonals(height: Int, width: Int, direction: Slope? = none) -> List<List<(Int, Int)>> {
   cells = all_cells(height, width)
-  cells.group_by(cell => cell.0 - cell.1).values()
-    + cells.group_by(cell => cell.0 + cell.1).values()
+  down_right = cells.group_by(cell => cell.0 - cell.1).values()
+  down_left = cells.group_by(cell => cell.0 + cell.1).values()
+  match direction {
+    none => down_right + down_left
+    some(:rightward) => down_right
+    some(:leftward) => down_left
+  }
 }
 
 pub fn filled_among(pattern: Pattern, cells: [(Int, Int)]) -> Int {
@@ -84,8 +93,8 @@ pub fn filled_among(pattern: Pattern, cells: [(Int, Int)]) -> Int {
 }
 
 // The diagonals on which two of the answers have different counts.
-pub fn useful_diagonals(answers: [Pattern]) -> List<List<(Int, Int)>> {
-  all_diagonals(answers[0].size, answers[0][0].size).filter(
+pub fn useful_diagonals(answers: [Pattern], direction: Slope?) -> List<List<(Int, Int)>> {
+  all_diagonals(answers[0].size, answers[0][0].size, direction).filter(
     cells => answers.any(answer => filled_among(answer, cells) != filled_among(answers[0], cells))
   )
 }
@@ -98,9 +107,9 @@ pub fn undecided_cells(answers: [Pattern]) -> List<(Int, Int)> {
 }
 
 // A tie that the keys leave goes to the earlier in the list, which runs down to the right.
-pub fn best_diagonal(answers: [Pattern]) -> List<(Int, Int)>? {
+pub fn best_diagonal(answers: [Pattern], direction: Slope?) -> List<(Int, Int)>? {
   undecided = undecided_cells(answers)
-  useful_diagonals(answers)
+  useful_diagonals(answers, direction)
     .sorted_by(cells => {
       open = cells.filter(cell => undecided.has(cell))
       (-open.size, open[0])
@@ -356,6 +365,10 @@ test "the measured puzzles include many with no answer, one answer and several" 
   sizes = measured_puzzles().map(puzzle => min(all_answers(puzzle).size, 2))
   for size in 0..=2 { expect sizes.count(each => each == size) >= 200 }
 }
+
+// Each has two answers, which only a diagonal that runs the other way tells apart.
+pub const blind_down_left = "rows: 1 1 1\ncolumns: 1 1 1\n.??\n?.?\n??.\n"
+pub const blind_down_right = "rows: 1 1 1\ncolumns: 1 1 1\n??.\n?.?\n.??\n"
 
 // Its two answers have the same count on every diagonal, which random puzzles hardly ever do.
 pub const twins = """

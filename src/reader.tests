@@ -1,5 +1,6 @@
 // Reads a printed report as a user would, and checks what it says against the puzzle. It works from
 // the text alone, and calls none of the program's logic.
+import ./diagonal { Slope }
 import ./model
 import ./pattern { Pattern }
 import ./puzzle { DiagonalCount, Mark, Puzzle }
@@ -94,7 +95,7 @@ fn has_impossible_line(puzzle: Puzzle) -> Bool {
 }
 
 // Checks a whole report, of whichever kind the model says that it should be.
-pub fn check_report(puzzle: Puzzle, max_loops: Int, report: Str) {
+pub fn check_report(puzzle: Puzzle, max_loops: Int, direction: Slope?, report: Str) {
   var list = ""
   for measured in puzzle.diagonal_counts {
     list += "  {model.name_of(model.cells_on(puzzle, measured.diagonal))}: {measured.count}\n"
@@ -104,7 +105,7 @@ pub fn check_report(puzzle: Puzzle, max_loops: Int, report: Str) {
   rest = report.strip_prefix(start) else panic("the diagonals aren't listed first in: {report}")
   answers = model.all_answers(puzzle)
   if not answers.is_empty() {
-    check_solution(puzzle, answers, max_loops, rest)
+    check_solution(puzzle, answers, max_loops, direction, rest)
   } else if model.first_unmet(puzzle) is some((position, allowed)) {
     check_blame(puzzle, puzzle.diagonal_counts[position], allowed, rest)
   } else {
@@ -199,7 +200,13 @@ fn check_crossing(puzzle: Puzzle, picture: Picture, reason: Str) {
 }
 
 // Checks a report against the list of all the puzzle's answers.
-pub fn check_solution(puzzle: Puzzle, answers: [Pattern], max_loops: Int, report: Str) {
+pub fn check_solution(
+  puzzle: Puzzle,
+  answers: [Pattern],
+  max_loops: Int,
+  direction: Slope?,
+  report: Str,
+) {
   paragraphs = paragraphs_of(report)
   first = read_picture(puzzle, paragraphs[1])
   pattern = read_pattern(first)
@@ -214,12 +221,20 @@ pub fn check_solution(puzzle: Puzzle, answers: [Pattern], max_loops: Int, report
   loops = check_loops(answers, pattern, max_loops, paragraphs[3])
   expect first.bracketed == loops[0].sorted()
   check_marks(answers, read_picture(puzzle, paragraphs[5]), paragraphs[6])
-  if model.useful_diagonals(answers).is_empty() {
+  if model.useful_diagonals(answers, direction).is_empty() {
+    start = if model.useful_diagonals(answers, none).is_empty() {
+      "No diagonal count would help"
+    } else if direction == Slope.rightward {
+      "No down-right diagonal would help"
+    } else {
+      "No down-left diagonal would help"
+    }
+
     name = between(paragraphs[7], "Look at ", " instead, which loop 1 changes.")
-    expect paragraphs[7].starts_with("No diagonal count would help") and paragraphs.size == 8
+    expect paragraphs[7].starts_with(start) and paragraphs.size == 8
     expect loops[0].has(read_cell(name))
   } else {
-    check_diagonal(puzzle, answers, pattern, paragraphs[7..])
+    check_diagonal(puzzle, answers, pattern, direction, paragraphs[7..])
   }
 }
 
@@ -308,14 +323,20 @@ fn check_marks(answers: [Pattern], picture: Picture, key: Str) {
     == "{filled} certainly filled (#), {empty} certainly empty (.), {undecided} undecided (?)"
 }
 
-fn check_diagonal(puzzle: Puzzle, answers: [Pattern], pattern: Pattern, paragraphs: [Text]) {
+fn check_diagonal(
+  puzzle: Puzzle,
+  answers: [Pattern],
+  pattern: Pattern,
+  direction: Slope?,
+  paragraphs: [Text],
+) {
   [heading, claimed, drawn, other_claimed, other_drawn] =
     paragraphs else panic("a paragraph is missing or extra")
   (picture, other_picture) = (read_picture(puzzle, drawn), read_picture(puzzle, other_drawn))
   other = read_pattern(other_picture)
   cells = picture.bracketed
   expect read_pattern(picture) == pattern and answers.has(other)
-  expect model.best_diagonal(answers) == cells and other_picture.bracketed == cells
+  expect model.best_diagonal(answers, direction) == cells and other_picture.bracketed == cells
 
   if cells.size == 1 {
     expect read_cell(between(heading, "the corner diagonal, which is just ", "\n")) == cells[0]

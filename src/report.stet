@@ -109,16 +109,16 @@ table verdict(mark: Mark) -> Str {
 }
 
 fn describe_next_measurement(puzzle: Puzzle, solution: Solution) -> Text {
-  if solution.measurement is some(measurement) {
-    return describe_diagonal(puzzle, solution.pattern, measurement)
+  reason = match solution.advice {
+    :measure(measurement) => return describe_diagonal(puzzle, solution.pattern, measurement)
+    :none_that_way(slope) =>
+      "No {slope.word} diagonal would help, though one that runs the other way would."
+    :none_at_all =>
+      "No diagonal count would help, since all the matching patterns agree on every one."
   }
 
   move = solution.entries[0][0][0]
-  """
-    No diagonal count would help, since all the matching patterns agree on every one.
-    Look at {name_cell(move.row, move.emptied)} instead, which loop 1 changes.
-
-    """
+  "{reason}\nLook at {name_cell(move.row, move.emptied)} instead, which loop 1 changes.\n"
 }
 
 fn describe_diagonal(puzzle: Puzzle, pattern: Pattern, measurement: Measurement) -> Text {

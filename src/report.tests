@@ -1,4 +1,5 @@
 import random
+import ./diagonal { Slope }
 import ./loops { Move }
 import ./model
 import ./parse
@@ -11,9 +12,9 @@ fn conflict_report(text: Str) -> Text {
   describe_conflict(puzzle, conflict)
 }
 
-fn solution_report(text: Str) -> Text {
+fn solution_report(text: Str, direction: Slope? = none) -> Text {
   puzzle = parse.read_puzzle(text)
-  :solved(solution) = solver.solve(puzzle, 5) else panic("no pattern was found")
+  :solved(solution) = solver.solve(puzzle, 5, direction) else panic("no pattern was found")
   describe_solution(puzzle, solution)
 }
 
@@ -91,7 +92,7 @@ test "a diagonal is named by its ends, or as a corner" {
 }
 
 test "when no diagonal helps, a cell of the loop is suggested" {
-  report = solution_report(model.twins)
+  report = solution_report(model.twins, each(model.directions))
   expect report.contains("""
       1. empty r1c7, fill r1c3, empty r7c3, fill r7c5, empty r4c5, fill r4c4,
          empty r2c4, fill r2c8, empty r5c8, fill r5c1, empty r3c1, fill r3c6,
@@ -103,6 +104,22 @@ test "when no diagonal helps, a cell of the loop is suggested" {
     Look at r1c7 instead, which loop 1 changes.
 
     """)
+}
+
+test "when only the other direction helps, the report doesn't say that no diagonal does" {
+  // A count that's already fixed changes no answer, but takes the puzzle through the search.
+  measured = each("", "diagonal r2c1 to r3c2: 1")
+  expect solution_report(model.blind_down_right + measured, :rightward).ends_with("""
+    No down-right diagonal would help, though one that runs the other way would.
+    Look at r1c1 instead, which loop 1 changes.
+
+    """)
+  expect solution_report(model.blind_down_left + measured.replace("r3c2", "r1c2"), :leftward)
+    .ends_with("""
+      No down-left diagonal would help, though one that runs the other way would.
+      Look at r1c2 instead, which loop 1 changes.
+
+      """)
 }
 
 test "with several loops and no diagonal that helps, the cell to look at is still on loop 1" {
@@ -121,24 +138,31 @@ test "with several loops and no diagonal that helps, the cell to look at is stil
 }
 
 test "all that a printed solution says is true of the puzzle's answers" {
+  direction = each(model.directions)
   for at, puzzle in [parse.read_puzzle(model.twins)] + model.small_puzzles() {
     max_loops = 1 + at % 6
-    if solver.solve(puzzle, max_loops) is :solved(solution) {
+    if solver.solve(puzzle, max_loops, direction) is :solved(solution) {
       report = describe_solution(puzzle, solution)
-      reader.check_solution(puzzle, model.all_answers(puzzle), max_loops, report)
+      reader.check_solution(puzzle, model.all_answers(puzzle), max_loops, direction, report)
     }
   }
 }
 
 test "with measured diagonals too, all that a report says is true of the puzzle's answers" {
+  direction = each(model.directions)
   for at, puzzle in model.measured_puzzles() {
     max_loops = 1 + at % 6
-    reader.check_report(puzzle, max_loops, match solver.solve(puzzle, max_loops) {
-      :solved(solution) => describe_solution(puzzle, solution)
-      :impossible(conflict) => describe_conflict(puzzle, conflict)
-      :blamed(blame) => describe_blame(puzzle, blame)
-      :too_hard => panic("a small puzzle is too hard")
-    })
+    reader.check_report(
+      puzzle,
+      max_loops,
+      direction,
+      match solver.solve(puzzle, max_loops, direction) {
+        :solved(solution) => describe_solution(puzzle, solution)
+        :impossible(conflict) => describe_conflict(puzzle, conflict)
+        :blamed(blame) => describe_blame(puzzle, blame)
+        :too_hard => panic("a small puzzle is too hard")
+      },
+    )
   }
 }
 

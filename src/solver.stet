@@ -3,13 +3,13 @@ import ./blame { Blame }
 import ./budget { Budget }
 import ./certainty
 import ./conflict { Conflict }
-import ./diagonal { Diagonal }
+import ./diagonal { Diagonal, Slope }
 import ./entries
 import ./exchanges
 import ./flow
 import ./freedom { can_differ }
 import ./loops { Entry }
-import ./measurement { Measurement }
+import ./measurement { Advice }
 import ./numbering { Numbering }
 import ./pattern { Pattern, is_filled, matches, matches_lines }
 import ./puzzle { Cell, Mark, Puzzle }
@@ -21,9 +21,9 @@ part proofs/solver
 
 pub data Solution {
   pattern: Pattern,
-  marks: List<List<Mark>>,    // whether each cell is certainly filled, certainly empty or undecided
-  entries: List<Entry>,       // each applies to `pattern` by itself
-  measurement: Measurement?,  // none if no diagonal would help
+  marks: List<List<Mark>>,  // whether each cell is certainly filled, certainly empty or undecided
+  entries: List<Entry>,     // each applies to `pattern` by itself
+  advice: Advice,           // which diagonal to count next
 }
 
 pub type Outcome =
@@ -41,8 +41,13 @@ const always_answered = 20
 // What it costs to number one undecided cell. It's set high to limit the memory that they take.
 const steps_per_cell = 1000
 
-pub fn solve(puzzle: Puzzle, max_loops: Int, max_steps: Int = default_max_steps) -> Outcome
-    uses nothing {
+// With a `direction`, only a diagonal of that slope is suggested.
+pub fn solve(
+  puzzle: Puzzle,
+  max_loops: Int,
+  direction: Slope? = none,
+  max_steps: Int = default_max_steps,
+) -> Outcome uses nothing {
   claim if result is :solved(solution) { matches(puzzle, solution.pattern) }
 
   // There's a mark for each cell, and for nothing else.
@@ -83,19 +88,33 @@ pub fn solve(puzzle: Puzzle, max_loops: Int, max_steps: Int = default_max_steps)
       and (solution.entries.size >= max_loops or loops.covers(solution.entries, solution.marks))
   }
 
-  // The suggested diagonal tells two matching patterns apart, and there's one whenever any would.
-  claim if result is :solved(solution) {
-    match solution.measurement {
-      some(suggested) => measurement.tells_apart(puzzle, solution.pattern, suggested)
-      none => every line: Diagonal { diagonal.is_fixed(puzzle, solution.pattern, line) }
-    }
+  // The suggested diagonal runs the way that was asked, and tells two matching patterns apart.
+  claim if result is :solved(solution) and solution.advice is :measure(suggested) {
+    (direction is none or direction == suggested.diagonal.slope)
+      and measurement.tells_apart(puzzle, solution.pattern, suggested)
   }
 
-  // No other diagonal whose count can vary has more undecided cells, or as many and wins the tie.
-  claim if result is :solved(solution) and solution.measurement is some(suggested) {
+  // It's said that no diagonal would help only if none would, whichever way it runs.
+  claim if result is :solved(solution) and solution.advice is :none_at_all {
+    every line: Diagonal { diagonal.is_fixed(puzzle, solution.pattern, line) }
+  }
+
+  // That's said of just one direction only if it was asked for, and only the other one would help.
+  claim if result is :solved(solution) and solution.advice is :none_that_way(slope) {
+    direction == slope
+      and (every line: Diagonal {
+        line.slope != slope or diagonal.is_fixed(puzzle, solution.pattern, line)
+      })
+      and any line: Diagonal { not diagonal.is_fixed(puzzle, solution.pattern, line) }
+  }
+
+  // Of the diagonals that run the way that was asked and whose count can vary, no other has more
+  // undecided cells, or as many and wins the tie.
+  claim if result is :solved(solution) and solution.advice is :measure(suggested) {
     undecided = Puzzle { ..puzzle, known: solution.marks }.undecided_cells()
     every line: Diagonal {
       line == suggested.diagonal
+        or not line.runs(direction)
         or diagonal.is_fixed(puzzle, solution.pattern, line)
         or measurement.is_preferred(undecided, suggested.diagonal, line)
     }
@@ -136,7 +155,10 @@ pub fn solve(puzzle: Puzzle, max_loops: Int, max_steps: Int = default_max_steps)
   settled = certainty.settle(puzzle, pattern)
   if not puzzle.diagonal_counts.is_empty() {
     spec before = settled
-    outcome = solve_measured(settled, pattern, max_loops, max_steps) catch _ { return :too_hard }
+    outcome = solve_measured(settled, pattern, max_loops, direction, max_steps) catch _ {
+      return :too_hard
+    }
+
     prove if outcome is :solved(solution) {
       every entry in solution.entries {
         loops.is_entry(puzzle, solution.pattern, entry)
@@ -167,14 +189,20 @@ pub fn solve(puzzle: Puzzle, max_loops: Int, max_steps: Int = default_max_steps)
     pattern,
     marks: settled.known,
     entries: listed,
-    measurement: measurement.suggest(settled, pattern, paths),
+    advice: measurement.suggest(settled, pattern, paths, direction),
   })
 }
 
 // `settled` comes from `certainty.settle`, and `start` matches all of it but its diagonals.
-fn solve_measured(take settled: Puzzle, start: Pattern, max_loops: Int, max_steps: Int) -> Outcome {
+fn solve_measured(
+  take settled: Puzzle,
+  start: Pattern,
+  max_loops: Int,
+  direction: Slope?,
+  max_steps: Int,
+) -> Outcome {
   proved require matches_lines(settled, start)
-  claim if succeeds { is_right(old settled, max_loops, result) }
+  claim if succeeds { is_right(old settled, max_loops, direction, result) }
 
   size = settled.known.sum(marks => marks.count(mark => mark == :undecided))
   var budget = if size <= always_answered { Budget.unlimited() } else { Budget.of(max_steps) }
@@ -205,7 +233,14 @@ fn solve_measured(take settled: Puzzle, start: Pattern, max_loops: Int, max_step
 
   :solved(Solution {
     entries: listed,
-    measurement: measurement.suggest_by_search(numbering, survey, pattern, undecided, edit budget),
+    advice: measurement.suggest_by_search(
+      numbering,
+      survey,
+      pattern,
+      undecided,
+      direction,
+      edit budget,
+    ),
     pattern,
     marks,
   })

@@ -4,9 +4,9 @@ import ./model { filled_among }
 import ./parse
 import ./puzzle { Cell, DiagonalCount }
 
-fn for_each_solvable(check: fn(Solution, List<Pattern>)) {
+fn for_each_solvable(direction: Slope?, check: fn(Solution, List<Pattern>)) {
   for puzzle in model.small_puzzles() {
-    if solve(puzzle, Int.max_value()) is :solved(solution) {
+    if solve(puzzle, Int.max_value(), direction) is :solved(solution) {
       check(solution, model.all_answers(puzzle))
     }
   }
@@ -18,11 +18,13 @@ fn only_loop(entry: Entry) -> loops.Loop {
 }
 
 test "a cell is certain exactly when all the answers agree on it" {
-  for_each_solvable((solution, answers) => { expect solution.marks == model.marks_of(answers) })
+  for_each_solvable(none, (solution, answers) => {
+    expect solution.marks == model.marks_of(answers)
+  })
 }
 
 test "each loop leads to another answer, and the loops cover just the undecided cells" {
-  for_each_solvable((solution, answers) => {
+  for_each_solvable(none, (solution, answers) => {
     var on_loop = solution.pattern.map(cells => cells.map(_ => false))
     for entry in solution.entries {
       moves = only_loop(entry)
@@ -42,7 +44,7 @@ test "each loop leads to another answer, and the loops cover just the undecided 
 }
 
 test "the first loop is the smallest change to the first undecided cell" {
-  for_each_solvable((solution, answers) => {
+  for_each_solvable(none, (solution, answers) => {
     moves = only_loop(solution.entries.first() else return)
     pattern = solution.pattern
     cells = model.all_cells(pattern.size, pattern[0].size)
@@ -75,12 +77,13 @@ test "on larger puzzles, each loop is a shortest through the first open cell tha
   expect waiting.is_empty()
 }
 
-fn check_measurement(solution: Solution, answers: [Pattern]) {
+fn check_advice(solution: Solution, answers: [Pattern], direction: Slope?) {
   marks = model.marks_of(answers)
-  useful = model.useful_diagonals(answers)
-  expect (solution.measurement is none) == useful.is_empty()
+  useful = model.useful_diagonals(answers, direction)
+  expect (solution.advice is :measure(_)) == not useful.is_empty()
+  expect (solution.advice is :none_at_all) == model.useful_diagonals(answers, none).is_empty()
 
-  suggested = solution.measurement else return
+  :measure(suggested) = solution.advice else return
   chosen = model.all_cells(marks.size, marks[0].size)
     .filter(((row, column)) => suggested.diagonal.has(Cell { row, column }))
   expect useful.has(chosen) and answers.has(suggested.other)
@@ -90,48 +93,64 @@ fn check_measurement(solution: Solution, answers: [Pattern]) {
 
   is_open = marks.map(row => row.map(mark => mark == :undecided))
   expect useful.all(other => filled_among(is_open, other) <= filled_among(is_open, chosen))
-  expect model.best_diagonal(answers) == chosen
+  expect model.best_diagonal(answers, direction) == chosen
 }
 
 test "the suggested diagonal is a useful one with the most undecided cells, and wins its ties" {
-  for_each_solvable((solution, answers) => check_measurement(solution, answers))
+  direction = each(model.directions)
+  for_each_solvable(direction, (solution, answers) => check_advice(solution, answers, direction))
 }
 
 test "a tie goes to the earliest undecided cell, and then to the diagonal that runs to the right" {
   // Both diagonals through r1c2 have two undecided cells, and no diagonal has more.
   puzzle = parse.read_puzzle("rows: 1 1 1\ncolumns: 1 1 1\n.??\n?.?\n??.")
   :solved(solution) = solve(puzzle, 1) else panic("no pattern was found")
-  expect solution.measurement?.diagonal == Diagonal { slope: :rightward, top_column: 1 }
+  expect solution.advice is :measure(suggested)
+    and suggested.diagonal == Diagonal { slope: :rightward, top_column: 1 }
 }
 
 test "no diagonal is suggested for twins, until another unknown cell allows a third answer" {
   twins = parse.read_puzzle(model.twins)
-  :solved(solution) = solve(twins, 1) else panic("no pattern was found")
-  expect model.all_answers(twins).size == 2 and solution.measurement is none
+  direction = each(model.directions)
+  :solved(solution) = solve(twins, 1, direction) else panic("no pattern was found")
+  expect model.all_answers(twins).size == 2 and solution.advice is :none_at_all
 
   for (row, column) in model.all_cells(twins.height(), twins.width()) {
     var looser = copy twins
     looser.known[row][column] = :undecided
-    :solved(loosened) = solve(looser, 1) else panic("no pattern was found")
-    check_measurement(loosened, model.all_answers(looser))
+    :solved(loosened) = solve(looser, 1, direction) else panic("no pattern was found")
+    check_advice(loosened, model.all_answers(looser), direction)
+  }
+}
+
+test "a direction changes nothing but the advice" {
+  slope = each(Slope.all)
+  for puzzle in model.small_puzzles() + model.measured_puzzles() {
+    match (solve(puzzle, 5), solve(puzzle, 5, slope)) {
+      (:solved(plain), :solved(directed)) => {
+        expect directed == Solution { ..plain, advice: directed.advice }
+      }
+      (plain, directed) => { expect directed == plain }
+    }
   }
 }
 
 test "no run-time check fails on larger puzzles" (seed: u64) {
   var rng = random.new(seed)
   var puzzle = model.larger_solvable(edit rng)
-  expect solve(puzzle, Int.max_value()) is :solved(_)
+  expect solve(puzzle, Int.max_value(), each(model.directions)) is :solved(_)
 
   model.raise_two_counts(edit rng, edit puzzle)
   _ = solve(puzzle, Int.max_value())
 }
 
 test "running out of steps at any point gives up, and never gives another answer" {
+  direction = each(model.directions)
   var gave_up = 0
   for puzzle in model.measured_puzzles().filter(puzzle => puzzle.unknown_cells().size > 20) {
-    outcome = solve(puzzle, 5)
+    outcome = solve(puzzle, 5, direction)
     for max_steps in 0..400_000 by 20_000 {
-      limited = solve(puzzle, 5, max_steps)
+      limited = solve(puzzle, 5, direction, max_steps)
       expect limited == outcome or limited is :too_hard
       gave_up += Int(limited is :too_hard)
     }
@@ -141,11 +160,14 @@ test "running out of steps at any point gives up, and never gives another answer
 }
 
 test "20 undecided cells are never too hard, and nor is a puzzle with no diagonal" {
+  direction = each(model.directions)
   corner = [DiagonalCount { diagonal: Diagonal { slope: :leftward, top_column: 0 }, count: 1 }]
   twenty = Puzzle.with_nothing_known([2, 2, 2, 2, 0], [2, 2, 2, 1, 1])
-  expect solve(Puzzle { ..twenty, diagonal_counts: corner }, 5, max_steps: 0) is :solved(_)
+  expect solve(Puzzle { ..twenty, diagonal_counts: corner }, 5, direction, max_steps: 0)
+    is :solved(_)
 
   twenty_one = Puzzle.with_nothing_known([3, 2, 2], [1, 1, 1, 1, 1, 1, 1])
-  expect solve(Puzzle { ..twenty_one, diagonal_counts: corner }, 5, max_steps: 0) is :too_hard
-  expect solve(twenty_one, 5, max_steps: 0) is :solved(_)
+  expect solve(Puzzle { ..twenty_one, diagonal_counts: corner }, 5, direction, max_steps: 0)
+    is :too_hard
+  expect solve(twenty_one, 5, direction, max_steps: 0) is :solved(_)
 }

@@ -37,7 +37,7 @@ test "the nearest change to each undecided cell is as small as any" {
 test "another count is found for a diagonal exactly when an answer has one" {
   for_each_survey((numbering, survey, answers) => {
     var budget = Budget.unlimited()
-    (winner, useful) = (model.winner_of(answers), model.useful_diagonals(answers))
+    (winner, useful) = (model.winner_of(answers), model.useful_diagonals(answers, none))
     for cells in model.all_diagonals(winner.size, winner[0].size) {
       rule = numbering.diagonal_rule(model.diagonal_of(numbering.puzzle, cells), 0)
       found = survey.with_other_count(rule.cells, edit budget)

@@ -1,11 +1,11 @@
 part of solver
 
 // All that `solve` claims, for a puzzle whose rows, columns and known cells don't conflict.
-spec fn is_right(puzzle: Puzzle, max_loops: Int, outcome: Outcome) -> Bool {
+spec fn is_right(puzzle: Puzzle, max_loops: Int, direction: Slope?, outcome: Outcome) -> Bool {
   match outcome {
     :solved(solution) => is_surveyed(puzzle, solution.pattern, solution.marks)
       and are_entries_right(puzzle, max_loops, solution)
-      and is_suggestion_right(puzzle, solution)
+      and is_suggestion_right(puzzle, direction, solution)
     :blamed(found) => blame.is_fair(puzzle, found)
       and every other: Pattern { not matches(puzzle, other) }
     :impossible(_) | :too_hard => false
@@ -41,20 +41,15 @@ spec fn are_entries_right(puzzle: Puzzle, max_loops: Int, solution: Solution) ->
     }
 }
 
-spec fn is_suggestion_right(puzzle: Puzzle, solution: Solution) -> Bool {
-  is_sized(puzzle, solution.marks) and match solution.measurement {
-    some(suggested) => measurement.tells_apart(puzzle, solution.pattern, suggested)
-      and every line: Diagonal {
-        line == suggested.diagonal
-          or diagonal.is_fixed(puzzle, solution.pattern, line)
-          or measurement.is_preferred(
-            Puzzle { ..puzzle, known: solution.marks }.undecided_cells(),
-            suggested.diagonal,
-            line,
-          )
-      }
-    none => every line: Diagonal { diagonal.is_fixed(puzzle, solution.pattern, line) }
-  }
+spec fn is_suggestion_right(puzzle: Puzzle, direction: Slope?, solution: Solution) -> Bool {
+  is_sized(puzzle, solution.marks)
+    and measurement.is_right_advice(
+      puzzle,
+      solution.pattern,
+      Puzzle { ..puzzle, known: solution.marks }.undecided_cells(),
+      direction,
+      solution.advice,
+    )
 }
 
 proof fn the_survey_holds_for_patterns(
