@@ -11,6 +11,15 @@ pub table Slope | word: Str {
   leftward      | "down-left"
 }
 
+pub Slope is Shown {
+  fn text(self) -> Text { @word }
+}
+
+pub Slope is FromText {
+  misfit = "has to be down-right or down-left"
+  fn read(text: Str) -> Slope? { Slope.all.first_where(slope => slope.word == text) }
+}
+
 // `top_column` is where the diagonal meets row 0, which may be beside the grid.
 pub data Diagonal { slope: Slope, top_column: Int }
 

@@ -1,7 +1,8 @@
-// shapes [--loops N] [FILE]
+// shapes [--loops N] [--direction down-right|down-left] [FILE]
 import cli
 import io
 import system
+import ./diagonal { Slope }
 import ./parse
 import ./puzzle { Puzzle }
 import ./report
@@ -14,14 +15,19 @@ import ./solver
 //
 // For each diagonal that you've measured, add a line such as "diagonal r2c1 to r3c2: 1", or
 // "diagonal r1c3: 1" if it has just one cell.
+//
+// The diagonal r1c1 to r3c3 runs down-right, and r1c3 to r3c1 runs down-left.
 data Options {
   file: cli.FileOrDash?,  // the puzzle (default: standard input)
   loops: LoopLimit = 5,   // list at most N loops, or sets of loops that go together
+  direction: Slope?,      // suggest only a diagonal that runs this way: down-right or down-left
 }
 
 type LoopLimit = Int where 1 <= it
 
-Options is cli.Cli { file as "FILE", loops as "--loops N" }
+Options is cli.Cli {
+  file as "FILE", loops as "--loops N", direction as "--direction WAY"
+}
 
 const exit_impossible: u8 = 1
 const exit_bad_input: u8 = 2
@@ -57,7 +63,7 @@ fn main() -> u8 {
   }
 
   puzzle = load(options.file) catch e { return report_error(exit_bad_input, "{e}") }
-  match solver.solve(puzzle, options.loops) {
+  match solver.solve(puzzle, options.loops, options.direction) {
     :solved(solution) => write_output(0, report.describe_solution(puzzle, solution))
     :impossible(conflict) =>
       write_output(exit_impossible, report.describe_conflict(puzzle, conflict))

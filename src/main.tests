@@ -6,6 +6,13 @@ import ./reader
 
 const corner = "rows: 2 1\ncolumns: 2 1\n#?\n??\n"
 
+// Each way to give or leave out the option, and what it asks for.
+const direction_options: List<(Text, Slope?)> = [
+  ("", none),
+  (" --direction down-right", Slope.rightward),
+  (" --direction down-left", Slope.leftward),
+]
+
 fn with_tool(scene: fn()) {
   scenarios.run(main, autostart: false, files: [("corner", corner)], scene)
 }
@@ -29,30 +36,34 @@ test "a puzzle comes from a file or from standard input" with scenarios {
 }
 
 test "from typed text to printed report, the tool agrees with the model" with scenarios {
+  (option, direction) = each(direction_options)
   with_tool(() => {
     var rng = random.new(9)
     for puzzle in model.small_puzzles()[..100] {
       max_loops = 1 + rng.below(4)
-      result = run_command("--loops {max_loops}", input: model.write_puzzle(edit rng, puzzle))
+      result =
+        run_command("--loops {max_loops}{option}", input: model.write_puzzle(edit rng, puzzle))
       answers = model.all_answers(puzzle)
       expect result.exit_code == Int(answers.is_empty()) and result.stderr == ""
       if answers.is_empty() {
         _ = reader.check_conflict(puzzle, result.stdout)
       } else {
-        reader.check_solution(puzzle, answers, max_loops, none, result.stdout)
+        reader.check_solution(puzzle, answers, max_loops, direction, result.stdout)
       }
     }
   })
 }
 
 test "with measured diagonals too, the tool agrees with the model" with scenarios {
+  (option, direction) = each(direction_options)
   with_tool(() => {
     var rng = random.new(9)
     for puzzle in model.measured_puzzles()[..100] {
       max_loops = 1 + rng.below(4)
-      result = run_command("--loops {max_loops}", input: model.write_puzzle(edit rng, puzzle))
+      result =
+        run_command("--loops {max_loops}{option}", input: model.write_puzzle(edit rng, puzzle))
       expect result.exit_code == Int(model.all_answers(puzzle).is_empty()) and result.stderr == ""
-      reader.check_report(puzzle, max_loops, none, result.stdout)
+      reader.check_report(puzzle, max_loops, direction, result.stdout)
     }
   })
 }
@@ -87,6 +98,14 @@ test "five loops are listed unless --loops says otherwise" with scenarios {
   })
 }
 
+test "any other direction, or a missing one, is a mistake in the options" with scenarios {
+  value = each("sideways", "down", "down_right", "Down-Left", "rightward", "", "--loops 2")
+  with_tool(() => {
+    result = run_command("--direction {value}", input: "rows: 1 1\ncolumns: 1 1\n")
+    expect result.exit_code == 2 and result.stdout == "" and result.stderr.contains("--direction")
+  })
+}
+
 test "impossible counts exit with 1" with scenarios {
   with_tool(() => {
     expect run_command("", input: "rows: 1\ncolumns: 0").exit_code == 1
@@ -102,11 +121,12 @@ test "input that can't be read exits with 2" with scenarios {
   })
 }
 
-test "the help describes a puzzle" with scenarios {
+test "the help describes a puzzle and the directions" with scenarios {
   with_tool(() => {
     help = run_command("--help").stdout
     expect help.contains("rows: 2 1")
     expect help.contains("diagonal r2c1 to r3c2: 1") and help.contains("diagonal r1c3: 1")
+    expect help.contains("--direction") and help.contains("down-right or down-left")
   })
 }
 

@@ -112,7 +112,7 @@ fn describe_next_measurement(puzzle: Puzzle, solution: Solution) -> Text {
   reason = match solution.advice {
     :measure(measurement) => return describe_diagonal(puzzle, solution.pattern, measurement)
     :none_that_way(slope) =>
-      "No {slope.word} diagonal would help, though one that runs the other way would."
+      "No {slope} diagonal would help, though one that runs the other way would."
     :none_at_all =>
       "No diagonal count would help, since all the matching patterns agree on every one."
   }
