@@ -427,3 +427,355 @@ test "part of a diagonal is a mistake" with scenarios {
     expect run_command("", input: input) == CommandResult { exit_code: 2, stderr }
   })
 }
+
+test "down-left passes over a diagonal that would win the tie" with scenarios {
+  input = """
+    rows: 3 1 1
+    columns: 2 2 1
+    """
+  stdout = """
+    A matching pattern, with loop 1 in brackets
+
+         c1 c2 c3
+      r1  #  #  #   3
+      r2 [#][.] .   1
+      r3 [.][#] .   1
+          2  2  1
+
+    Loops, any one of which can be exchanged without changing a count
+
+      1. empty r2c1, fill r2c2, empty r3c2, fill r3c1
+
+    What's certain
+
+         c1 c2 c3
+      r1  #  #  #   3
+      r2  ?  ?  .   1
+      r3  ?  ?  .   1
+          2  2  1
+
+    3 certainly filled (#), 2 certainly empty (.), 4 undecided (?)
+
+    Next, count the filled cells on the diagonal from r1c3 to r3c1
+
+    The pattern above has 1 there:
+
+         c1 c2 c3
+      r1  #  # [#]  3
+      r2  # [.] .   1
+      r3 [.] #  .   1
+          2  2  1
+
+    This one also matches, and has 3:
+
+         c1 c2 c3
+      r1  #  # [#]  3
+      r2  . [#] .   1
+      r3 [#] .  .   1
+          2  2  1
+
+    """
+  with_tool(() => {
+    expect run_command("--direction down-left", input: input) == CommandResult { stdout }
+  })
+}
+
+test "down-right can be the suggestion that's made anyway" with scenarios {
+  input = """
+    rows: 3 1 1
+    columns: 2 2 1
+    """
+  stdout = """
+    A matching pattern, with loop 1 in brackets
+
+         c1 c2 c3
+      r1  #  #  #   3
+      r2 [#][.] .   1
+      r3 [.][#] .   1
+          2  2  1
+
+    Loops, any one of which can be exchanged without changing a count
+
+      1. empty r2c1, fill r2c2, empty r3c2, fill r3c1
+
+    What's certain
+
+         c1 c2 c3
+      r1  #  #  #   3
+      r2  ?  ?  .   1
+      r3  ?  ?  .   1
+          2  2  1
+
+    3 certainly filled (#), 2 certainly empty (.), 4 undecided (?)
+
+    Next, count the filled cells on the diagonal from r2c1 to r3c2
+
+    The pattern above has 2 there:
+
+         c1 c2 c3
+      r1  #  #  #   3
+      r2 [#] .  .   1
+      r3  . [#] .   1
+          2  2  1
+
+    This one also matches, and has 0:
+
+         c1 c2 c3
+      r1  #  #  #   3
+      r2 [.] #  .   1
+      r3  # [.] .   1
+          2  2  1
+
+    """
+  with_tool(() => {
+    expect run_command("--direction down-right", input: input) == CommandResult { stdout }
+  })
+}
+
+test "the top left corner is a down-left diagonal" with scenarios {
+  input = """
+    rows: 1 1
+    columns: 1 0 1
+    """
+  stdout = """
+    A matching pattern, with loop 1 in brackets
+
+         c1 c2 c3
+      r1 [#] . [.]  1
+      r2 [.] . [#]  1
+          1  0  1
+
+    Loops, any one of which can be exchanged without changing a count
+
+      1. empty r1c1, fill r1c3, empty r2c3, fill r2c1
+
+    What's certain
+
+         c1 c2 c3
+      r1  ?  .  ?   1
+      r2  ?  .  ?   1
+          1  0  1
+
+    0 certainly filled (#), 2 certainly empty (.), 4 undecided (?)
+
+    Next, count the filled cells on the corner diagonal, which is just r1c1
+
+    The pattern above has 1 there:
+
+         c1 c2 c3
+      r1 [#] .  .   1
+      r2  .  .  #   1
+          1  0  1
+
+    This one also matches, and has 0:
+
+         c1 c2 c3
+      r1 [.] .  #   1
+      r2  #  .  .   1
+          1  0  1
+
+    """
+  with_tool(() => {
+    expect run_command("--direction down-left", input: input) == CommandResult { stdout }
+  })
+}
+
+test "a measured down-left diagonal counts when down-right is asked for" with scenarios {
+  input = """
+    rows: 1 4 1 2
+    columns: 2 2 2 2
+    diagonal r1c4 to r4c1: 3
+    """
+  stdout = """
+    Measured diagonals
+
+      r1c4 to r4c1: 3
+
+    A matching pattern, with loop 1 in brackets
+
+         c1 c2 c3 c4
+      r1  .  . [#][.]  1
+      r2  #  #  #  #   4
+      r3  . [#][.] .   1
+      r4  # [.] . [#]  2
+          2  2  2  2
+
+    Loops, any one of which can be exchanged without changing a count
+
+      1. empty r1c3, fill r1c4, empty r4c4, fill r4c2, empty r3c2, fill r3c3
+
+    What's certain
+
+         c1 c2 c3 c4
+      r1  .  .  ?  ?   1
+      r2  #  #  #  #   4
+      r3  .  ?  ?  .   1
+      r4  #  ?  .  ?   2
+          2  2  2  2
+
+    5 certainly filled (#), 5 certainly empty (.), 6 undecided (?)
+
+    Next, count the filled cells on the diagonal from r1c3 to r2c4
+
+    The pattern above has 2 there:
+
+         c1 c2 c3 c4
+      r1  .  . [#] .   1
+      r2  #  #  # [#]  4
+      r3  .  #  .  .   1
+      r4  #  .  .  #   2
+          2  2  2  2
+
+    This one also matches, and has 1:
+
+         c1 c2 c3 c4
+      r1  .  . [.] #   1
+      r2  #  #  # [#]  4
+      r3  .  .  #  .   1
+      r4  #  #  .  .   2
+          2  2  2  2
+
+    """
+  with_tool(() => {
+    expect run_command("--direction down-right", input: input) == CommandResult { stdout }
+  })
+}
+
+test "a measured down-right diagonal counts when down-left is asked for" with scenarios {
+  input = """
+    rows: 3 1 4 1
+    columns: 3 1 1 3 1
+    diagonal r1c3 to r3c5: 2
+    """
+  stdout = """
+    Measured diagonals
+
+      r1c3 to r3c5: 2
+
+    A matching pattern, with loop 1 in brackets
+
+         c1 c2 c3 c4 c5
+      r1  # [#][.] #  .   3
+      r2 [.] .  . [#] .   1
+      r3  # [.][#] #  #   4
+      r4 [#] .  . [.] .   1
+          3  1  1  3  1
+
+    Loops, any one of which can be exchanged without changing a count
+
+      1. empty r1c2, fill r1c3, empty r3c3, fill r3c2
+         together with empty r2c4, fill r2c1, empty r4c1, fill r4c4
+
+    What's certain
+
+         c1 c2 c3 c4 c5
+      r1  #  ?  ?  #  .   3
+      r2  ?  .  .  ?  .   1
+      r3  #  ?  ?  #  #   4
+      r4  ?  .  .  ?  .   1
+          3  1  1  3  1
+
+    5 certainly filled (#), 7 certainly empty (.), 8 undecided (?)
+
+    Next, count the filled cells on the diagonal from r1c5 to r4c2
+
+    The pattern above has 2 there:
+
+         c1 c2 c3 c4 c5
+      r1  #  #  .  # [.]  3
+      r2  .  .  . [#] .   1
+      r3  #  . [#] #  #   4
+      r4  # [.] .  .  .   1
+          3  1  1  3  1
+
+    This one also matches, and has 0:
+
+         c1 c2 c3 c4 c5
+      r1  #  .  #  # [.]  3
+      r2  #  .  . [.] .   1
+      r3  #  # [.] #  #   4
+      r4  . [.] .  #  .   1
+          3  1  1  3  1
+
+    """
+  with_tool(() => {
+    expect run_command("--direction down-left", input: input) == CommandResult { stdout }
+  })
+}
+
+test "when neither direction helps, the report ends as it does with no option" with scenarios {
+  input = """
+    rows: 1 1 1 1
+    columns: 1 1 1 1
+    .??.
+    ?..?
+    ?..?
+    .??.
+    diagonal r1c2 to r2c1: 1
+    """
+  stdout = """
+    Measured diagonals
+
+      r1c2 to r2c1: 1
+
+    A matching pattern, with loop 1 in brackets
+
+         c1 c2 c3 c4
+      r1  . [#][.] .   1
+      r2 [.] .  . [#]  1
+      r3 [#] .  . [.]  1
+      r4  . [.][#] .   1
+          1  1  1  1
+
+    Loops, any one of which can be exchanged without changing a count
+
+      1. empty r1c2, fill r1c3, empty r4c3, fill r4c2
+         together with empty r2c4, fill r2c1, empty r3c1, fill r3c4
+
+    What's certain
+
+         c1 c2 c3 c4
+      r1  .  ?  ?  .   1
+      r2  ?  .  .  ?   1
+      r3  ?  .  .  ?   1
+      r4  .  ?  ?  .   1
+          1  1  1  1
+
+    0 certainly filled (#), 8 certainly empty (.), 8 undecided (?)
+
+    No diagonal count would help, since all the matching patterns agree on every one.
+    Look at r1c2 instead, which loop 1 changes.
+
+    """
+  with_tool(() => {
+    expect run_command("--direction down-right", input: input) == CommandResult { stdout }
+  })
+}
+
+test "a direction doesn't change a conflict" with scenarios {
+  input = """
+    rows: 1 1 1
+    columns: 1 1 1
+    diagonal r1c1 to r3c3: 2
+    """
+  stdout = """
+    Measured diagonals
+
+      r1c1 to r3c3: 2
+
+    No pattern matches
+
+         c1 c2 c3
+      r1 [?] ?  ?   1
+      r2  ? [?] ?   1
+      r3  ?  ? [?]  1
+          1  1  1
+
+    The count of diagonal r1c1 to r3c3 is 2, but the rows, columns, known cells and earlier diagonals allow only 0, 1 or 3.
+
+    """
+  with_tool(() => {
+    expect run_command("--direction down-left", input: input)
+      == CommandResult { exit_code: 1, stdout }
+  })
+}
