@@ -3,8 +3,9 @@
 // Give each rule a weight, and let a cell weigh the sum of its rules' weights. The counts then fix
 // the total weight of the filled cells. If even the heaviest choice of cells falls short of that,
 // there's no answer. Any weights make a sound argument, so `tune` only affects the speed.
+import ./budget { Budget }
 import ./puzzle { Mark }
-import ./rules { Answer, Rule, agrees, filled_among, is_set, obeys }
+import ./rules { Answer, Rule, agrees, filled_among, is_set, obeys, steps_per_pass }
 
 part proofs/balance
 
@@ -18,6 +19,15 @@ const rounds = 4
 
 // What `tune` and `rules_out` cost together, in passes over the rules.
 pub const passes = 2 * rounds + 2
+
+// The hints are given up on past this many undecided cells of any weight, or this many totals. Few
+// totals are out of reach by then, and listing them costs more than it saves.
+const max_hinted_cells = 20
+const max_totals = 2000
+
+// What `hints_rule_out` costs to weigh the cells, and then to add one of them to one total.
+const passes_per_weighing = 2
+const steps_per_total = 50
 
 // Raises the weight of each rule whose cells are too empty, and lowers it if they're too full. If
 // not even partly filled cells can obey the rules, the weights drift toward some that show it.
@@ -54,15 +64,7 @@ pub fn rules_out(rules: [Rule], marks: [Mark], weights: [Int]) -> Bool {
     every answer: Answer { not (obeys(answer, rules) and agrees(answer, marks)) }
   }
 
-  var needed = 0, heaviest = 0
-  for at, rule in rules {
-    invariant every answer: Answer {
-      if obeys(answer, rules) { needed == weight_by_rules(answer, rules, weights, at) }
-    }
-
-    needed += weights[at] * rule.count
-  }
-
+  var heaviest = 0
   cell_weights = weigh_cells(rules, weights, marks.size)
   for cell, weight in cell_weights {
     invariant every answer: Answer {
@@ -72,7 +74,65 @@ pub fn rules_out(rules: [Rule], marks: [Mark], weights: [Int]) -> Bool {
     if marks[cell] is :filled or (marks[cell] is :undecided and weight > 0) { heaviest += weight }
   }
 
-  heaviest < needed
+  heaviest < weigh_counts(rules, weights)
+}
+
+// Returns true if, with the rules' hints as weights, no choice of cells has exactly the right
+// total.
+//
+// Once most diagonals of one slope are measured, the rest lie in two far corners, and many totals
+// fall in the gaps between those. Partly filled cells could reach them, so `tune` can't show it.
+pub fn hints_rule_out(rules: [Rule], marks: [Mark], edit budget: Budget) -> Bool {
+  claim if succeeds and result {
+    every answer: Answer { not (obeys(answer, rules) and agrees(answer, marks)) }
+  }
+
+  if rules.all(rule => rule.hint == 0) { return false }
+
+  budget.spend(passes_per_weighing * steps_per_pass(rules, marks))
+  hints = rules.map(rule => rule.hint)
+  cell_weights = weigh_cells(rules, hints, marks.size)
+  var hinted = 0
+  for cell, weight in cell_weights { hinted += Int(weight != 0 and marks[cell] is :undecided) }
+  if hinted > max_hinted_cells { return false }
+
+  var known = 0, totals = Set.of([0])
+  for cell, weight in cell_weights {
+    invariant every answer: Answer {
+      if agrees(answer, marks) {
+        totals.has(weight_by_cells(answer, cell_weights, cell) - known)
+      }
+    }
+
+    if marks[cell] is :filled { known += weight }
+    if marks[cell] is :undecided and weight != 0 {
+      if totals.size > max_totals { return false }
+      budget.spend(steps_per_total * totals.size)
+      totals.extend(totals.map(total => total + weight))
+    }
+  }
+
+  not totals.has(weigh_counts(rules, hints) - known)
+}
+
+// The total weight of the filled cells, in any answer that obeys the rules.
+fn weigh_counts(rules: [Rule], weights: [Int]) -> Int {
+  claim every answer: Answer {
+    if obeys(answer, rules) {
+      result == weight_by_rules(answer, rules, weights, rules.size)
+    }
+  }
+
+  var needed = 0
+  for at, rule in rules {
+    invariant every answer: Answer {
+      if obeys(answer, rules) { needed == weight_by_rules(answer, rules, weights, at) }
+    }
+
+    needed += weights[at] * rule.count
+  }
+
+  needed
 }
 
 fn weigh_cells(rules: [Rule], weights: [Int], size: Size) -> List<Int> {
@@ -119,4 +179,13 @@ test "weights show that a whole has to hold as many as its halves" {
   var weights = List.filled(3, 0)
   _ = tune(rules, marks, [2, 2, 4], edit weights)
   expect rules_out(rules, marks, weights) == (whole != 2)
+}
+
+test "hints show a total that falls in a gap" {
+  // The cells weigh 1, 1 and 4, so they can't add up to 3.
+  count = each(0..=6)
+  rules = [Rule { cells: [0, 1, 2, 2, 2, 2], count, hint: 1 }]
+  var budget = Budget.unlimited()
+  expect hints_rule_out(rules, List.filled(3, Mark.undecided), edit budget) == (count == 3)
+  expect hints_rule_out(rules, [:empty, :undecided, :filled], edit budget) == not (4 <= count <= 5)
 }

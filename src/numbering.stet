@@ -1,16 +1,20 @@
 // Numbers the cells that a puzzle leaves undecided, and turns its counts into rules about them. A
 // search then costs the same however large the rest of the grid is.
-import ./diagonal { Diagonal, filled_on }
+import ./diagonal { Diagonal, Slope, filled_on }
 import ./pattern { Pattern, filled_in, fits, is_filled, matches, matches_lines, meets }
 import ./puzzle { Cell, DiagonalCount, Mark, Puzzle, are_in_order }
 import ./rules { Answer, Rule, filled_among, obeys }
 
 part proofs/numbering
 
+// Any number is sound. A large one makes a total show how many cells are filled, as well as where.
+const hint_per_cell = 1000
+
 pub type Numbering {
   pub readonly puzzle: Puzzle,
   pub readonly cells: List<Cell>,  // by number, which is in reading order
   numbers: Map<Cell, Int>,
+  direction: Slope?,  // the slope that the rules' hints are for
 }
   claim are_in_order(@cells)
   claim every cell in @cells { @puzzle.has_mark(cell.row, cell.column, :undecided) }
@@ -69,14 +73,14 @@ pub spec fn Numbering.is_grid_of(self, grid: [List<Mark>], marks: [Mark]) -> Boo
     }
 }
 
-pub fn Numbering.new(take puzzle: Puzzle) -> Numbering {
+pub fn Numbering.new(take puzzle: Puzzle, direction: Slope? = none) -> Numbering {
   claim result.puzzle == old puzzle
 
   cells = puzzle.unknown_cells()
   var numbers = Map<Cell, Int>()
   for number, cell in cells { numbers[cell] = number }
 
-  Numbering { puzzle, cells, numbers }
+  Numbering { puzzle, cells, numbers, direction }
 }
 
 pub fn Numbering.answer_of(self, pattern: Pattern) -> Answer {
@@ -139,26 +143,32 @@ fn Numbering.row_rule(self, row: Int, count: Int) -> Rule {
   claim @measures(result, count, pattern => filled_in_row(pattern, row, @puzzle.width()))
 
   line = List.filled_by(@puzzle.width(), column => Cell { row, column })
-  @rule_for(line, count)
+  @rule_for(line, count, @direction.map(slope => hint_of(Diagonal.through(line[0], slope))) else 0)
 }
 
 fn Numbering.column_rule(self, column: Int, count: Int) -> Rule {
   claim @measures(result, count, pattern => filled_in_column(pattern, column, @puzzle.height()))
 
   line = List.filled_by(@puzzle.height(), row => Cell { row, column })
-  @rule_for(line, count)
+  @rule_for(line, count, if @direction is none { 0 } else { column })
 }
 
 pub fn Numbering.diagonal_rule(self, diagonal: Diagonal, count: Int) -> Rule {
   claim @measures(result, count, pattern => filled_on(pattern, diagonal))
 
-  @rule_for(diagonal.cells_in(@puzzle), count)
+  hint = if @direction == diagonal.slope { -hint_of(diagonal) } else { 0 }
+  @rule_for(diagonal.cells_in(@puzzle), count, hint)
 }
 
-fn Numbering.rule_for(self, line: [Cell], count: Int) -> Rule {
+// With a direction, the hints of a cell's row and column add up to this for its diagonal of that
+// slope, and measuring that diagonal cancels them. So only the cells of the diagonals that are left
+// have any weight, and the counts fix their total.
+fn hint_of(diagonal: Diagonal) -> Int { hint_per_cell + diagonal.top_column }
+
+fn Numbering.rule_for(self, line: [Cell], count: Int, hint: Int) -> Rule {
   claim @measures(result, count, pattern => filled_in(pattern, line))
 
-  var rule = Rule { cells: [], count }
+  var rule = Rule { cells: [], count, hint }
   for at, cell in line {
     invariant @measures(rule, count, pattern => filled_in(pattern, line[..at]))
 

@@ -5,8 +5,9 @@ import ./puzzle { Mark }
 
 part proofs/rules
 
-// Exactly `count` of these cells are filled.
-pub data Rule { cells: List<Int>, count: Int }
+// Exactly `count` of these cells are filled. The hint is a weight for `balance.hints_rule_out`, and
+// has no bearing on which answers obey the rule.
+pub data Rule { cells: List<Int>, count: Int, hint: Int = 0 }
 
 // Whether each cell is filled, by its number.
 pub type Answer = List<Bool>

@@ -66,7 +66,9 @@ fn explore(
   marks[cell] = Mark.of(leanings[cell])
   if explore(rules, copy marks, copy weights, edit budget) is some(answer) { return answer }
 
+  // Trying the hints only after a wrong choice costs an easy search nothing.
   marks[cell] = Mark.of(not leanings[cell])
+  if balance.hints_rule_out(rules, marks, edit budget) { return none }
   explore(rules, marks, weights, edit budget)
 }
 

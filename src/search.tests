@@ -55,3 +55,14 @@ test "twelve rooks don't fit in eleven columns, and it doesn't take trying each 
   var budget = Budget.of(10_000_000)  // Without the weights, it takes over a billion.
   expect find(rules, List.filled(12 * 11, Mark.undecided), edit budget) is none
 }
+
+test "hints never change which answer is found" {
+  var rng = random.new(4), budget = Budget.unlimited()
+  for _ in 0..1000 {
+    size = rng.below(25)
+    rules = random_rules(edit rng, size)
+    hinted = rules.map(rule => Rule { ..rule, hint: rng.below(41) - 20 })
+    marks = List.filled(size, Mark.undecided)
+    expect find(hinted, marks, edit budget) == find(rules, marks, edit budget)
+  }
+}

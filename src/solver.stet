@@ -208,7 +208,7 @@ fn solve_measured(
   var budget = if size <= always_answered { Budget.unlimited() } else { Budget.of(max_steps) }
   budget.spend(steps_per_cell * size)
 
-  numbering = Numbering(settled)
+  numbering = Numbering(settled, direction)
   rules = numbering.all_rules()
   answer = search.find(rules, List.filled(numbering.cells.size, Mark.undecided), edit budget)
     else return :blamed(blame.find_blame(numbering, start, edit budget))

@@ -171,3 +171,37 @@ test "20 undecided cells are never too hard, and nor is a puzzle with no diagona
     is :too_hard
   expect solve(twenty_one, 5, direction, max_steps: 0) is :solved(_)
 }
+
+// Without the rules' hints, the first of these is too hard, and the second nearly so.
+test "late steps of lessons that keep to one direction take a small part of the budget" {
+  down_right = """
+    rows: 6 4 4 4 4 5 4 4
+    columns: 5 4 5 4 4 3 5 5
+    diagonal r1c1 to r8c8: 3
+    diagonal r1c2 to r7c8: 3
+    diagonal r2c1 to r8c7: 5
+    diagonal r1c3 to r6c8: 4
+    diagonal r3c1 to r8c6: 2
+    diagonal r1c4 to r5c8: 3
+    diagonal r4c1 to r8c5: 3
+    diagonal r1c5 to r4c8: 2
+    diagonal r5c1 to r8c4: 2
+    """
+  down_left = """
+    rows: 5 4 5 4 5 4 6 4
+    columns: 4 3 6 5 5 5 4 5
+    diagonal r1c8 to r8c1: 5
+    diagonal r1c7 to r7c1: 5
+    diagonal r2c8 to r8c2: 4
+    diagonal r1c6 to r6c1: 3
+    diagonal r3c8 to r8c3: 3
+    diagonal r1c5 to r5c1: 3
+    diagonal r4c8 to r8c4: 2
+    diagonal r1c4 to r4c1: 2
+    diagonal r5c8 to r8c5: 3
+    diagonal r1c3 to r3c1: 2
+    diagonal r6c8 to r8c6: 2
+    """
+  (text, slope) = each((down_right, Slope.rightward), (down_left, Slope.leftward))
+  expect solve(parse.read_puzzle(text), 5, slope, default_max_steps / 100) is :solved(_)
+}

@@ -185,7 +185,7 @@ pub fn Survey.with_other_count(self, cells: [Int], edit budget: Budget) -> Answe
   }
 
   count = count_filled(@winner, cells)
-  if @rules.has(Rule { cells, count }) { return none }
+  if @rules.any(rule => rule.cells == cells and rule.count == count) { return none }
 
   for gap in 1..cells.size + 1 {
     invariant every other: Answer {
