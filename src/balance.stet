@@ -20,9 +20,7 @@ const rounds = 4
 // What `tune` and `rules_out` cost together, in passes over the rules.
 pub const passes = 2 * rounds + 2
 
-// The hints are given up on past this many undecided cells of any weight, or this many totals. Few
-// totals are out of reach by then, and listing them costs more than it saves.
-const max_hinted_cells = 20
+// The hints are given up on past this many totals, since listing more costs more than it saves.
 const max_totals = 2000
 
 // What `hints_rule_out` costs to weigh the cells, and then to add one of them to one total.
@@ -92,10 +90,6 @@ pub fn hints_rule_out(rules: [Rule], marks: [Mark], edit budget: Budget) -> Bool
   budget.spend(passes_per_weighing * steps_per_pass(rules, marks))
   hints = rules.map(rule => rule.hint)
   cell_weights = weigh_cells(rules, hints, marks.size)
-  var hinted = 0
-  for cell, weight in cell_weights { hinted += Int(weight != 0 and marks[cell] is :undecided) }
-  if hinted > max_hinted_cells { return false }
-
   var known = 0, totals = Set.of([0])
   for cell, weight in cell_weights {
     invariant every answer: Answer {

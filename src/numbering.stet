@@ -10,11 +10,14 @@ part proofs/numbering
 // Any number is sound. A large one makes a total show how many cells are filled, as well as where.
 const hint_per_cell = 1000
 
+// More cells than this can reach nearly any total, so hints would only waste steps.
+const max_hinted_cells = 20
+
 pub type Numbering {
   pub readonly puzzle: Puzzle,
   pub readonly cells: List<Cell>,  // by number, which is in reading order
   numbers: Map<Cell, Int>,
-  direction: Slope?,  // the slope that the rules' hints are for
+  hinted: Slope?,  // the slope that the rules' hints are for, if they have any
 }
   claim are_in_order(@cells)
   claim every cell in @cells { @puzzle.has_mark(cell.row, cell.column, :undecided) }
@@ -73,14 +76,24 @@ pub spec fn Numbering.is_grid_of(self, grid: [List<Mark>], marks: [Mark]) -> Boo
     }
 }
 
-pub fn Numbering.new(take puzzle: Puzzle, direction: Slope? = none) -> Numbering {
+pub fn Numbering.new(take puzzle: Puzzle, wants_hints: Bool = false) -> Numbering {
   claim result.puzzle == old puzzle
 
   cells = puzzle.unknown_cells()
   var numbers = Map<Cell, Int>()
   for number, cell in cells { numbers[cell] = number }
 
-  Numbering { puzzle, cells, numbers, direction }
+  hinted = if wants_hints { nearly_measured_slope(puzzle, cells) } else { none }
+  Numbering { puzzle, cells, numbers, hinted }
+}
+
+// Returns the slope whose measured diagonals leave out the fewest of these cells, if that's few.
+fn nearly_measured_slope(puzzle: Puzzle, cells: [Cell]) -> Slope? {
+  measured = Set.of(puzzle.diagonal_counts.map(each_one => each_one.diagonal))
+  left_out =
+    Slope.all.map(slope => cells.count(cell => not measured.has(Diagonal.through(cell, slope))))
+  best = try left_out.find_min_by(count => count)
+  if left_out[best] <= max_hinted_cells { Slope.all[best] } else { none }
 }
 
 pub fn Numbering.answer_of(self, pattern: Pattern) -> Answer {
@@ -143,25 +156,25 @@ fn Numbering.row_rule(self, row: Int, count: Int) -> Rule {
   claim @measures(result, count, pattern => filled_in_row(pattern, row, @puzzle.width()))
 
   line = List.filled_by(@puzzle.width(), column => Cell { row, column })
-  @rule_for(line, count, @direction.map(slope => hint_of(Diagonal.through(line[0], slope))) else 0)
+  @rule_for(line, count, @hinted.map(slope => hint_of(Diagonal.through(line[0], slope))) else 0)
 }
 
 fn Numbering.column_rule(self, column: Int, count: Int) -> Rule {
   claim @measures(result, count, pattern => filled_in_column(pattern, column, @puzzle.height()))
 
   line = List.filled_by(@puzzle.height(), row => Cell { row, column })
-  @rule_for(line, count, if @direction is none { 0 } else { column })
+  @rule_for(line, count, if @hinted is none { 0 } else { column })
 }
 
 pub fn Numbering.diagonal_rule(self, diagonal: Diagonal, count: Int) -> Rule {
   claim @measures(result, count, pattern => filled_on(pattern, diagonal))
 
-  hint = if @direction == diagonal.slope { -hint_of(diagonal) } else { 0 }
+  hint = if @hinted == diagonal.slope { -hint_of(diagonal) } else { 0 }
   @rule_for(diagonal.cells_in(@puzzle), count, hint)
 }
 
-// With a direction, the hints of a cell's row and column add up to this for its diagonal of that
-// slope, and measuring that diagonal cancels them. So only the cells of the diagonals that are left
+// The hints of a cell's row and column add up to this for its diagonal of the hinted slope, and
+// measuring that diagonal cancels them. So only the cells of the diagonals that are left
 // have any weight, and the counts fix their total.
 fn hint_of(diagonal: Diagonal) -> Int { hint_per_cell + diagonal.top_column }
 

@@ -208,7 +208,8 @@ fn solve_measured(
   var budget = if size <= always_answered { Budget.unlimited() } else { Budget.of(max_steps) }
   budget.spend(steps_per_cell * size)
 
-  numbering = Numbering(settled, direction)
+  // Hints cost steps, which could change whether a puzzle with no direction is answered.
+  numbering = Numbering(settled, wants_hints: direction is not none)
   rules = numbering.all_rules()
   answer = search.find(rules, List.filled(numbering.cells.size, Mark.undecided), edit budget)
     else return :blamed(blame.find_blame(numbering, start, edit budget))

@@ -173,7 +173,7 @@ test "20 undecided cells are never too hard, and nor is a puzzle with no diagona
 }
 
 // Without the rules' hints, the first of these is too hard, and the second nearly so.
-test "late steps of lessons that keep to one direction take a small part of the budget" {
+test "late steps of lessons in one direction take few steps, whichever is asked for next" {
   down_right = """
     rows: 6 4 4 4 4 5 4 4
     columns: 5 4 5 4 4 3 5 5
@@ -202,6 +202,6 @@ test "late steps of lessons that keep to one direction take a small part of the 
     diagonal r1c3 to r3c1: 2
     diagonal r6c8 to r8c6: 2
     """
-  (text, slope) = each((down_right, Slope.rightward), (down_left, Slope.leftward))
-  expect solve(parse.read_puzzle(text), 5, slope, default_max_steps / 100) is :solved(_)
+  puzzle = parse.read_puzzle(each(down_right, down_left))
+  expect solve(puzzle, 5, each(Slope.all), default_max_steps / 100) is :solved(_)
 }
