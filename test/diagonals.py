@@ -1,6 +1,7 @@
 #!/usr/bin/env python3
 """Runs the built program on lessons, and on large and hard puzzles with measured diagonals."""
 import random
+import re
 import sys
 import time
 
@@ -20,24 +21,30 @@ def all_diagonals(height, width):
     ]
 
 
-def check_lesson(hidden):
+def before_advice(report):
+    return re.split(r"^(?:Next, count|No \S* ?diagonal)", report, flags=re.MULTILINE)[0]
+
+
+def check_lesson(hidden, direction=None):
     """Follows each suggestion to the end, and returns the seconds that the slowest step took."""
     diagonals, slowest = [], 0
     while True:
-        start = time.monotonic()
-        report = run(counts_of(hidden), measure(hidden, diagonals), 0)
+        lines, start = measure(hidden, diagonals), time.monotonic()
+        report = run(counts_of(hidden), lines, 0, options_for(direction))
         slowest = max(slowest, time.monotonic() - start)
+        if direction:
+            assert before_advice(report) == before_advice(run(counts_of(hidden), lines, 0))
         if "The only matching pattern" in report:
             assert grids_in(report, len(hidden)) == [(hidden, 0)]
         if "Next, count" not in report:
             return slowest
 
-        check_report(hidden, [], diagonals, report)
-        diagonals.append(named_diagonal(report, len(hidden), len(hidden[0])))
+        check_report(hidden, [], diagonals, direction, report)
+        diagonals.append(named_diagonal(report, len(hidden), len(hidden[0]), direction))
 
 
-def check_too_hard(hidden, lines):
-    done = attempt(counts_of(hidden), lines)
+def check_too_hard(hidden, lines, direction=None):
+    done = attempt(counts_of(hidden), lines, options_for(direction))
     assert (done.returncode, done.stdout) == (4, "") and "too hard" in done.stderr
 
 
@@ -53,11 +60,13 @@ check_lesson(draw(10, 10, coin))
 check_ambiguous(draw(20, 20, coin), [], [[(at, at) for at in range(20)]])
 
 # Twenty undecided cells are answered in any grid, however many of its diagonals are measured.
-for height, width, (rows, columns) in [(SIZE, SIZE, (4, 5)), (100_000, 2, (10, 2))]:
+huge_grids = [(SIZE, SIZE, (4, 5)), (100_000, 2, (10, 2))]
+for (height, width, (rows, columns)), asked in zip(huge_grids, DIRECTIONS):
     board = draw(height, width, lambda r, c: (r + c) % 2)
     known = ["?" * columns + row[columns:] for row in board[:rows]] + board[rows:]
     diagonals = [cells for cells in all_diagonals(height, width) if cells[0][0] >= rows]
-    assert check_ambiguous(board, known, diagonals + [[(0, 0)]]) > 0
+    for direction in [None, asked]:
+        assert check_ambiguous(board, known, diagonals + [[(0, 0)]], direction) > 0
     lines = known + measure(board, diagonals) + [diagonal_line([(0, 0)], 2)]
     assert run(counts_of(board), lines, 1).endswith("allow only 0 or 1.\n")
 
@@ -67,3 +76,11 @@ for hidden in [draw(100, 100, coin), draw(SIZE, SIZE, coin)]:
     check_too_hard(hidden, measure(hidden, [[(at, at) for at in range(len(hidden))]]))
 blocks = draw(100, 100, lambda r, c: c // 2 < r // 2 or c == r)
 check_too_hard(blocks, ["diagonal r1c1 to r100c100: 51"])
+check_too_hard(blocks, ["diagonal r1c1 to r100c100: 51"], "down-left")
+
+# Lessons that keep to one direction have the same two seconds.
+for direction in DIRECTIONS:
+    for height, width in [(8, 8)] * 30 + [(5, 5), (6, 8), (8, 7), (3, 8)] * 2:
+        density = random.choice([0.3, 0.5, 0.5, 0.7])
+        hidden = draw(height, width, lambda r, c: random.random() < density)
+        assert check_lesson(hidden, direction) < 2

@@ -55,3 +55,16 @@ assert run((rows, columns), [], 1).endswith(
     f"{sum(columns[:10])} in all, with room for {10 * (SIZE - 10)} elsewhere.\n"
     "  At most 54 can be filled there for rows 1-10: 54 in all, with 0 known elsewhere.\n"
 )
+
+# A direction is kept to in a large grid.
+for direction in DIRECTIONS:
+    assert check_ambiguous(noise, direction=direction) == SIZE * SIZE
+
+# Every down-left diagonal has to be tried here, since none tells a block's two fillings apart.
+triples = draw(999, 999, lambda r, c: c // 3 == r // 3 and c % 3 == (r + 1) % 3)
+known = ["".join(".?"[c // 3 == r // 3 and c != r] for c in range(999)) for r in range(999)]
+assert check_ambiguous(triples, known, direction="down-right") == 2 * 999
+assert run(counts_of(triples), known, 0, options_for("down-left")).endswith(
+    "No down-left diagonal would help, though one that runs the other way would.\n"
+    "Look at r1c2 instead, which loop 1 changes.\n"
+)

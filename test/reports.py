@@ -5,6 +5,7 @@ import re
 import subprocess
 
 SECONDS = 20  # Each run takes a few seconds at most, so this leaves room for a slow machine.
+DIRECTIONS = ["down-right", "down-left"]
 
 
 def counts_of(grid):
@@ -62,11 +63,12 @@ def exchanged(pattern, loop):
     return ["".join(row) for row in grid]
 
 
-def named_diagonal(report, height, width):
-    """Returns the cells of the suggested diagonal, which has to run from edge to edge."""
+def named_diagonal(report, height, width, direction):
+    """Returns the cells of the suggested diagonal, which has to run that way, from edge to edge."""
     ends = re.findall(r"r(\d+)c(\d+)", re.search("Next, count.*", report).group())
     top, start, bottom, end = (int(number) - 1 for number in ends[0] + ends[-1])
     is_rightward = start < end or (start == end and (top == 0) != (start == 0))
+    assert direction in (None, "down-right" if is_rightward else "down-left")
     step = 1 if is_rightward else -1
     cells = [(row, start + step * (row - top)) for row in range(height)]
     cells = [(row, column) for row, column in cells if 0 <= column < width]
@@ -87,13 +89,18 @@ def measure(hidden, diagonals):
     return [diagonal_line(cells, filled_among(hidden, cells)) for cells in diagonals]
 
 
-def check_ambiguous(hidden, known=(), diagonals=()):
+def options_for(direction):
+    return ["--direction", direction] if direction else []
+
+
+def check_ambiguous(hidden, known=(), diagonals=(), direction=None):
     """Returns the number of undecided cells."""
-    report = run(counts_of(hidden), list(known) + measure(hidden, diagonals), 0)
-    return check_report(hidden, known, diagonals, report)
+    lines = list(known) + measure(hidden, diagonals)
+    report = run(counts_of(hidden), lines, 0, options_for(direction))
+    return check_report(hidden, known, diagonals, direction, report)
 
 
-def check_report(hidden, known, diagonals, report):
+def check_report(hidden, known, diagonals, direction, report):
     counts = counts_of(hidden)
     (pattern, _), (marks, _), (same, count), (other, other_count) = grids_in(report, len(hidden))
     loops = re.findall(r"^  \d+\. (.*(?:\n     .*)*)$", report, re.MULTILINE)
@@ -103,7 +110,7 @@ def check_report(hidden, known, diagonals, report):
         assert counts_of(answer) == counts and agrees(answer, known) and agrees(answer, marks)
         assert measure(answer, diagonals) == measure(hidden, diagonals)
 
-    diagonal = named_diagonal(report, len(hidden), len(hidden[0]))
+    diagonal = named_diagonal(report, len(hidden), len(hidden[0]), direction)
     assert (count, other_count) == (filled_among(pattern, diagonal), filled_among(other, diagonal))
     assert count != other_count
     assert f"above has {count} there" in report and f"and has {other_count}:" in report
