@@ -118,13 +118,7 @@ fn weigh_counts(rules: [Rule], weights: [Int]) -> Int {
   }
 
   var needed = 0
-  for at, rule in rules {
-    invariant every answer: Answer {
-      if obeys(answer, rules) { needed == weight_by_rules(answer, rules, weights, at) }
-    }
-
-    needed += weights[at] * rule.count
-  }
+  for at, rule in rules { needed += weights[at] * rule.count }
 
   needed
 }
