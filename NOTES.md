@@ -58,6 +58,6 @@
 - If the reader of the report goes away, as with `| head`, the command ends quietly with exit code
   141.
 - `--loops` affects how much work a puzzle with diagonals takes, so one that's too hard with a high
-  limit may be answered with a lower one. So does `--direction`: a puzzle near the limit may be too
-  hard with it and not without, or the reverse.
+  limit may be answered with a lower one. So does `--direction`: a puzzle may be too hard with it
+  and not without, or the reverse.
 - The same puzzle always gives the same report.

@@ -123,6 +123,32 @@ These lessons had a random hidden pattern and no known cells, and followed each 
 | 25 by 25 | The first three diagonals were answered in all of 12 | 1.5 s |
 | 40 by 40 | Even one diagonal was too hard | 2 s |
 
+## Choosing a direction
+
+For a scanner with just one slant, give `--direction down-right` or `--direction down-left`. The
+diagonal r1c1 to r3c3 runs down-right, and r1c3 to r3c1 runs down-left. Only a diagonal that runs
+that way is then suggested. The rest of the report is the same, and measured diagonals still count
+whichever way they run.
+
+    $ printf 'rows: 3 1 1\ncolumns: 2 2 1\n' | tmp/main --direction down-left | grep Next
+    Next, count the filled cells on the diagonal from r1c3 to r3c1
+
+Three views often can't settle a pattern. If only the other slant would help, the report ends:
+
+    No down-left diagonal would help, though one that runs the other way would.
+    Look at r1c2 instead, which loop 1 changes.
+
+A puzzle with at most 20 undecided cells is still always answered, and a step of a lesson of up to
+8 by 8 should still take two seconds at most. Other puzzles with measured diagonals may be too hard
+with the option and not without it, or the reverse. Keep it on to the end of a lesson, since it
+makes the late steps quicker. These lessons kept to one direction:
+
+| Grid | In practice | Slowest step |
+|-|-|-|
+| 8 by 8 | All of 48,000 lessons were finished | 0.6 s |
+| 9 by 9 | One of 300 gave up partway | 1.1 s |
+| 10 by 10 | Four of 100 gave up partway | 2.4 s |
+
 ## What's proved, checked and tested
 
 The search that handles measured diagonals is proved. The others (network flow, components, forests
@@ -139,9 +165,11 @@ give up on:
 - The list of entries keeps to its limit, and stops short of it only once every undecided cell is in
   an entry.
 - The second pattern shown for a diagonal matches too, and the two counts are right and differ.
-- Of the diagonals whose count can vary, the one that's suggested has the most undecided cells, with
-  ties settled as NOTES.md says.
-- If no diagonal is suggested, all matching patterns have the same count on every diagonal.
+- The suggested diagonal runs in the direction that was asked for, if any. Of the diagonals that do,
+  and whose count can vary, it has the most undecided cells, with ties settled as NOTES.md says.
+- If no diagonal is said to help, all matching patterns have the same count on every diagonal. If
+  that's said of just the direction that was asked for, they do on every diagonal that runs that way,
+  and differ on one that doesn't.
 - If the counts are called impossible, no pattern matches. If rows and columns are blamed, the totals
   worked out for them are right and can't both be met. If a diagonal is blamed, it's the first that
   can't be met, and the counts that are listed are exactly those that it could have, ascending.
@@ -159,10 +187,11 @@ cells, and 1,500 of up to 25 with measured diagonals (src/model.tests):
 - That each entry is a smallest change to the first undecided cell that's in no earlier entry, and
   the order and starting rows of its loops. With no measured diagonal, the size is also tried on
   random puzzles of up to 16 by 16.
+- That `--direction` changes nothing but the last part of the report.
 - Which rows and columns are shown, when several conflict.
 - Which puzzles with diagonals are answered, including those with at most 20 undecided cells.
-  test/diagonals.py runs 80 lessons of up to 8 by 8 with two seconds for each step, 20 undecided cells
-  in huge grids, and puzzles that are too hard.
+  test/diagonals.py runs 80 lessons of up to 8 by 8 with two seconds for each step, 76 more with a
+  direction, 20 undecided cells in huge grids, and puzzles that are too hard.
 - Reading the puzzle. Random puzzles are written out in different ways, and have to read back the
   same.
 - The printed report. src/reader.tests reads its grids, brackets, loops, names and numbers back from
