@@ -151,30 +151,33 @@ makes the late steps quicker. These lessons kept to one direction:
 
 ## What's proved, checked and tested
 
-The search that handles measured diagonals is proved. The others (network flow, components, forests
-and paths) aren't. What they find is **checked on every run**, and the program crashes before printing
-anything if a check fails. Given those checks, these are **proved** for every puzzle that it doesn't
-give up on:
+The rules below are **proved** for every puzzle that the command doesn't give up on. The search that
+handles measured diagonals is itself proved. The steps that find a pattern, certain cells, loops and
+conflicts from the rows and columns aren't. Their results are **checked on every run**, and the
+program crashes before printing anything if a check fails.
 
 - The pattern that's offered matches every known cell and every count, including measured diagonals.
-  If there are any of those, it beats every other matching pattern, as NOTES.md says.
+  If any diagonal is measured, this pattern fills the first cell, in reading order, at which any other
+  matching pattern differs from it.
 - Every cell gets one mark. No matching pattern differs at a cell that's called certain, and some
   matching pattern does differ at each cell that's called undecided.
 - A numbered entry is made of loops that share no cell, and exchanging just their cells gives another
   matching pattern. With no measured diagonal, it's one loop.
-- The list of entries keeps to its limit, and stops short of it only once every undecided cell is in
-  an entry.
+- There are no more entries than `--loops` allows, and fewer only if every undecided cell is in one.
 - The second pattern shown for a diagonal matches too, and the two counts are right and differ.
 - The suggested diagonal runs in the direction that was asked for, if any. Of the diagonals that do,
-  and whose count can vary, it has the most undecided cells, with ties settled as NOTES.md says.
-- If no diagonal is said to help, all matching patterns have the same count on every diagonal. If
-  that's said of just the direction that was asked for, they do on every diagonal that runs that way,
-  and differ on one that doesn't.
+  and whose count can vary, it has the most undecided cells. A tie goes to the one with the earliest
+  undecided cell, and then to the one that runs down-right.
+- "No diagonal count would help" means that all matching patterns agree on every diagonal's count.
+- "No down-left diagonal would help" means that they agree on every down-left count, but differ on
+  some down-right one. The same goes for the other direction.
 - If the counts are called impossible, no pattern matches. If rows and columns are blamed, the totals
   worked out for them are right and can't both be met. If a diagonal is blamed, it's the first that
   can't be met, and the counts that are listed are exactly those that it could have, ascending.
 
-It's also proved that it never gives up on a puzzle with no measured diagonal.
+It's also proved that it never gives up on a puzzle with no measured diagonal. **It isn't proved that
+any puzzle with one gets an answer,** even an 8 by 8 lesson or one with at most 20 undecided cells.
+The lessons in the tables above are samples, and REVIEWS.md records rare ones that gave up.
 
 **The proofs stop at `solve`,** in src/solver.stet. They start from a puzzle that has been read, and
 end before anything is worded or drawn. They don't say that a run finishes, or that it doesn't crash.
@@ -187,7 +190,8 @@ cells, and 1,500 of up to 25 with measured diagonals (src/model.tests):
 - That each entry is a smallest change to the first undecided cell that's in no earlier entry, and
   the order and starting rows of its loops. With no measured diagonal, the size is also tried on
   random puzzles of up to 16 by 16.
-- That `--direction` changes nothing but the last part of the report.
+- That `--direction` changes nothing but the last part of the report, if the puzzle is answered both
+  with and without it.
 - Which rows and columns are shown, when several conflict.
 - Which puzzles with diagonals are answered, including those with at most 20 undecided cells.
   test/diagonals.py runs 80 lessons of up to 8 by 8 with two seconds for each step, 76 more with a
