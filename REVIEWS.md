@@ -77,3 +77,65 @@ README.md or NOTES.md allows each of these, but each leaves an instructor with n
 - Missing, misspelled and repeated options (the last `--direction` wins), counts at and past
   2^63 - 1, odd spaces and bytes, a puzzle given twice or cut short, a link, a folder, and a report
   piped back in.
+
+## 2027-01-09, at d87d539 (a second look at the same code)
+
+No new kind of bug was found. The one above is still open, and there's a second way to reach it.
+
+### Bug: raising `--loops` makes an 8 by 8 lesson "too hard", but only with `--direction`
+
+The report says "Raise --loops to list them", and doing so loses the report. NOTES.md warns that
+either option can make a puzzle too hard, but the tickets make no such exception for these lessons.
+It happened in one of 4,455 lessons with a direction and `--loops 100`, and in none of 32,404 with
+`--loops 100` alone. Unlike the two inputs above, this one is answered at the default limit, so a fix
+should be tried with a high limit too.
+
+Run `tmp/main --direction down-left --loops 100`. The diagonals are the program's own suggestions, in
+order, for `..#...#. .##.#... #..####. #..#...# #..####. #.#.#.## ...#...# .###.###`:
+
+    rows: 2 3 5 3 5 5 2 6
+    columns: 4 2 4 5 4 3 5 4
+    diagonal r1c8 to r8c1: 3
+    diagonal r1c7 to r7c1: 3
+    diagonal r2c8 to r8c2: 3
+    diagonal r1c6 to r6c1: 3
+    diagonal r3c8 to r8c3: 4
+    diagonal r1c5 to r5c1: 1
+    diagonal r4c8 to r8c4: 3
+    diagonal r1c4 to r4c1: 2
+
+- Right answer: exit code 0, and the report with 26 entries that `--loops 100` alone gives (in 0.6 s),
+  but suggesting r5c8 to r8c5, as `--direction down-left` alone does (in 0.1 s). The direction may
+  change only the suggestion, and the limit has no bearing on that.
+- What it did: `shapes: this puzzle is too hard to settle with its diagonals`, and exit code 4. It
+  does the same with `--loops 25`, and answers with `--loops 20`.
+
+### Known gaps, for the owner to decide
+
+- **Listing every loop can take 11 GB with no known cell,** though README.md warns of long loops only
+  where known cells force them. Give both the rows and the columns the 1,000 counts
+  `1 1 2 3 … 998 999`, with `--loops 1000000`. That took 21 to 29 seconds and 11 GB, for a report of
+  4.1 GB. With the column counts reversed, which is the same puzzle in a mirror, it took about a second
+  and 380 MB, for 106 MB. Held to 2 GB of memory, the first exits with 102 and prints no report. At
+  the default limit it takes half a second.
+- **A diagonal that says nothing new can make a puzzle too hard.** A random 30 by 30 puzzle with an
+  empty first row exits with 4 once `diagonal r1c1: 0` is added, though that cell was already
+  certain. At 25 by 25 it's answered.
+
+### What else was tried, with no bug found
+
+- Lessons followed past "Look at r1c2 instead", by adding that cell as known, until just the hidden
+  pattern was left. At 8 by 8, there were 22,774 with a direction, 17,043 more that began with a few
+  known cells, and 34,933 with no direction. Another 23,697 with a direction were 6 by 8 to 8 by 7.
+  None gave up, and no step took over 0.6 s.
+- That reports without `--direction` are as they were. On 236,097 puzzles, the output and exit code
+  were the same as at 63d5a03, before the option, and so was the total time. The 67,225 with no
+  diagonal also matched 983218a, before measured diagonals.
+- 1,817 puzzles of 8 by 8 to 16 by 16, with up to 44 scattered unknown cells and one to three
+  diagonals. The patterns, marks, smallest entries, "together with" loops, suggestions and allowed
+  counts were checked against a separate list of all the answers.
+- Grids of 2,000 by 2,000 whose unknown cells make a band, disc or triangle, and shuffled or
+  impossible staircases. Also grids of up to 2,400 by 2,400 and 2 by 2,000,000, with one diagonal,
+  one slant or both measured. Those that gave up did so within three seconds.
+- Input from a terminal, a named pipe and a slow non-blocking pipe, odd file names, UTF-16, closed
+  streams, a full disk, a limit on file size, and the edges of `--loops`.
