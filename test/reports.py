@@ -18,7 +18,10 @@ def draw(height, width, is_filled):
 
 def attempt(counts, further_lines, options=()):
     lines = [name + " ".join(map(str, line)) for name, line in zip(["rows: ", "columns: "], counts)]
-    text = "\n".join(lines + further_lines)
+    return attempt_text("\n".join(lines + further_lines), options)
+
+
+def attempt_text(text, options):
     command = [os.environ["PROGRAM"], *options]
     return subprocess.run(command, input=text, capture_output=True, text=True, timeout=SECONDS)
 
