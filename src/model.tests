@@ -259,6 +259,17 @@ pub fn measured_puzzles() -> List<Puzzle> {
   })
 }
 
+// Adds empty rows below, so that the puzzle is no harder, but is too tall to be always answered.
+pub fn nine_rows_tall(take puzzle: Puzzle) -> Puzzle {
+  added = 9 - puzzle.height()
+  Puzzle {
+    row_counts: puzzle.row_counts + List.filled(added, Count(0)),
+    column_counts: puzzle.column_counts,
+    known: puzzle.known + List.filled(added, List.filled(puzzle.width(), Mark.undecided)),
+    diagonal_counts: puzzle.diagonal_counts,
+  }
+}
+
 // Up to 16 by 16, which is too large for `all_answers`. Sparse unknown cells make long loops and
 // many components.
 pub fn larger_solvable(edit rng: random.Rng) -> Puzzle {

@@ -138,7 +138,10 @@ pub fn solve(
     }
   }
 
-  // Without any, it never gives up, and each entry is one loop.
+  // It never gives up on a grid of up to 8 by 8, whatever its diagonals and the options.
+  claim if puzzle.height() <= 8 and puzzle.width() <= 8 { result is not :too_hard }
+
+  // With no measured diagonal, it never gives up, and each entry is one loop.
   claim if puzzle.diagonal_counts.is_empty() {
     result is :impossible(_)
       or (result is :solved(solution) and every entry in solution.entries { entry.size == 1 })

@@ -147,7 +147,8 @@ test "no run-time check fails on larger puzzles" (seed: u64) {
 test "running out of steps at any point gives up, and never gives another answer" {
   direction = each(model.directions)
   var gave_up = 0
-  for puzzle in model.measured_puzzles().filter(puzzle => puzzle.unknown_cells().size > 20) {
+  for small in model.measured_puzzles().filter(puzzle => puzzle.unknown_cells().size > 20) {
+    puzzle = model.nine_rows_tall(small)
     outcome = solve(puzzle, 5, direction)
     for max_steps in 0..400_000 by 20_000 {
       limited = solve(puzzle, 5, direction, max_steps)
@@ -162,14 +163,26 @@ test "running out of steps at any point gives up, and never gives another answer
 test "20 undecided cells are never too hard, and nor is a puzzle with no diagonal" {
   direction = each(model.directions)
   corner = [DiagonalCount { diagonal: Diagonal { slope: :leftward, top_column: 0 }, count: 1 }]
-  twenty = Puzzle.with_nothing_known([2, 2, 2, 2, 0], [2, 2, 2, 1, 1])
+  twenty = model.nine_rows_tall(Puzzle.with_nothing_known([2, 2, 2, 2], [2, 2, 2, 1, 1]))
   expect solve(Puzzle { ..twenty, diagonal_counts: corner }, 5, direction, max_steps: 0)
     is :solved(_)
 
-  twenty_one = Puzzle.with_nothing_known([3, 2, 2], [1, 1, 1, 1, 1, 1, 1])
+  twenty_one = model.nine_rows_tall(Puzzle.with_nothing_known([3, 2, 2], [1, 1, 1, 1, 1, 1, 1]))
   expect solve(Puzzle { ..twenty_one, diagonal_counts: corner }, 5, direction, max_steps: 0)
     is :too_hard
   expect solve(twenty_one, 5, direction, max_steps: 0) is :solved(_)
+}
+
+test "a grid of up to 8 by 8 is never too hard, however few steps are allowed" {
+  var rng = random.new(8)
+  direction = each(model.directions)
+  for (height, width) in model.all_cells(8, 8) {
+    var puzzle = model.random_solvable(edit rng, height + 1, width + 1, 10)
+    :solved(unmeasured) = solve(puzzle, 1) else panic("no pattern was found")
+    model.measure(edit rng, edit puzzle, unmeasured.pattern, 6)
+    puzzle.diagonal_counts[0].count += Int(rng.below(4) == 0)
+    expect solve(puzzle, 1 + rng.below(30), direction, max_steps: 0) is :solved(_) | :blamed(_)
+  }
 }
 
 // Without the rules' hints, the first of these is too hard, and the second nearly so.
@@ -202,6 +215,6 @@ test "late steps of lessons in one direction take few steps, whichever is asked 
     diagonal r1c3 to r3c1: 2
     diagonal r6c8 to r8c6: 2
     """
-  puzzle = parse.read_puzzle(each(down_right, down_left))
+  puzzle = model.nine_rows_tall(parse.read_puzzle(each(down_right, down_left)))
   expect solve(puzzle, 5, each(Slope.all), default_max_steps / 100) is :solved(_)
 }
