@@ -19,6 +19,8 @@
    with `--direction`. I'm told that no diagonal helps only if none does, in either direction.
 6. The command never guesses. If it can't settle a puzzle with measured diagonals, it gives up and
    prints no report. Whether it does never depends on the machine or the clock.
+7. A puzzle of up to 8 by 8 is never too hard, whatever its diagonals and options. Nor is one whose
+   rows, columns and known cells leave at most 20 cells undecided.
 
 ## Other rules
 - Diagonals run at 45 degrees, in either direction, from edge to edge without wrapping. A corner

@@ -42,6 +42,7 @@ pub spec fn could_have(puzzle: Puzzle, position: Int, count: Int) -> Bool {
 // Some diagonal has to be to blame.
 pub fn find_blame(numbering: Numbering, pattern: Pattern, edit budget: Budget) -> Blame {
   proved require matches_lines(numbering.puzzle, pattern)
+  claim if (old budget).is_unlimited() { succeeds and budget.is_unlimited() }
   claim if succeeds { is_fair(numbering.puzzle, result) }
 
   marks = List.filled(numbering.cells.size, Mark.undecided)

@@ -8,6 +8,8 @@ pub type Budget { steps_left: Int? }
 pub fn Budget.of(steps: Int) -> Budget { Budget { steps_left: steps } }
 pub fn Budget.unlimited() -> Budget { Budget { steps_left: none } }
 
+pub spec fn Budget.is_unlimited(self) -> Bool { @steps_left is none }
+
 // A step is about one look at a cell. Call this before the work, so that it limits memory too.
 pub fn Budget.spend(edit self, steps: Int) {
   left = @steps_left else return

@@ -31,6 +31,7 @@ pub fn find_entries(
 
   proved require numbering.expresses(survey.rules, puzzle.diagonal_counts)
   proved require numbering.stands_for(survey.winner, pattern)
+  claim if (old budget).is_unlimited() { succeeds and budget.is_unlimited() }
   claim if succeeds {
     every entry in result {
       is_entry(puzzle, pattern, entry) and can_exchange(puzzle, pattern, entry)
@@ -94,6 +95,7 @@ fn split_into_loops(
   first: Cell,
   edit budget: Budget,
 ) -> Entry {
+  claim if (old budget).is_unlimited() { succeeds and budget.is_unlimited() }
   claim if succeeds { is_entry(puzzle, pattern, result) }
   claim if succeeds {
     every cell: Cell {

@@ -146,6 +146,7 @@ pub fn suggest_by_search(
     if count_on(undecided, diagonal) <= 0 { is_fixed(puzzle, pattern, diagonal) }
   }
 
+  claim if (old budget).is_unlimited() { succeeds and budget.is_unlimited() }
   claim if succeeds {
     is_right_advice(puzzle, pattern, undecided, direction, result)
   }

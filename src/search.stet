@@ -17,6 +17,7 @@ pub spec fn settles(found: Answer?, rules: [Rule], marks: [Mark]) -> Bool {
 }
 
 pub fn find(rules: [Rule], take marks: List<Mark>, edit budget: Budget) -> Answer? {
+  claim if (old budget).is_unlimited() { succeeds and budget.is_unlimited() }
   claim if succeeds { settles(result, rules, old marks) }
 
   budget.spend(passes_per_search * steps_per_pass(rules, marks))
@@ -53,6 +54,7 @@ fn explore(
   edit budget: Budget,
 ) -> Answer? {
   claim if succeeds { settles(result, rules, old marks) }
+  claim if (old budget).is_unlimited() { succeeds and budget.is_unlimited() }
 
   if not mark_forced(rules, edit marks, edit budget) { return none }
   if not marks.has(:undecided) { return marks.map(mark => mark == :filled) }

@@ -35,8 +35,10 @@ pub type Outcome =
 // The command has to give up within about ten seconds. README.md has the times that this gives.
 const default_max_steps = 6_000_000_000
 
-// A puzzle is never too hard if its rows, columns and known cells leave this few cells undecided.
-const always_answered = 20
+// A puzzle is never too hard if it has no more rows or columns than this, or if its rows, columns
+// and known cells leave this few cells undecided.
+const always_answered_lines = 8
+const always_answered_cells = 20
 
 // What it costs to number one undecided cell. It's set high to limit the memory that they take.
 const steps_per_cell = 1000
@@ -206,9 +208,15 @@ fn solve_measured(
 ) -> Outcome {
   proved require matches_lines(settled, start)
   claim if succeeds { is_right(old settled, max_loops, direction, result) }
+  claim if (old settled).height() <= 8 and (old settled).width() <= 8 { succeeds }
+  claim if (old settled).known.sum(marks => marks.count(mark => mark == :undecided)) <= 20 {
+    succeeds
+  }
 
   size = settled.known.sum(marks => marks.count(mark => mark == :undecided))
-  var budget = if size <= always_answered { Budget.unlimited() } else { Budget.of(max_steps) }
+  is_small =
+    size <= always_answered_cells or max(settled.height(), settled.width()) <= always_answered_lines
+  var budget = if is_small { Budget.unlimited() } else { Budget.of(max_steps) }
   budget.spend(steps_per_cell * size)
 
   // Hints cost steps, which could change whether a puzzle with no direction is answered.

@@ -50,6 +50,7 @@ pub spec fn holds_at(one: [Bool], other: [Bool], cell: Int) -> Bool {
 
 pub fn Survey.new(take rules: List<Rule>, answer: Answer, edit budget: Budget) -> Survey {
   proved require obeys(answer, rules)
+  claim if (old budget).is_unlimited() { succeeds and budget.is_unlimited() }
   claim if succeeds {
     result.rules == old rules and result.marks.size == answer.size
   }
@@ -152,6 +153,7 @@ fn find_with_cell(
 // possible. All the answers have to fill the same number of cells, so that the fewest are changed
 // when the fewest are emptied.
 pub fn Survey.nearest_change(self, cell: Int, edit budget: Budget) -> Answer {
+  claim if (old budget).is_unlimited() { succeeds and budget.is_unlimited() }
   claim if succeeds {
     result.size == @marks.size and obeys(result, @rules) and result[cell] != @winner[cell]
   }
@@ -171,6 +173,7 @@ pub fn Survey.nearest_change(self, cell: Int, edit budget: Budget) -> Answer {
 // Returns an answer that fills a different number of these cells than the winner does, or none if
 // no answer does. The nearest counts are tried first, as the likeliest.
 pub fn Survey.with_other_count(self, cells: [Int], edit budget: Budget) -> Answer? {
+  claim if (old budget).is_unlimited() { succeeds and budget.is_unlimited() }
   claim if succeeds {
     match result {
       some(other) => other.size == @marks.size
