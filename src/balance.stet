@@ -6,6 +6,7 @@
 import ./budget { Budget }
 import ./puzzle { Mark }
 import ./rules { Answer, Rule, agrees, filled_among, is_set, obeys, steps_per_pass }
+import ./totals { Totals }
 
 part proofs/balance
 
@@ -20,12 +21,12 @@ const rounds = 4
 // What `tune` and `rules_out` cost together, in passes over the rules.
 pub const passes = 2 * rounds + 2
 
-// The hints are given up on past this many totals, since listing more costs more than it saves.
-const max_totals = 2000
+// The hints are given up on past this many runs of totals, since more cost more than they save.
+const max_runs = 2000
 
-// What `hints_rule_out` costs to weigh the cells, and then to add one of them to one total.
+// What `hints_rule_out` costs to weigh the cells, and then to add one of them to one run.
 const passes_per_weighing = 2
-const steps_per_total = 50
+const steps_per_run = 10
 
 // Raises the weight of each rule whose cells are too empty, and lowers it if they're too full. If
 // not even partly filled cells can obey the rules, the weights drift toward some that show it.
@@ -90,19 +91,19 @@ pub fn hints_rule_out(rules: [Rule], marks: [Mark], edit budget: Budget) -> Bool
   budget.spend(passes_per_weighing * steps_per_pass(rules, marks))
   hints = rules.map(rule => rule.hint)
   cell_weights = weigh_cells(rules, hints, marks.size)
-  var known = 0, totals = Set.of([0])
+  var known = 0, totals = Totals()
   for cell, weight in cell_weights {
     invariant every answer: Answer {
       if agrees(answer, marks) {
-        totals.has(weight_by_cells(answer, cell_weights, cell) - known)
+        totals.includes(weight_by_cells(answer, cell_weights, cell) - known)
       }
     }
 
     if marks[cell] is :filled { known += weight }
     if marks[cell] is :undecided and weight != 0 {
-      if totals.size > max_totals { return false }
-      budget.spend(steps_per_total * totals.size)
-      totals.extend(totals.map(total => total + weight))
+      if totals.run_count() > max_runs { return false }
+      budget.spend(steps_per_run * totals.run_count())
+      totals = totals.with_weight(weight)
     }
   }
 
