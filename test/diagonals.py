@@ -1,7 +1,6 @@
 #!/usr/bin/env python3
 """Runs the built program on lessons, and on large and hard puzzles with measured diagonals."""
 import random
-import re
 import sys
 import time
 
@@ -19,10 +18,6 @@ def all_diagonals(height, width):
         for row, column, step in tops
         for room in [width - column if step == 1 else column + 1]
     ]
-
-
-def before_advice(report):
-    return re.split(r"^(?:Next, count|No \S* ?diagonal)", report, flags=re.MULTILINE)[0]
 
 
 def check_lesson(hidden, direction=None):

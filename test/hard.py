@@ -12,6 +12,14 @@ def answer(puzzle, options, exit_code=0):
     return done.stdout
 
 
+def check_every_way(puzzle, report, direction=None):
+    """The report is for this direction. The others have to give the same, but for the advice."""
+    assert answer(puzzle, options_for(direction)) == report
+    for other in [None] + DIRECTIONS:
+        if other != direction:
+            assert before_advice(answer(puzzle, options_for(other))) == before_advice(report)
+
+
 # An 8 by 8 lesson goes on after seven diagonals of one slant.
 puzzle = """\
 rows: 6 5 4 3 3 4 3 6
@@ -258,3 +266,307 @@ This one also matches, and has 1:
       4  2  4  5  4  3  5  4
 """
 assert answer(puzzle, ["--direction", "down-left", "--loops", "100"]) == report
+
+# An 8 by 8 puzzle with one slant's longer diagonals needs no direction.
+puzzle = """\
+rows: 6 4 4 4 4 5 4 4
+columns: 5 4 5 4 4 3 5 5
+diagonal r1c1 to r8c8: 3
+diagonal r1c2 to r7c8: 3
+diagonal r2c1 to r8c7: 5
+diagonal r1c3 to r6c8: 4
+diagonal r3c1 to r8c6: 2
+diagonal r1c4 to r5c8: 3
+diagonal r4c1 to r8c5: 3
+diagonal r1c5 to r4c8: 2
+diagonal r5c1 to r8c4: 2
+"""
+report = """\
+Measured diagonals
+
+  r1c1 to r8c8: 3
+  r1c2 to r7c8: 3
+  r2c1 to r8c7: 5
+  r1c3 to r6c8: 4
+  r3c1 to r8c6: 2
+  r1c4 to r5c8: 3
+  r4c1 to r8c5: 3
+  r1c5 to r4c8: 2
+  r5c1 to r8c4: 2
+
+A matching pattern, with loop 1 in brackets
+
+     c1 c2 c3 c4 c5 c6 c7 c8
+  r1 [#] #  #  # [.] .  #  #   6
+  r2  #  #  #  .  .  .  .  #   4
+  r3  #  .  .  .  #  .  #  #   4
+  r4 [.] .  #  .  .  #  # [#]  4
+  r5  #  .  .  #  .  .  #  #   4
+  r6  #  .  #  .  #  #  #  .   5
+  r7  .  #  .  #  #  #  .  .   4
+  r8  .  #  #  # [#] .  . [.]  4
+      5  4  5  4  4  3  5  5
+
+Loops, any one of which can be exchanged without changing a count
+
+  1. empty r1c1, fill r1c5, empty r8c5, fill r8c8, empty r4c8, fill r4c1
+  2. empty r1c2, fill r1c6, empty r7c6, fill r7c8, empty r3c8, fill r3c2
+  3. empty r1c3, fill r1c6, empty r6c6, fill r6c8, empty r3c8, fill r3c3
+  4. empty r1c4, fill r1c5, empty r7c5, fill r7c7, empty r3c7, fill r3c6,
+     empty r6c6, fill r6c4
+  5. empty r2c1, fill r2c5, empty r8c5, fill r8c7, empty r4c7, fill r4c1
+  Further loops pass through 31 more cells. Raise --loops to list them.
+
+What's certain
+
+     c1 c2 c3 c4 c5 c6 c7 c8
+  r1  ?  ?  ?  ?  ?  ?  #  #   6
+  r2  ?  ?  ?  ?  ?  ?  ?  #   4
+  r3  ?  ?  ?  ?  ?  ?  ?  ?   4
+  r4  ?  ?  ?  ?  ?  ?  ?  ?   4
+  r5  ?  ?  ?  ?  ?  ?  ?  ?   4
+  r6  #  ?  ?  ?  ?  ?  ?  ?   5
+  r7  ?  #  ?  ?  ?  ?  ?  ?   4
+  r8  .  ?  #  ?  ?  ?  ?  ?   4
+      5  4  5  4  4  3  5  5
+
+6 certainly filled (#), 1 certainly empty (.), 57 undecided (?)
+
+Next, count the filled cells on the diagonal from r1c7 to r7c1
+
+The pattern above has 2 there:
+
+     c1 c2 c3 c4 c5 c6 c7 c8
+  r1  #  #  #  #  .  . [#] #   6
+  r2  #  #  #  .  . [.] .  #   4
+  r3  #  .  .  . [#] .  #  #   4
+  r4  .  .  # [.] .  #  #  #   4
+  r5  #  . [.] #  .  .  #  #   4
+  r6  # [.] #  .  #  #  #  .   5
+  r7 [.] #  .  #  #  #  .  .   4
+  r8  .  #  #  #  #  .  .  .   4
+      5  4  5  4  4  3  5  5
+
+This one also matches, and has 1:
+
+     c1 c2 c3 c4 c5 c6 c7 c8
+  r1  .  #  #  #  #  . [#] #   6
+  r2  #  .  .  #  # [.] .  #   4
+  r3  #  .  #  . [.] .  #  #   4
+  r4  #  .  # [.] .  #  #  .   4
+  r5  #  # [.] #  .  #  .  .   4
+  r6  # [.] #  .  #  #  .  #   5
+  r7 [.] #  .  .  #  .  #  #   4
+  r8  .  #  #  #  .  .  #  .   4
+      5  4  5  4  4  3  5  5
+"""
+check_every_way(puzzle, report)
+
+# Nor does one of 9 by 9.
+puzzle = """\
+rows: 5 4 2 5 5 4 6 7 5
+columns: 6 6 4 5 5 3 6 4 4
+diagonal r1c1 to r9c9: 3
+diagonal r1c2 to r8c9: 5
+diagonal r2c1 to r9c8: 5
+diagonal r1c3 to r7c9: 5
+diagonal r3c1 to r9c7: 3
+diagonal r1c4 to r6c9: 4
+diagonal r4c1 to r9c6: 4
+diagonal r1c5 to r5c9: 1
+diagonal r5c1 to r9c5: 3
+diagonal r1c6 to r4c9: 2
+diagonal r6c1 to r9c4: 2
+"""
+report = """\
+Measured diagonals
+
+  r1c1 to r9c9: 3
+  r1c2 to r8c9: 5
+  r2c1 to r9c8: 5
+  r1c3 to r7c9: 5
+  r3c1 to r9c7: 3
+  r1c4 to r6c9: 4
+  r4c1 to r9c6: 4
+  r1c5 to r5c9: 1
+  r5c1 to r9c5: 3
+  r1c6 to r4c9: 2
+  r6c1 to r9c4: 2
+
+A matching pattern, with loop 1 in brackets
+
+     c1 c2 c3 c4 c5 c6 c7 c8 c9
+  r1 [#] #  #  #  . [.] .  .  #   5
+  r2  #  #  #  #  .  .  .  .  .   4
+  r3  #  .  .  .  .  .  .  #  .   2
+  r4 [.] .  .  .  #  #  #  # [#]  5
+  r5  #  #  .  #  .  .  #  #  .   5
+  r6  .  .  .  .  #  .  #  #  #   4
+  r7  #  #  .  #  #  #  #  .  .   6
+  r8  #  #  #  #  #  .  #  .  #   7
+  r9  .  #  #  .  # [#] #  . [.]  5
+      6  6  4  5  5  3  6  4  4
+
+Loops, any one of which can be exchanged without changing a count
+
+  1. empty r1c1, fill r1c6, empty r9c6, fill r9c9, empty r4c9, fill r4c1
+  2. empty r1c2, fill r1c5, empty r7c5, fill r7c8, empty r4c8, fill r4c2
+  3. empty r1c3, fill r1c6, empty r7c6, fill r7c9, empty r4c9, fill r4c3
+  4. empty r1c4, fill r1c6, empty r9c6, fill r9c8, empty r3c8, fill r3c4
+     together with empty r2c3, fill r2c5, empty r6c5, fill r6c3
+  5. empty r2c1, fill r2c6, empty r9c6, fill r9c8, empty r4c8, fill r4c1
+  Further loops pass through 43 more cells. Raise --loops to list them.
+
+What's certain
+
+     c1 c2 c3 c4 c5 c6 c7 c8 c9
+  r1  ?  ?  ?  ?  ?  ?  .  .  #   5
+  r2  ?  ?  ?  ?  ?  ?  ?  .  .   4
+  r3  ?  ?  ?  ?  ?  ?  ?  ?  .   2
+  r4  ?  ?  ?  ?  ?  ?  ?  ?  ?   5
+  r5  ?  ?  ?  ?  ?  ?  ?  ?  ?   5
+  r6  ?  ?  ?  ?  ?  ?  ?  ?  ?   4
+  r7  #  ?  ?  ?  ?  ?  ?  ?  ?   6
+  r8  #  #  ?  ?  ?  ?  ?  ?  ?   7
+  r9  .  #  #  ?  ?  ?  ?  ?  ?   5
+      6  6  4  5  5  3  6  4  4
+
+6 certainly filled (#), 6 certainly empty (.), 69 undecided (?)
+
+Next, count the filled cells on the diagonal from r1c6 to r6c1
+
+The pattern above has 1 there:
+
+     c1 c2 c3 c4 c5 c6 c7 c8 c9
+  r1  #  #  #  #  . [.] .  .  #   5
+  r2  #  #  #  # [.] .  .  .  .   4
+  r3  #  .  . [.] .  .  .  #  .   2
+  r4  .  . [.] .  #  #  #  #  #   5
+  r5  # [#] .  #  .  .  #  #  .   5
+  r6 [.] .  .  .  #  .  #  #  #   4
+  r7  #  #  .  #  #  #  #  .  .   6
+  r8  #  #  #  #  #  .  #  .  #   7
+  r9  .  #  #  .  #  #  #  .  .   5
+      6  6  4  5  5  3  6  4  4
+
+This one also matches, and has 0:
+
+     c1 c2 c3 c4 c5 c6 c7 c8 c9
+  r1  #  #  .  #  # [.] .  .  #   5
+  r2  #  .  #  # [.] .  #  .  .   4
+  r3  .  #  . [.] #  .  .  .  .   2
+  r4  #  # [.] .  .  #  #  .  #   5
+  r5  # [.] .  #  .  #  #  #  .   5
+  r6 [.] .  #  .  .  .  #  #  #   4
+  r7  #  #  .  #  #  .  #  #  .   6
+  r8  #  #  #  #  #  #  #  .  .   7
+  r9  .  #  #  .  #  .  .  #  #   5
+      6  6  4  5  5  3  6  4  4
+"""
+check_every_way(puzzle, report)
+
+# A direction doesn't lose the report of this 10 by 10 puzzle.
+puzzle = """\
+rows: 7 2 6 3 4 4 3 7 5 5
+columns: 2 4 6 5 6 5 2 7 5 4
+diagonal r1c1 to r10c10: 3
+diagonal r1c2 to r9c10: 4
+diagonal r2c1 to r10c9: 5
+diagonal r1c3 to r8c10: 4
+diagonal r3c1 to r10c8: 3
+diagonal r1c4 to r7c10: 5
+diagonal r4c1 to r10c7: 4
+diagonal r1c5 to r6c10: 1
+diagonal r5c1 to r10c6: 5
+diagonal r1c6 to r5c10: 2
+diagonal r6c1 to r10c5: 1
+"""
+report = """\
+Measured diagonals
+
+  r1c1 to r10c10: 3
+  r1c2 to r9c10: 4
+  r2c1 to r10c9: 5
+  r1c3 to r8c10: 4
+  r3c1 to r10c8: 3
+  r1c4 to r7c10: 5
+  r4c1 to r10c7: 4
+  r1c5 to r6c10: 1
+  r5c1 to r10c6: 5
+  r1c6 to r5c10: 2
+  r6c1 to r10c5: 1
+
+A matching pattern, with loop 1 in brackets
+
+       c1  c2  c3  c4  c5  c6  c7  c8  c9 c10
+   r1  [#]  #   #   #   #   #   .   .  [.]  #   7
+   r2   .  [.]  .   .   .   .   .   .  [#]  #   2
+   r3   .   #   .   .   #   #   .   #   #   #   6
+   r4   .   .   #   .   #   .   #   .   .   .   3
+   r5   .   .   #   #   #   .   .   #   .   .   4
+   r6   .   #   #   .   .   .   .   #   #   .   4
+   r7   #   .   #   .   .   .   .   #   .   .   3
+   r8  [.] [#]  .   #   #   #   .   #   #   #   7
+   r9   .   .   #   #   #   #   .   #   .   .   5
+  r10   .   .   .   #   .   #   #   #   #   .   5
+        2   4   6   5   6   5   2   7   5   4
+
+Loops, any one of which can be exchanged without changing a count
+
+  1. empty r1c1, fill r1c9, empty r2c9, fill r2c2, empty r8c2, fill r8c1
+  2. empty r1c2, fill r1c9, empty r2c9, fill r2c3, empty r9c3, fill r9c2
+  3. empty r1c3, fill r1c9, empty r2c9, fill r2c4, empty r10c4, fill r10c3
+  4. empty r1c4, fill r1c8, empty r7c8, fill r7c10, empty r3c10, fill r3c4
+  5. empty r1c5, fill r1c9, empty r6c9, fill r6c10, empty r2c10, fill r2c5
+  Further loops pass through 75 more cells. Raise --loops to list them.
+
+What's certain
+
+       c1  c2  c3  c4  c5  c6  c7  c8  c9 c10
+   r1   ?   ?   ?   ?   ?   ?   ?   ?   ?   ?   7
+   r2   ?   ?   ?   ?   ?   ?   ?   ?   ?   ?   2
+   r3   ?   ?   ?   ?   ?   ?   ?   ?   ?   ?   6
+   r4   ?   ?   ?   ?   ?   ?   ?   ?   ?   ?   3
+   r5   ?   ?   ?   ?   ?   ?   ?   ?   ?   ?   4
+   r6   ?   ?   ?   ?   ?   ?   ?   ?   ?   ?   4
+   r7   ?   ?   ?   ?   ?   ?   ?   ?   ?   ?   3
+   r8   ?   ?   ?   ?   ?   ?   ?   ?   ?   ?   7
+   r9   ?   ?   ?   ?   ?   ?   ?   ?   ?   ?   5
+  r10   ?   ?   ?   ?   ?   ?   ?   ?   ?   ?   5
+        2   4   6   5   6   5   2   7   5   4
+
+0 certainly filled (#), 0 certainly empty (.), 100 undecided (?)
+
+Next, count the filled cells on the diagonal from r1c10 to r10c1
+
+The pattern above has 4 there:
+
+       c1  c2  c3  c4  c5  c6  c7  c8  c9 c10
+   r1   #   #   #   #   #   #   .   .   .  [#]  7
+   r2   .   .   .   .   .   .   .   .  [#]  #   2
+   r3   .   #   .   .   #   #   .  [#]  #   #   6
+   r4   .   .   #   .   #   .  [#]  .   .   .   3
+   r5   .   .   #   #   #  [.]  .   #   .   .   4
+   r6   .   #   #   .  [.]  .   .   #   #   .   4
+   r7   #   .   #  [.]  .   .   .   #   .   .   3
+   r8   .   #  [.]  #   #   #   .   #   #   #   7
+   r9   .  [.]  #   #   #   #   .   #   .   .   5
+  r10  [.]  .   .   #   .   #   #   #   #   .   5
+        2   4   6   5   6   5   2   7   5   4
+
+This one also matches, and has 3:
+
+       c1  c2  c3  c4  c5  c6  c7  c8  c9 c10
+   r1   .   #   #   #   .   #   .   #   #  [#]  7
+   r2   .   .   .   .   #   .   .   .  [.]  #   2
+   r3   .   #   .   #   #   #   .  [#]  .   #   6
+   r4   .   .   #   .   #   .  [.]  #   .   .   3
+   r5   #   #   #   .   .  [.]  .   #   .   .   4
+   r6   .   .   #   .  [#]  .   .   #   #   .   4
+   r7   .   .   #  [.]  .   .   #   .   #   .   3
+   r8   #   #  [.]  #   #   #   #   .   #   .   7
+   r9   .  [.]  .   #   #   #   .   #   #   .   5
+  r10  [.]  .   #   #   .   #   .   #   .   #   5
+        2   4   6   5   6   5   2   7   5   4
+"""
+check_every_way(puzzle, report, "down-left")

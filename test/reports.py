@@ -96,6 +96,10 @@ def options_for(direction):
     return ["--direction", direction] if direction else []
 
 
+def before_advice(report):
+    return re.split(r"^(?:Next, count|No \S* ?diagonal)", report, flags=re.MULTILINE)[0]
+
+
 def check_ambiguous(hidden, known=(), diagonals=(), direction=None):
     """Returns the number of undecided cells."""
     lines = list(known) + measure(hidden, diagonals)
