@@ -66,3 +66,23 @@ test "hints never change which answer is found" {
     expect find(hinted, marks, edit budget) == find(rules, marks, edit budget)
   }
 }
+
+fn is_settled_within(rules: [Rule], marks: [Mark], steps: Int) -> Bool {
+  var budget = Budget.of(steps)
+  _ = find(rules, marks, edit budget) catch _ { return false }
+  true
+}
+
+test "hints never make a search run out of steps" {
+  var rng = random.new(5)
+  for _ in 0..300 {
+    size = rng.below(25)
+    rules = random_rules(edit rng, size)
+    marks = List.filled(size, Mark.undecided)
+    var steps = 100
+    while not is_settled_within(rules, marks, steps) { steps += steps / 10 }
+
+    hinted = rules.map(rule => Rule { ..rule, hint: rng.below(41) - 20 })
+    expect is_settled_within(hinted, marks, steps)
+  }
+}

@@ -135,6 +135,62 @@ test "a direction changes nothing but the advice" {
   }
 }
 
+// Returns the fewest steps with which the puzzle is answered in some direction, or with none.
+fn fewest_steps(puzzle: Puzzle) -> Int {
+  var too_few = 0, enough = 1 << 24
+  while enough - too_few > 1 {
+    steps = (too_few + enough) / 2
+    is_answered = model.directions.any(way => solve(puzzle, 5, way, steps) is not :too_hard)
+    if is_answered { enough = steps } else { too_few = steps }
+  }
+
+  enough
+}
+
+// `solution` is the puzzle's own, for any direction.
+fn can_choose(puzzle: Puzzle, solution: Solution, direction: Slope?, steps: Int) -> Bool {
+  numbering = Numbering(certainty.settle(puzzle, solution.pattern))
+  var unlimited = Budget.unlimited(), budget = Budget.of(steps)
+  survey = Survey(numbering.all_rules(), numbering.answer_of(solution.pattern), edit unlimited)
+  undecided = Puzzle { ..puzzle, known: solution.marks }.unknown_cells()
+  _ = measurement.suggest_by_search(
+    numbering,
+    survey,
+    solution.pattern,
+    undecided,
+    direction,
+    edit budget,
+  ) catch _ {
+    return false
+  }
+
+  true
+}
+
+test "a direction loses a report only if choosing the next diagonal is itself too hard" {
+  var rng = random.new(2), compared = 0
+  for _ in 0..40 {
+    var puzzle = model.random_solvable(edit rng, 5, 6, 30)
+    :solved(unmeasured) = solve(puzzle, 1) else panic("no pattern was found")
+    model.measure(edit rng, edit puzzle, unmeasured.pattern, 10)
+    puzzle.diagonal_counts[0].count += Int(rng.below(4) == 0)
+    puzzle = model.nine_rows_tall(puzzle)
+
+    steps = fewest_steps(puzzle)
+    for direction in model.directions {
+      outcome = solve(puzzle, 5, direction)
+      if outcome is :solved(solution) and not can_choose(puzzle, solution, direction, steps) {
+        continue
+      }
+
+      expect solve(puzzle, 5, direction, steps) == outcome
+      compared += Int(steps > 1)
+    }
+  }
+
+  expect compared >= 50
+}
+
 test "no run-time check fails on larger puzzles" (seed: u64) {
   var rng = random.new(seed)
   var puzzle = model.larger_solvable(edit rng)
