@@ -21,6 +21,8 @@
    prints no report. Whether it does never depends on the machine or the clock.
 7. A puzzle of up to 8 by 8 is never too hard, whatever its diagonals and options. Nor is one whose
    rows, columns and known cells leave at most 20 cells undecided.
+8. `--direction` decides whether I get a report only where choosing the next diagonal is itself too
+   hard.
 
 ## Other rules
 - Diagonals run at 45 degrees, in either direction, from edge to edge without wrapping. A corner
@@ -60,6 +62,5 @@
 - If the reader of the report goes away, as with `| head`, the command ends quietly with exit code
   141.
 - `--loops` affects how much work a puzzle with diagonals takes, so one that's too hard with a high
-  limit may be answered with a lower one. So does `--direction`: a puzzle may be too hard with it
-  and not without, or the reverse.
+  limit may be answered with a lower one.
 - The same puzzle always gives the same report.

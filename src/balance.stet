@@ -5,7 +5,7 @@
 // there's no answer. Any weights make a sound argument, so `tune` only affects the speed.
 import ./budget { Budget }
 import ./puzzle { Mark }
-import ./rules { Answer, Rule, agrees, filled_among, is_set, obeys, steps_per_pass }
+import ./rules { Answer, Rule, agrees, filled_among, is_set, obeys }
 import ./totals { Totals }
 
 part proofs/balance
@@ -24,8 +24,8 @@ pub const passes = 2 * rounds + 2
 // The hints are given up on past this many runs of totals, since more cost more than they save.
 const max_runs = 2000
 
-// What `hints_rule_out` costs to weigh the cells, and then to add one of them to one run.
-const passes_per_weighing = 2
+// What `hints_rule_out` costs to add a cell to one run. Weighing the cells isn't counted, since
+// it's done at most once for each `tune`, and takes much less.
 const steps_per_run = 10
 
 // Raises the weight of each rule whose cells are too empty, and lowers it if they're too full. If
@@ -82,13 +82,12 @@ pub fn rules_out(rules: [Rule], marks: [Mark], weights: [Int]) -> Bool {
 // Once most diagonals of one slope are measured, the rest lie in two far corners, and many totals
 // fall in the gaps between those. Partly filled cells could reach them, so `tune` can't show it.
 pub fn hints_rule_out(rules: [Rule], marks: [Mark], edit budget: Budget) -> Bool {
-  claim if succeeds and result {
+  claim if result {
     every answer: Answer { not (obeys(answer, rules) and agrees(answer, marks)) }
   }
 
   if rules.all(rule => rule.hint == 0) { return false }
 
-  budget.spend(passes_per_weighing * steps_per_pass(rules, marks))
   hints = rules.map(rule => rule.hint)
   cell_weights = weigh_cells(rules, hints, marks.size)
   var known = 0, totals = Totals()
@@ -102,7 +101,7 @@ pub fn hints_rule_out(rules: [Rule], marks: [Mark], edit budget: Budget) -> Bool
     if marks[cell] is :filled { known += weight }
     if marks[cell] is :undecided and weight != 0 {
       if totals.run_count() > max_runs { return false }
-      budget.spend(steps_per_run * totals.run_count())
+      if not budget.spend_spare(steps_per_run * totals.run_count()) { return false }
       totals = totals.with_weight(weight)
     }
   }

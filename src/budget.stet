@@ -3,10 +3,11 @@
 
 pub data TooHard {}
 
-pub type Budget { steps_left: Int? }
+// Spare steps are for shortcuts. They're kept apart, so that trying one never costs an answer.
+pub type Budget { steps_left: Int?, spare_steps: Int }
 
-pub fn Budget.of(steps: Int) -> Budget { Budget { steps_left: steps } }
-pub fn Budget.unlimited() -> Budget { Budget { steps_left: none } }
+pub fn Budget.of(steps: Int) -> Budget { Budget { steps_left: steps, spare_steps: steps / 4 } }
+pub fn Budget.unlimited() -> Budget { Budget { steps_left: none, spare_steps: 0 } }
 
 pub spec fn Budget.is_unlimited(self) -> Bool { @steps_left is none }
 
@@ -17,9 +18,24 @@ pub fn Budget.spend(edit self, steps: Int) {
   @steps_left = left - steps
 }
 
+// Returns false if the search has to go on without this shortcut.
+pub fn Budget.spend_spare(edit self, steps: Int) -> Bool {
+  if @steps_left is none { return true }
+  if steps > @spare_steps { return false }
+  @spare_steps -= steps
+  true
+}
+
 test "a budget can be spent to its last step, and no further" {
   var budget = Budget.of(5)
   expect budget.spend(2) succeeds
   expect budget.spend(3) succeeds
   expect budget.spend(1) fails TooHard {}
+}
+
+test "spare steps run out by themselves, unless there's no limit" {
+  var budget = Budget.of(8), unlimited = Budget.unlimited()
+  expect budget.spend_spare(2) and not budget.spend_spare(1)
+  expect budget.spend(8) succeeds
+  expect unlimited.spend_spare(Int.max_value())
 }

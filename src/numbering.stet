@@ -76,14 +76,14 @@ pub spec fn Numbering.is_grid_of(self, grid: [List<Mark>], marks: [Mark]) -> Boo
     }
 }
 
-pub fn Numbering.new(take puzzle: Puzzle, wants_hints: Bool = false) -> Numbering {
+pub fn Numbering.new(take puzzle: Puzzle) -> Numbering {
   claim result.puzzle == old puzzle
 
   cells = puzzle.unknown_cells()
   var numbers = Map<Cell, Int>()
   for number, cell in cells { numbers[cell] = number }
 
-  hinted = if wants_hints { nearly_measured_slope(puzzle, cells) } else { none }
+  hinted = nearly_measured_slope(puzzle, cells)
   Numbering { puzzle, cells, numbers, hinted }
 }
 

@@ -32,7 +32,8 @@ pub type Outcome =
   | blamed(Blame)         // they don't, but no pattern has the measured diagonals' counts too
   | too_hard
 
-// The command has to give up within about ten seconds. README.md has the times that this gives.
+// The command has to give up within about ten seconds, even if it takes this many steps to choose a
+// diagonal and as many for the rest. README.md has the times that this gives.
 const default_max_steps = 6_000_000_000
 
 // A puzzle is never too hard if it has no more rows or columns than this, or if its rows, columns
@@ -216,11 +217,11 @@ fn solve_measured(
   size = settled.known.sum(marks => marks.count(mark => mark == :undecided))
   is_small =
     size <= always_answered_cells or max(settled.height(), settled.width()) <= always_answered_lines
-  var budget = if is_small { Budget.unlimited() } else { Budget.of(max_steps) }
+  full_budget = if is_small { Budget.unlimited() } else { Budget.of(max_steps) }
+  var budget = copy full_budget
   budget.spend(steps_per_cell * size)
 
-  // Hints cost steps, which could change whether a puzzle with no direction is answered.
-  numbering = Numbering(settled, wants_hints: direction is not none)
+  numbering = Numbering(settled)
   rules = numbering.all_rules()
   answer = search.find(rules, List.filled(numbering.cells.size, Mark.undecided), edit budget)
     else return :blamed(blame.find_blame(numbering, start, edit budget))
@@ -243,6 +244,9 @@ fn solve_measured(
     numbered_cells_cover_the_grid(numbering, survey.marks, marks, listed)
   }
 
+  // Only this last search depends on the direction. It starts afresh, so that the direction costs a
+  // report only if choosing the diagonal is itself too hard.
+  budget = copy full_budget
   :solved(Solution {
     entries: listed,
     advice: measurement.suggest_by_search(

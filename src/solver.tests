@@ -272,5 +272,5 @@ test "late steps of lessons in one direction take few steps, whichever is asked 
     diagonal r6c8 to r8c6: 2
     """
   puzzle = model.nine_rows_tall(parse.read_puzzle(each(down_right, down_left)))
-  expect solve(puzzle, 5, each(Slope.all), default_max_steps / 100) is :solved(_)
+  expect solve(puzzle, 5, each(model.directions), default_max_steps / 100) is :solved(_)
 }
