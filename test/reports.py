@@ -55,6 +55,11 @@ def grids_in(report, height):
     ]
 
 
+def bracketed_in(picture):
+    rows = [re.findall(r"\[?[#.?]", line) for line in picture.split("\n")[1:]]
+    return [(r, c) for r, row in enumerate(rows) for c, cell in enumerate(row) if cell[0] == "["]
+
+
 def agrees(pattern, marks):
     return all(mark in ("?", cell) for row in zip(marks, pattern) for mark, cell in zip(*row))
 
