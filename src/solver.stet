@@ -10,6 +10,7 @@ import ./flow
 import ./freedom { can_differ }
 import ./loops { Entry }
 import ./measurement { Advice }
+import ./miscount
 import ./numbering { Numbering }
 import ./pattern { Pattern, is_filled, matches, matches_lines }
 import ./puzzle { Cell, Mark, Puzzle }
@@ -143,6 +144,11 @@ pub fn solve(
 
   // It never gives up on a grid of up to 8 by 8, whatever its diagonals and the options.
   claim if puzzle.height() <= 8 and puzzle.width() <= 8 { result is not :too_hard }
+
+  // Nor does it give up if some diagonal's count doesn't fit its own cells.
+  claim if result is :too_hard {
+    every measured in puzzle.diagonal_counts { miscount.has_room(puzzle, measured) }
+  }
 
   // With no measured diagonal, it never gives up, and each entry is one loop.
   claim if puzzle.diagonal_counts.is_empty() {
