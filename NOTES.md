@@ -13,12 +13,14 @@
    does.
 3. I'm told that my counts are impossible only if they are. I'm then shown rows and columns whose
    numbers really conflict, or else the first diagonal that can't be met along with those before it,
-   with exactly the counts that it could have.
+   with exactly the counts that it could have. If that's too hard to work out, I'm shown the first
+   diagonal whose count doesn't fit its own cells, if there is one. The numbers shown are true.
 4. Exchanging all the cells of a numbered entry changes no count and no known cell.
 5. A suggested diagonal has different counts in two matching patterns, and runs the way that I asked
    with `--direction`. I'm told that no diagonal helps only if none does, in either direction.
-6. The command never guesses. If it can't settle a puzzle with measured diagonals, it gives up and
-   prints no report. Whether it does never depends on the machine or the clock.
+6. The command never guesses. If it can't settle a puzzle with measured diagonals, and each count
+   fits its diagonal, it gives up and prints no report. Whether it does never depends on the machine
+   or the clock.
 7. A puzzle of up to 8 by 8 is never too hard, whatever its diagonals and options. Nor is one whose
    rows, columns and known cells leave at most 20 cells undecided.
 8. `--direction` decides whether I get a report only where choosing the next diagonal is itself too
@@ -50,6 +52,8 @@
 - One conflict is shown: a single line if there is one, or else totals that differ, or else a set of
   rows and columns. That set needn't be the smallest. A diagonal is blamed only if the rows, columns
   and known cells don't conflict by themselves.
+- A diagonal's room, and its cells known to be filled, go by the known cells that I gave, as a row's
+  do. Cells that the rows and columns make certain don't count.
 - A line, and so a comment, ends at any of Unicode's line breaks: LF, CR LF, CR, vertical tab, form
   feed, U+0085, U+2028 or U+2029.
 - Any of Unicode's spaces, such as a no-break one, serves as a space.

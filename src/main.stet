@@ -68,6 +68,8 @@ fn main() -> u8 {
     :impossible(conflict) =>
       write_output(exit_impossible, report.describe_conflict(puzzle, conflict))
     :blamed(blame) => write_output(exit_impossible, report.describe_blame(puzzle, blame))
+    :miscounted(miscount) =>
+      write_output(exit_impossible, report.describe_miscount(puzzle, miscount))
     :too_hard => report_error(exit_too_hard, "this puzzle is too hard to settle with its diagonals")
   }
 }

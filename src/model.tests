@@ -157,6 +157,18 @@ pub fn first_unmet(puzzle: Puzzle) -> (Int, List<Int>)? {
   none
 }
 
+// The position of the first diagonal whose count is fewer than its cells that are known to be
+// filled, or more than those that aren't known to be empty, and those two numbers.
+pub fn first_miscount(puzzle: Puzzle) -> (Int, Int, Int)? {
+  for position, measured in puzzle.diagonal_counts {
+    marks = cells_on(puzzle, measured.diagonal).map(((row, column)) => puzzle.known[row][column])
+    (known, room) = (marks.count(mark => mark == :filled), marks.count(mark => mark != :empty))
+    if measured.count < known or measured.count > room { return (position, known, room) }
+  }
+
+  none
+}
+
 // How many cells the smallest change to this one takes, or none if it can't change. This is quick
 // enough for larger puzzles.
 //

@@ -5,8 +5,9 @@ import ./diagonal { Diagonal }
 import ./drawing { draw }
 import ./loops { Entry, Loop }
 import ./measurement { Measurement }
+import ./miscount { Miscount }
 import ./pattern { Pattern }
-import ./puzzle { Cell, Mark, Puzzle }
+import ./puzzle { Cell, DiagonalCount, Mark, Puzzle }
 import ./solver { Solution }
 
 const moves_per_line = 3
@@ -152,14 +153,32 @@ fn name_ends(puzzle: Puzzle, diagonal: Diagonal) -> Text {
 }
 
 pub fn describe_blame(puzzle: Puzzle, blame: Blame) -> Text uses nothing {
-  measured = puzzle.diagonal_counts[blame.position]
   counts = blame.allowed.map(count => "{count}")
   (earlier, last) = (counts[..counts.size - 1], counts[counts.size - 1])
   choices = if earlier.is_empty() { last } else { "{earlier.join(", ")} or {last}" }
+  describe_unmet(
+    puzzle,
+    puzzle.diagonal_counts[blame.position],
+    "the rows, columns, known cells and earlier diagonals allow only {choices}",
+  )
+}
+
+pub fn describe_miscount(puzzle: Puzzle, miscount: Miscount) -> Text uses nothing {
+  measured = puzzle.diagonal_counts[miscount.position]
+  reason = if measured.count > miscount.room {
+    "it has room for only {miscount.room}"
+  } else {
+    "it already has {miscount.known} known to be filled"
+  }
+
+  describe_unmet(puzzle, measured, reason)
+}
+
+fn describe_unmet(puzzle: Puzzle, measured: DiagonalCount, reason: Str) -> Text {
   describe_no_match(
     puzzle,
     (row, column) => measured.diagonal.has(Cell { row, column }),
-    "The count of diagonal {name_ends(puzzle, measured.diagonal)} is {measured.count}, but the rows, columns, known cells and earlier diagonals allow only {choices}.",
+    "The count of diagonal {name_ends(puzzle, measured.diagonal)} is {measured.count}, but {reason}.",
   )
 }
 

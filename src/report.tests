@@ -160,10 +160,29 @@ test "with measured diagonals too, all that a report says is true of the puzzle'
         :solved(solution) => describe_solution(puzzle, solution)
         :impossible(conflict) => describe_conflict(puzzle, conflict)
         :blamed(blame) => describe_blame(puzzle, blame)
-        :too_hard => panic("a small puzzle is too hard")
+        :miscounted(_) | :too_hard => panic("a small puzzle is too hard")
       },
     )
   }
+}
+
+fn miscount_report(text: Str) -> Text {
+  puzzle = parse.read_puzzle(text) catch _ { panic("the puzzle can't be read") }
+  :miscounted(found) = solver.solve(puzzle, 5, max_steps: 0) else panic("no miscount was found")
+  describe_miscount(puzzle, found)
+}
+
+test "a miscount is the first in the order given, and only given cells count as known" {
+  // Row 9 has to be empty, and row 1 filled, but neither is known. The first diagonal fits its
+  // cells.
+  grid = "rows: 4 2 2 2 2 2 2 2 0\ncolumns: 5 5 4 4\n????\n?#??\n??#?\n???.\n{"????\n".repeat(5)}"
+  expect miscount_report("{grid}diagonal r9c1: 1\ndiagonal r1c1 to r4c4: 4\ndiagonal r1c4: 2")
+    .ends_with("\nThe count of diagonal r1c1 to r4c4 is 4, but it has room for only 3.\n")
+  expect miscount_report("{grid}diagonal r1c4: 0\ndiagonal r4c4 to r1c1: 1").ends_with(
+    "\nThe count of diagonal r1c1 to r4c4 is 1, but it already has 2 known to be filled.\n"
+  )
+  expect miscount_report("{grid}diagonal r9c1: {Int.max_value()}\ndiagonal r1c1 to r4c4: 4")
+    .ends_with("\nThe count of diagonal r9c1 is {Int.max_value()}, but it has room for only 1.\n")
 }
 
 test "a line that's too short for its count" {
@@ -249,7 +268,7 @@ test "damaged input gives a mistake or a report" (position: u16, new_byte: u8?, 
     :solved(solution) => describe_solution(puzzle, solution)
     :impossible(conflict) => describe_conflict(puzzle, conflict)
     :blamed(blame) => describe_blame(puzzle, blame)
-    :too_hard => panic("a puzzle of nine cells is too hard")
+    :miscounted(_) | :too_hard => panic("a puzzle of nine cells is too hard")
   }
 
   expect report.ends_with("\n")

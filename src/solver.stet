@@ -10,7 +10,7 @@ import ./flow
 import ./freedom { can_differ }
 import ./loops { Entry }
 import ./measurement { Advice }
-import ./miscount
+import ./miscount { Miscount }
 import ./numbering { Numbering }
 import ./pattern { Pattern, is_filled, matches, matches_lines }
 import ./puzzle { Cell, Mark, Puzzle }
@@ -31,6 +31,7 @@ pub type Outcome =
   | solved(Solution)
   | impossible(Conflict)  // the rows, columns and known cells conflict by themselves
   | blamed(Blame)         // they don't, but no pattern has the measured diagonals' counts too
+  | miscounted(Miscount)  // the search gave up, but one diagonal's count doesn't fit its cells
   | too_hard
 
 // The command has to give up within about ten seconds, even if it takes this many steps to choose a
@@ -135,6 +136,11 @@ pub fn solve(
     blame.is_fair(puzzle, found) and every other: Pattern { not matches(puzzle, other) }
   }
 
+  // A miscount is the first in the order given, its numbers are right, and no pattern matches.
+  claim if result is :miscounted(found) {
+    miscount.is_real(puzzle, found) and every other: Pattern { not matches(puzzle, other) }
+  }
+
   // With measured diagonals, the pattern that's shown beats every other.
   claim if result is :solved(solution) and not puzzle.diagonal_counts.is_empty() {
     every other: Pattern {
@@ -143,7 +149,7 @@ pub fn solve(
   }
 
   // It never gives up on a grid of up to 8 by 8, whatever its diagonals and the options.
-  claim if puzzle.height() <= 8 and puzzle.width() <= 8 { result is not :too_hard }
+  claim if puzzle.height() <= 8 and puzzle.width() <= 8 { result is not :too_hard | :miscounted(_) }
 
   // Nor does it give up if some diagonal's count doesn't fit its own cells.
   claim if result is :too_hard {
@@ -168,7 +174,7 @@ pub fn solve(
   if not puzzle.diagonal_counts.is_empty() {
     spec before = settled
     outcome = solve_measured(settled, pattern, max_loops, direction, max_steps) catch _ {
-      return :too_hard
+      return :miscounted(miscount.find_miscount(puzzle) else return :too_hard)
     }
 
     prove if outcome is :solved(solution) {

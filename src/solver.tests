@@ -140,7 +140,8 @@ fn fewest_steps(puzzle: Puzzle) -> Int {
   var too_few = 0, enough = 1 << 24
   while enough - too_few > 1 {
     steps = (too_few + enough) / 2
-    is_answered = model.directions.any(way => solve(puzzle, 5, way, steps) is not :too_hard)
+    is_answered =
+      model.directions.any(way => solve(puzzle, 5, way, steps) is not :too_hard | :miscounted(_))
     if is_answered { enough = steps } else { too_few = steps }
   }
 
@@ -214,6 +215,31 @@ test "running out of steps at any point gives up, and never gives another answer
   }
 
   expect gave_up >= 100
+}
+
+test "with no steps, the first miscount is named, and it's too hard only if there's none" {
+  var rng = random.new(7), miscounts = List<Miscount>()
+  for _ in 0..300 {
+    var puzzle = model.random_solvable(edit rng, 9, 8 + rng.below(3), 5)
+    :solved(unmeasured) = solve(puzzle, 1) else panic("no pattern was found")
+    if unmeasured.marks.sum(marks => marks.count(mark => mark == :undecided)) <= 20 { continue }
+
+    model.measure(edit rng, edit puzzle, unmeasured.pattern, 6)
+    for edit measured in puzzle.diagonal_counts {
+      if rng.below(2) == 0 { measured.count = rng.below(9) }
+    }
+
+    outcome = solve(puzzle, 5, max_steps: 0)
+    match model.first_miscount(puzzle) {
+      some((position, known, room)) => {
+        miscounts.push(Miscount { position, known, room })
+        expect outcome == :miscounted(Miscount { position, known, room })
+      }
+      none => expect outcome is :too_hard
+    }
+  }
+
+  expect miscounts.count(each => each.position > 0) >= 30 and miscounts.size <= 200
 }
 
 test "20 undecided cells are never too hard, and nor is a puzzle with no diagonal" {

@@ -8,7 +8,7 @@ spec fn is_right(puzzle: Puzzle, max_loops: Int, direction: Slope?, outcome: Out
       and is_suggestion_right(puzzle, direction, solution)
     :blamed(found) => blame.is_fair(puzzle, found)
       and every other: Pattern { not matches(puzzle, other) }
-    :impossible(_) | :too_hard => false
+    :impossible(_) | :miscounted(_) | :too_hard => false
   }
 }
 
