@@ -779,3 +779,15 @@ test "a direction doesn't change a conflict" with scenarios {
       == CommandResult { exit_code: 1, stdout }
   })
 }
+
+test "a mistyped diagonal is refused, and told that there is such a line" with scenarios {
+  input = """
+    rows: 1 1 1
+    columns: 1 1 1
+    Diagonal r1c1 to r3c3: 1
+    """
+  stderr = "shapes: line 3: expected 'rows:', 'columns:', 'diagonal' or a row of the cells # . and ?, but found 'D'\n"
+  with_tool(() => {
+    expect run_command("", input: input) == CommandResult { exit_code: 2, stderr }
+  })
+}
