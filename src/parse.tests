@@ -60,6 +60,25 @@ test "each mistake is named, with its line" {
   expect mistake_in("rows: 1\ncolumns: 1\n#\n.") == "line 4: expected 1 row of cells, but found 2"
 }
 
+test "whichever kind of line has its first word mistyped, the mistake names that word" {
+  var rng = random.new(6), mistyped = Set<Text>()
+  for puzzle in model.measured_puzzles()[..50] {
+    text = model.write_puzzle(edit rng, puzzle)
+    for line in lines_of(text) {
+      start = line.trim()
+      word = start[..start.bytes.find_where(byte => not byte.is_letter()) else start.size]
+      if word.is_empty() { continue }
+      for typo in [word.upper_ascii(), "x{word}", "{word[1..]}"] {
+        expect mistake_in(text.replace(word, typo)).contains("'{word}")
+      }
+
+      mistyped.add(word)
+    }
+  }
+
+  expect mistyped.size >= 3
+}
+
 test "diagonals read back as they were written, in their order" {
   var rng = random.new(4)
   for puzzle in model.measured_puzzles() {
