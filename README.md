@@ -71,8 +71,13 @@ Five loops are listed at most, and `--loops N` changes that. The exit code is 0 
 
 With no measured diagonal, a grid of 2,000 by 2,000 takes 1 to 3 seconds and 230 MB, and one of
 10,000 by 10,000 about 6 GB and a minute or more. Listing every loop of a million cells usually takes
-about a second. But known cells can force the loops to be long, and the report is held in memory: one
-puzzle of 500 by 500 gives a report of 700 MB, and needs 2 GB.
+about a second.
+
+**A high `--loops` can give a huge report,** which is held in memory. Known cells can force the loops
+to be long, and so can the counts alone. One puzzle of 500 by 500 with known cells gives a report of
+700 MB, and needs 2 GB. With no known cell, and the 1,000 counts `1 1 2 3 … 999` for both rows and
+columns, `--loops 1000000` takes 34 seconds and 11 GB for a report of 4.1 GB. At the default limit,
+that puzzle takes under a second.
 
 ## Measured diagonals
 

@@ -166,7 +166,7 @@ fn read_marks(line: Str, line_number: Int) -> List<Mark> {
     if symbol.is_space() { continue }
     mark = Mark.all.first_where(mark => mark.symbol == symbol) else fail Mistake {
       line_number,
-      message: "expected 'rows:', 'columns:' or a row of the cells # . and ?, but found '{symbol}'",
+      message: "expected 'rows:', 'columns:', 'diagonal' or a row of the cells # . and ?, but found '{symbol}'",
     }
 
     marks.push(mark)

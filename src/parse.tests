@@ -54,7 +54,7 @@ test "each mistake is named, with its line" {
   expect mistake_in("rows: 9223372036854775808")
     == "line 1: the count 9223372036854775808 is too large"
   expect mistake_in("#é")
-    == "line 1: expected 'rows:', 'columns:' or a row of the cells # . and ?, but found 'é'"
+    == "line 1: expected 'rows:', 'columns:', 'diagonal' or a row of the cells # . and ?, but found 'é'"
   expect mistake_in("rows: 1\ncolumns: 1 0\n#") == "line 3: expected 2 cells, but found 1"
   expect mistake_in("rows: 1 0\ncolumns: 1\n#") == "expected 2 rows of cells, but found 1"
   expect mistake_in("rows: 1\ncolumns: 1\n#\n.") == "line 4: expected 1 row of cells, but found 2"
