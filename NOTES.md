@@ -1,10 +1,7 @@
 # Notes
 
 ## Open questions about the spec
-- With `--direction`, what should the report say when only diagonals that run the other way would
-  help? The ticket says that it ends "as it does today", but today's "No diagonal count would help"
-  would then be false, and break rule 5. So it names the direction there, as in "No down-left diagonal
-  would help", and then names a cell as usual. Is that wording right?
+None.
 
 ## Rules that must always hold
 1. Every pattern that I'm offered matches all my row counts, column counts, known cells and measured
@@ -65,6 +62,7 @@
   memory, but the system may instead kill it with no message.
 - If the reader of the report goes away, as with `| head`, the command ends quietly with exit code
   141.
-- `--loops` affects how much work a puzzle with diagonals takes, so one that's too hard with a high
-  limit may be answered with a lower one.
+- Above 8 by 8, `--loops` affects whether a puzzle with diagonals is too hard, so one that is with a
+  high limit may be answered with a lower one. Even a diagonal that says nothing new may make a large
+  puzzle too hard.
 - The same puzzle always gives the same report.

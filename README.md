@@ -112,21 +112,32 @@ If the diagonals can't all be met, the first that can't is blamed:
 
 **Some puzzles with diagonals are too hard.** The command then prints no report, says "too hard" and
 exits with 4, within about ten seconds more than the puzzle takes without its diagonals (1 to 5 where
-it was measured). The limit is a fixed number of steps, so it's the same on every machine. It doesn't
-apply if the rows, columns and known cells leave at most 20 cells undecided, so such a puzzle is
-always answered, however large its grid. Every step of a lesson of up to 8 by 8 should take two
-seconds at most.
+it was measured). The limit is a fixed number of steps, so it's the same on every machine.
 
-These lessons had a random hidden pattern and no known cells, and followed each suggestion:
+It doesn't apply to a grid of up to 8 by 8, or if the rows, columns and known cells leave at most 20
+cells undecided, so such a puzzle is always answered. A step of a lesson of up to 8 by 8 should take
+about two seconds at most, though a rare one may take a few more. Other puzzles of that size can take
+longer: the slowest that was found, with every second diagonal measured and one count wrong, took
+about 25 seconds.
+
+Nor is a plain miscount too hard. Where the command would otherwise give up, it blames the first
+diagonal whose count doesn't fit its own cells, and exits with 1. That doesn't say that the diagonals
+before it can be met.
+
+    The count of diagonal r1c100 to r100c1 is 500, but it has room for only 100.
+    The count of diagonal r1c100 to r100c1 is 4, but it already has 5 known to be filled.
+
+These lessons had a random hidden pattern and no known cells, and followed each suggestion. About half
+of the cells were filled, or 30% to 60% at 8 by 8.
 
 | Grid | In practice | Slowest step |
 |-|-|-|
-| 8 by 8 | All of 10,000 lessons were finished | 0.1 s |
-| 9 by 9 | All of 300 | 0.4 s |
-| 10 by 10 | All of 100, but one came close to the limit | 3 s |
-| 11 by 11 | A third of 24 gave up partway | 3 s |
+| 8 by 8 | All of 10,000 lessons were finished | 0.3 s |
+| 9 by 9 | All of 300 | 1.3 s |
+| 10 by 10 | Three of 100 gave up partway | 5 s |
+| 11 by 11 | 14 of 24 gave up partway | 4 s |
 | 25 by 25 | The first three diagonals were answered in all of 12 | 1.5 s |
-| 40 by 40 | Even one diagonal was too hard | 2 s |
+| 40 by 40 | Even one diagonal was too hard | 4 s |
 
 ## Choosing a direction
 
@@ -143,16 +154,14 @@ Three views often can't settle a pattern. If only the other slant would help, th
     No down-left diagonal would help, though one that runs the other way would.
     Look at r1c2 instead, which loop 1 changes.
 
-A puzzle with at most 20 undecided cells is still always answered, and a step of a lesson of up to
-8 by 8 should still take two seconds at most. Other puzzles with measured diagonals may be too hard
-with the option and not without it, or the reverse. Keep it on to the end of a lesson, since it
-makes the late steps quicker. These lessons kept to one direction:
+The option decides whether there's a report only where choosing the next diagonal is itself too hard,
+since that choice has a limit of its own. Lessons like those above, but kept to one direction:
 
 | Grid | In practice | Slowest step |
 |-|-|-|
-| 8 by 8 | All of 48,000 lessons were finished | 0.6 s |
-| 9 by 9 | One of 300 gave up partway | 1.1 s |
-| 10 by 10 | Four of 100 gave up partway | 2.4 s |
+| 8 by 8 | All of 20,000 lessons were finished | 0.4 s |
+| 9 by 9 | All of 300 | 3 s |
+| 10 by 10 | 15 of 100 gave up partway | 4 s |
 
 ## What's proved, checked and tested
 
@@ -177,12 +186,15 @@ program crashes before printing anything if a check fails.
 - "No down-left diagonal would help" means that they agree on every down-left count, but differ on
   some down-right one. The same goes for the other direction.
 - If the counts are called impossible, no pattern matches. If rows and columns are blamed, the totals
-  worked out for them are right and can't both be met. If a diagonal is blamed, it's the first that
-  can't be met, and the counts that are listed are exactly those that it could have, ascending.
+  worked out for them are right and can't both be met. If a diagonal is blamed with a list of counts,
+  it's the first that can't be met, and those are exactly the counts that it could have, ascending.
+- A miscounted diagonal is the first whose count doesn't fit its own cells, and the numbers worked
+  out for it are right.
 
-It's also proved that it never gives up on a puzzle with no measured diagonal. **It isn't proved that
-any puzzle with one gets an answer,** even an 8 by 8 lesson or one with at most 20 undecided cells.
-The lessons in the tables above are samples, and REVIEWS.md records rare ones that gave up.
+It's also proved that it never gives up on a puzzle with no measured diagonal, on a grid of up to
+8 by 8, or on a miscount, and that a grid of up to 8 by 8 always gets the full list of counts in place
+of a miscount. The search is proved not to give up if it starts with at most 20 undecided cells. That
+it starts with no more than the rows, columns and known cells leave is only tested.
 
 **The proofs stop at `solve`,** in src/solver.stet. They start from a puzzle that has been read, and
 end before anything is worded or drawn. They don't say that a run finishes, or that it doesn't crash.
@@ -195,18 +207,18 @@ cells, and 1,500 of up to 25 with measured diagonals (src/model.tests):
 - That each entry is a smallest change to the first undecided cell that's in no earlier entry, and
   the order and starting rows of its loops. With no measured diagonal, the size is also tried on
   random puzzles of up to 16 by 16.
-- That `--direction` changes nothing but the last part of the report, if the puzzle is answered both
-  with and without it.
+- That `--direction` changes nothing but the last part of the report, and loses a report only if
+  choosing the diagonal is itself too hard.
 - Which rows and columns are shown, when several conflict.
-- Which puzzles with diagonals are answered, including those with at most 20 undecided cells.
-  test/diagonals.py runs 80 lessons of up to 8 by 8 with two seconds for each step, 76 more with a
-  direction, 20 undecided cells in huge grids, and puzzles that are too hard.
+- Which larger puzzles with diagonals are answered, and how soon any is. test/diagonals.py runs 80
+  lessons of up to 8 by 8 with two seconds for each step, 76 more with a direction, 20 undecided cells
+  in huge grids, and puzzles that are too hard. test/hard.py has some that take a long search.
 - Reading the puzzle. Random puzzles are written out in different ways, and have to read back the
   same.
 - The printed report. src/reader.tests reads its grids, brackets, loops, names and numbers back from
   the text, and checks them against the puzzle. test/large.py, which needs Python 3, checks the
   built program's report on grids of a million cells.
-- Speed. Both scripts give each run 20 seconds, and test/large.py lists every loop of square, tall and
+- Speed. The Python scripts give each run 20 seconds, and test/large.py lists every loop of square, tall and
   wide grids.
 - The options and exit codes, in src/main.tests and test/run.sh.
 

@@ -151,7 +151,7 @@ pub fn solve(
   // It never gives up on a grid of up to 8 by 8, whatever its diagonals and the options.
   claim if puzzle.height() <= 8 and puzzle.width() <= 8 { result is not :too_hard | :miscounted(_) }
 
-  // Nor does it give up if some diagonal's count doesn't fit its own cells.
+  // Nor is a puzzle too hard if some diagonal's count doesn't fit its own cells.
   claim if result is :too_hard {
     every measured in puzzle.diagonal_counts { miscount.has_room(puzzle, measured) }
   }
