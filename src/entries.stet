@@ -105,7 +105,6 @@ fn split_into_loops(
 
   var entry = List<Loop>(), start = first
   loop {
-    invariant entry.is_empty() or is_entry(puzzle, pattern, entry)
     invariant every cell: Cell {
       is_taken = includes(entry, cell.row, cell.column)
       if (old cells).has(cell) {

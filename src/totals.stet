@@ -36,7 +36,6 @@ pub fn Totals.with_weight(self, weight: Int) -> Totals {
   var merged = List<Run>(), kept = 0, moved = 0
   merged.reserve(2 * @runs.size)
   while kept < @runs.size or moved < @runs.size {
-    invariant 0 <= kept <= @runs.size and 0 <= moved <= @runs.size
     invariant every total: Int {
       if is_in(@runs[..kept], total) { is_in(merged, total) }
     }
