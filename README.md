@@ -218,8 +218,8 @@ cells, and 1,500 of up to 25 with measured diagonals (src/model.tests):
 - The printed report. src/reader.tests reads its grids, brackets, loops, names and numbers back from
   the text, and checks them against the puzzle. test/large.py, which needs Python 3, checks the
   built program's report on grids of a million cells.
-- Speed. The Python scripts give each run 20 seconds, and test/large.py lists every loop of square, tall and
-  wide grids.
+- Speed. The Python scripts give each run 20 seconds, and test/large.py lists every loop of square,
+  tall and wide grids.
 - The options and exit codes, in src/main.tests and test/run.sh.
 
 Running out of memory isn't tested, and the times above were measured by hand.
