@@ -63,13 +63,8 @@ fn main() -> u8 {
   }
 
   puzzle = load(options.file) catch e { return report_error(exit_bad_input, "{e}") }
-  match solver.solve(puzzle, options.loops, options.direction) {
-    :solved(solution) => write_output(0, report.describe_solution(puzzle, solution))
-    :impossible(conflict) =>
-      write_output(exit_impossible, report.describe_conflict(puzzle, conflict))
-    :blamed(blame) => write_output(exit_impossible, report.describe_blame(puzzle, blame))
-    :miscounted(miscount) =>
-      write_output(exit_impossible, report.describe_miscount(puzzle, miscount))
-    :too_hard => report_error(exit_too_hard, "this puzzle is too hard to settle with its diagonals")
-  }
+  outcome = solver.solve(puzzle, options.loops, options.direction)
+  text = report.describe(puzzle, outcome)
+    else return report_error(exit_too_hard, "this puzzle is too hard to settle with its diagonals")
+  write_output(if outcome is :solved(_) { 0 } else { exit_impossible }, text)
 }

@@ -37,28 +37,10 @@ test "a puzzle comes from a file or from standard input" with scenarios {
 
 test "from typed text to printed report, the tool agrees with the model" with scenarios {
   (option, direction) = each(direction_options)
+  puzzles = if each(false, true) { model.measured_puzzles() } else { model.small_puzzles() }
   with_tool(() => {
     var rng = random.new(9)
-    for puzzle in model.small_puzzles()[..100] {
-      max_loops = 1 + rng.below(4)
-      result =
-        run_command("--loops {max_loops}{option}", input: model.write_puzzle(edit rng, puzzle))
-      answers = model.all_answers(puzzle)
-      expect result.exit_code == Int(answers.is_empty()) and result.stderr == ""
-      if answers.is_empty() {
-        _ = reader.check_conflict(puzzle, result.stdout)
-      } else {
-        reader.check_solution(puzzle, answers, max_loops, direction, result.stdout)
-      }
-    }
-  })
-}
-
-test "with measured diagonals too, the tool agrees with the model" with scenarios {
-  (option, direction) = each(direction_options)
-  with_tool(() => {
-    var rng = random.new(9)
-    for puzzle in model.measured_puzzles()[..100] {
+    for puzzle in puzzles[..100] {
       max_loops = 1 + rng.below(4)
       result =
         run_command("--loops {max_loops}{option}", input: model.write_puzzle(edit rng, puzzle))

@@ -200,7 +200,7 @@ fn check_crossing(puzzle: Puzzle, picture: Picture, reason: Str) {
 }
 
 // Checks a report against the list of all the puzzle's answers.
-pub fn check_solution(
+fn check_solution(
   puzzle: Puzzle,
   answers: [Pattern],
   max_loops: Int,

@@ -8,11 +8,22 @@ import ./measurement { Measurement }
 import ./miscount { Miscount }
 import ./pattern { Pattern }
 import ./puzzle { Cell, DiagonalCount, Mark, Puzzle }
-import ./solver { Solution }
+import ./solver { Outcome, Solution }
 
 const moves_per_line = 3
 
-pub fn describe_solution(puzzle: Puzzle, solution: Solution) -> Text uses nothing {
+// Returns the whole report, or none if the puzzle is too hard to have one.
+pub fn describe(puzzle: Puzzle, outcome: Outcome) -> Text? uses nothing {
+  match outcome {
+    :solved(solution) => describe_solution(puzzle, solution)
+    :impossible(conflict) => describe_conflict(puzzle, conflict)
+    :blamed(blame) => describe_blame(puzzle, blame)
+    :miscounted(miscount) => describe_miscount(puzzle, miscount)
+    :too_hard => none
+  }
+}
+
+fn describe_solution(puzzle: Puzzle, solution: Solution) -> Text {
   measured = describe_measured(puzzle)
   if count_marks(solution.marks, :undecided) == 0 {
     picture = draw_pattern(puzzle, solution.pattern, (_, _) => false)
@@ -152,7 +163,7 @@ fn name_ends(puzzle: Puzzle, diagonal: Diagonal) -> Text {
   "{name_cell(top.row, top.column)} to {name_cell(bottom.row, bottom.column)}"
 }
 
-pub fn describe_blame(puzzle: Puzzle, blame: Blame) -> Text uses nothing {
+fn describe_blame(puzzle: Puzzle, blame: Blame) -> Text {
   counts = blame.allowed.map(count => "{count}")
   (earlier, last) = (counts[..counts.size - 1], counts[counts.size - 1])
   choices = if earlier.is_empty() { last } else { "{earlier.join(", ")} or {last}" }
@@ -163,7 +174,7 @@ pub fn describe_blame(puzzle: Puzzle, blame: Blame) -> Text uses nothing {
   )
 }
 
-pub fn describe_miscount(puzzle: Puzzle, miscount: Miscount) -> Text uses nothing {
+fn describe_miscount(puzzle: Puzzle, miscount: Miscount) -> Text {
   measured = puzzle.diagonal_counts[miscount.position]
   reason = if measured.count > miscount.room {
     "it has room for only {miscount.room}"
@@ -182,7 +193,7 @@ fn describe_unmet(puzzle: Puzzle, measured: DiagonalCount, reason: Str) -> Text 
   )
 }
 
-pub fn describe_conflict(puzzle: Puzzle, conflict: Conflict) -> Text uses nothing {
+fn describe_conflict(puzzle: Puzzle, conflict: Conflict) -> Text {
   Lines { rows, columns } = conflict.lines
   is_one_line = not rows.has(true) or not columns.has(true)
   is_everything = not rows.has(false) and not columns.has(false)

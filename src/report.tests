@@ -137,32 +137,23 @@ test "with several loops and no diagonal that helps, the cell to look at is stil
   expect report.ends_with("Look at r1c7 instead, which loop 1 changes.\n")
 }
 
-test "all that a printed solution says is true of the puzzle's answers" {
-  direction = each(model.directions)
-  for at, puzzle in [parse.read_puzzle(model.twins)] + model.small_puzzles() {
-    max_loops = 1 + at % 6
-    if solver.solve(puzzle, max_loops, direction) is :solved(solution) {
-      report = describe_solution(puzzle, solution)
-      reader.check_solution(puzzle, model.all_answers(puzzle), max_loops, direction, report)
-    }
-  }
+fn small_report(puzzle: Puzzle, max_loops: Int, direction: Slope? = none) -> Text {
+  outcome = solver.solve(puzzle, max_loops, direction)
+  expect outcome is not :miscounted(_)
+  describe(puzzle, outcome) else panic("a small puzzle is too hard")
 }
 
-test "with measured diagonals too, all that a report says is true of the puzzle's answers" {
+test "all that a report says is true of the puzzle's answers, with or without diagonals" {
   direction = each(model.directions)
-  for at, puzzle in model.measured_puzzles() {
+  puzzles = if each(false, true) {
+    model.measured_puzzles()
+  } else {
+    [parse.read_puzzle(model.twins)] + model.small_puzzles()
+  }
+
+  for at, puzzle in puzzles {
     max_loops = 1 + at % 6
-    reader.check_report(
-      puzzle,
-      max_loops,
-      direction,
-      match solver.solve(puzzle, max_loops, direction) {
-        :solved(solution) => describe_solution(puzzle, solution)
-        :impossible(conflict) => describe_conflict(puzzle, conflict)
-        :blamed(blame) => describe_blame(puzzle, blame)
-        :miscounted(_) | :too_hard => panic("a small puzzle is too hard")
-      },
-    )
+    reader.check_report(puzzle, max_loops, direction, small_report(puzzle, max_loops, direction))
   }
 }
 
@@ -264,12 +255,5 @@ test "damaged input gives a mistake or a report" (position: u16, new_byte: u8?, 
   index = Int(position) % input.size
   if new_byte is some(byte) { input[index] = byte } else { input.truncate(index) }
   puzzle = parse.read_puzzle(input.utf8_lossy()) catch _ { return }
-  report = match solver.solve(puzzle, 5) {
-    :solved(solution) => describe_solution(puzzle, solution)
-    :impossible(conflict) => describe_conflict(puzzle, conflict)
-    :blamed(blame) => describe_blame(puzzle, blame)
-    :miscounted(_) | :too_hard => panic("a puzzle of nine cells is too hard")
-  }
-
-  expect report.ends_with("\n")
+  expect small_report(puzzle, 5).ends_with("\n")
 }
