@@ -201,7 +201,7 @@ end before anything is worded or drawn. They don't say that a run finishes, or t
 The compiler also checks that reading, solving and wording use no clock, random numbers or files.
 
 The rest is **only tested**, mostly against a list of all the answers to 1,500 puzzles of up to 20
-cells, and 1,500 of up to 25 with measured diagonals (src/model.tests):
+cells, and 1,500 of up to 25 with measured diagonals (src/model.tests and src/samples.tests):
 
 - That the searches always pass their checks. This is also tried on random puzzles of up to 16 by 16.
 - That each entry is a smallest change to the first undecided cell that's in no earlier entry, and

@@ -1,5 +1,6 @@
 import ./loops { Move }
 import ./model
+import ./samples
 
 test "loops that share a row are written apart, and the one through the given cell is first" {
   puzzle = Puzzle.with_nothing_known([1, 2, 1], [1, 1, 1, 1])
@@ -20,7 +21,7 @@ test "loops that share a row are written apart, and the one through the given ce
 
 test "each entry is a smallest change to the first undecided cell that's left" {
   var budget = Budget.unlimited(), with_several_loops = 0
-  for puzzle in model.measured_puzzles() {
+  for puzzle in samples.measured_puzzles() {
     answers = model.all_answers(puzzle)
     if answers.is_empty() { continue }
     (numbering, winner) = (Numbering(puzzle), model.winner_of(answers))

@@ -1,8 +1,9 @@
 import ./model
 import ./parse
+import ./samples
 
 test "a pattern is found exactly when there is one" {
-  for puzzle in model.small_puzzles() {
+  for puzzle in samples.small_puzzles() {
     answers = model.all_answers(puzzle)
     match reconstruct(puzzle) {
       :found(pattern) => expect answers.has(pattern)

@@ -1,4 +1,5 @@
 import ./model
+import ./samples
 
 fn passes(puzzle: Puzzle, pattern: Pattern) -> Bool {
   check_unknown_cells(puzzle, pattern, exchanges.exchange_graph(puzzle, pattern))
@@ -6,7 +7,7 @@ fn passes(puzzle: Puzzle, pattern: Pattern) -> Bool {
 
 test "the check passes exactly when every unknown cell can differ" {
   var verdicts = List<Bool>()
-  for puzzle in model.small_puzzles() {
+  for puzzle in samples.small_puzzles() {
     answers = model.all_answers(puzzle)
     pattern = answers.last() else continue
     marks = model.marks_of(answers)

@@ -3,6 +3,8 @@ import random
 import server/scenarios { CommandResult, run_command, start_command }
 import ./model
 import ./reader
+import ./samples
+import ./writer
 
 const corner = "rows: 2 1\ncolumns: 2 1\n#?\n??\n"
 
@@ -37,13 +39,13 @@ test "a puzzle comes from a file or from standard input" with scenarios {
 
 test "from typed text to printed report, the tool agrees with the model" with scenarios {
   (option, direction) = each(direction_options)
-  puzzles = if each(false, true) { model.measured_puzzles() } else { model.small_puzzles() }
+  puzzles = if each(false, true) { samples.measured_puzzles() } else { samples.small_puzzles() }
   with_tool(() => {
     var rng = random.new(9)
     for puzzle in puzzles[..100] {
       max_loops = 1 + rng.below(4)
       result =
-        run_command("--loops {max_loops}{option}", input: model.write_puzzle(edit rng, puzzle))
+        run_command("--loops {max_loops}{option}", input: writer.write_puzzle(edit rng, puzzle))
       expect result.exit_code == Int(model.all_answers(puzzle).is_empty()) and result.stderr == ""
       reader.check_report(puzzle, max_loops, direction, result.stdout)
     }

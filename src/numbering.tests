@@ -1,7 +1,8 @@
 import ./model
+import ./samples
 
 test "a pattern obeys the rules exactly when it has the puzzle's counts" {
-  for puzzle in model.measured_puzzles()[..300] {
+  for puzzle in samples.measured_puzzles()[..300] {
     numbering = Numbering(puzzle)
     rules = numbering.all_rules()
     answers = model.all_answers(puzzle)

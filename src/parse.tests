@@ -1,5 +1,7 @@
 import random
 import ./model
+import ./samples
+import ./writer
 
 fn mistake_in(text: Str) -> Text {
   _ = read_puzzle(text) catch mistake { return mistake.text() }
@@ -39,9 +41,9 @@ test "a no-break space, as pasted from a web page or a slide, is a space like an
 
 test "a puzzle reads back as it was written" (seed: u64, count: Count) {
   var rng = random.new(seed)
-  var puzzle = model.larger_solvable(edit rng)
+  var puzzle = samples.larger_solvable(edit rng)
   puzzle.row_counts[rng.below(puzzle.height())] = count
-  expect read_puzzle(model.write_puzzle(edit rng, puzzle)) == puzzle
+  expect read_puzzle(writer.write_puzzle(edit rng, puzzle)) == puzzle
 }
 
 test "each mistake is named, with its line" {
@@ -62,8 +64,8 @@ test "each mistake is named, with its line" {
 
 test "whichever kind of line has its first word mistyped, the mistake names that word" {
   var rng = random.new(6), mistyped = Set<Text>()
-  for puzzle in model.measured_puzzles()[..50] {
-    text = model.write_puzzle(edit rng, puzzle)
+  for puzzle in samples.measured_puzzles()[..50] {
+    text = writer.write_puzzle(edit rng, puzzle)
     for line in lines_of(text) {
       start = line.trim()
       word = start[..start.bytes.find_where(byte => not byte.is_letter()) else start.size]
@@ -81,8 +83,8 @@ test "whichever kind of line has its first word mistyped, the mistake names that
 
 test "diagonals read back as they were written, in their order" {
   var rng = random.new(4)
-  for puzzle in model.measured_puzzles() {
-    expect read_puzzle(model.write_puzzle(edit rng, puzzle)) == puzzle
+  for puzzle in samples.measured_puzzles() {
+    expect read_puzzle(writer.write_puzzle(edit rng, puzzle)) == puzzle
   }
 }
 
@@ -92,7 +94,7 @@ test "two cells are accepted just when they're the ends of a whole diagonal, and
   around = model.all_cells(height + 2, width + 2).map(((row, column)) => (row - 1, column - 1))
   for one in around {
     for other in around {
-      (name, reverse_name) = (model.name_of([one, other]), model.name_of([other, one]))
+      (name, reverse_name) = (writer.name_of([one, other]), writer.name_of([other, one]))
       text = "{grid}diagonal {name}: 0\n"
       cells = model.all_diagonals(height, width)
         .first_where(cells => cells.first() == min(one, other) and cells.last() == max(one, other))
@@ -134,7 +136,7 @@ test "each mistake in a diagonal is named, with its line" {
 }
 
 test "each kind of line break counts as one line" {
-  for line_break in model.line_breaks {
+  for line_break in writer.line_breaks {
     expect mistake_in("rows: 1{line_break}{line_break}rows: 1")
       == "line 3: the rows are given twice"
   }

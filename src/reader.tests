@@ -4,6 +4,7 @@ import ./diagonal { Slope }
 import ./model
 import ./pattern { Pattern }
 import ./puzzle { DiagonalCount, Mark, Puzzle }
+import ./writer
 
 // The cells of a drawn grid, and which of them are in brackets, in reading order.
 data Picture { marks: List<List<Mark>>, bracketed: List<(Int, Int)> }
@@ -98,7 +99,7 @@ fn has_impossible_line(puzzle: Puzzle) -> Bool {
 pub fn check_report(puzzle: Puzzle, max_loops: Int, direction: Slope?, report: Str) {
   var list = ""
   for measured in puzzle.diagonal_counts {
-    list += "  {model.name_of(model.cells_on(puzzle, measured.diagonal))}: {measured.count}\n"
+    list += "  {writer.name_of(model.cells_on(puzzle, measured.diagonal))}: {measured.count}\n"
   }
 
   start = if list.is_empty() { "" } else { "Measured diagonals\n\n{list}\n" }
@@ -129,7 +130,7 @@ fn check_blame(puzzle: Puzzle, blamed: DiagonalCount, allowed: [Int], report: St
   }
 
   expect reason
-    == "The count of diagonal {model.name_of(cells)} is {blamed.count}, but the rows, columns, known cells and earlier diagonals allow only {choices}."
+    == "The count of diagonal {writer.name_of(cells)} is {blamed.count}, but the rows, columns, known cells and earlier diagonals allow only {choices}."
 }
 
 // The ways that a report can explain a conflict.

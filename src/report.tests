@@ -4,6 +4,7 @@ import ./loops { Move }
 import ./model
 import ./parse
 import ./reader
+import ./samples
 import ./solver
 
 fn conflict_report(text: Str) -> Text {
@@ -92,7 +93,7 @@ test "a diagonal is named by its ends, or as a corner" {
 }
 
 test "when no diagonal helps, a cell of the loop is suggested" {
-  report = solution_report(model.twins, each(model.directions))
+  report = solution_report(samples.twins, each(model.directions))
   expect report.contains("""
       1. empty r1c7, fill r1c3, empty r7c3, fill r7c5, empty r4c5, fill r4c4,
          empty r2c4, fill r2c8, empty r5c8, fill r5c1, empty r3c1, fill r3c6,
@@ -109,12 +110,12 @@ test "when no diagonal helps, a cell of the loop is suggested" {
 test "when only the other direction helps, the report doesn't say that no diagonal does" {
   // A count that's already fixed changes no answer, but takes the puzzle through the search.
   measured = each("", "diagonal r2c1 to r3c2: 1")
-  expect solution_report(model.blind_down_right + measured, :rightward).ends_with("""
+  expect solution_report(samples.blind_down_right + measured, :rightward).ends_with("""
     No down-right diagonal would help, though one that runs the other way would.
     Look at r1c1 instead, which loop 1 changes.
 
     """)
-  expect solution_report(model.blind_down_left + measured.replace("r3c2", "r1c2"), :leftward)
+  expect solution_report(samples.blind_down_left + measured.replace("r3c2", "r1c2"), :leftward)
     .ends_with("""
       No down-left diagonal would help, though one that runs the other way would.
       Look at r1c2 instead, which loop 1 changes.
@@ -123,7 +124,7 @@ test "when only the other direction helps, the report doesn't say that no diagon
 }
 
 test "with several loops and no diagonal that helps, the cell to look at is still on loop 1" {
-  twins = parse.read_puzzle(model.twins)
+  twins = parse.read_puzzle(samples.twins)
   blank = List.filled(twins.width(), Mark.empty)
   two_twins = Puzzle {
     row_counts: twins.row_counts + twins.row_counts,
@@ -146,9 +147,9 @@ fn small_report(puzzle: Puzzle, max_loops: Int, direction: Slope? = none) -> Tex
 test "all that a report says is true of the puzzle's answers, with or without diagonals" {
   direction = each(model.directions)
   puzzles = if each(false, true) {
-    model.measured_puzzles()
+    samples.measured_puzzles()
   } else {
-    [parse.read_puzzle(model.twins)] + model.small_puzzles()
+    [parse.read_puzzle(samples.twins)] + samples.small_puzzles()
   }
 
   for at, puzzle in puzzles {
@@ -232,10 +233,10 @@ test "a line's known cells are told apart from its room" {
 }
 
 test "each number of a printed conflict follows from the lines that it names" {
-  var rng = random.new(5), puzzles = model.small_puzzles()
+  var rng = random.new(5), puzzles = samples.small_puzzles()
   for _ in 0..400 {
-    var puzzle = model.larger_solvable(edit rng)
-    model.raise_two_counts(edit rng, edit puzzle)
+    var puzzle = samples.larger_solvable(edit rng)
+    samples.raise_two_counts(edit rng, edit puzzle)
     puzzles.push(puzzle)
   }
 

@@ -2,10 +2,11 @@ import random
 import ./exchanges
 import ./flow
 import ./model
+import ./samples
 
 test "searches that are shared give the same paths as a new search for each" (seed: u64) {
   var rng = random.new(seed)
-  puzzle = model.larger_solvable(edit rng)
+  puzzle = samples.larger_solvable(edit rng)
   :found(pattern) = flow.reconstruct(puzzle) else panic("no pattern was found")
   paths = exchanges.exchange_graph(puzzle, pattern)
   var routes = Routes(puzzle, paths), cells = model.all_cells(puzzle.height(), puzzle.width())

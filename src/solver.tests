@@ -3,9 +3,10 @@ import random
 import ./model { filled_among }
 import ./parse
 import ./puzzle { Cell, DiagonalCount }
+import ./samples
 
 fn for_each_solvable(direction: Slope?, check: fn(Solution, List<Pattern>)) {
-  for puzzle in model.small_puzzles() {
+  for puzzle in samples.small_puzzles() {
     if solve(puzzle, Int.max_value(), direction) is :solved(solution) {
       check(solution, model.all_answers(puzzle))
     }
@@ -60,7 +61,7 @@ test "on larger puzzles, each loop is a shortest through the first open cell tha
   seed: u64,
 ) {
   var rng = random.new(seed)
-  puzzle = model.larger_solvable(edit rng)
+  puzzle = samples.larger_solvable(edit rng)
   :solved(solution) = solve(puzzle, Int.max_value()) else panic("no pattern was found")
   cells = model.all_cells(puzzle.height(), puzzle.width())
   var waiting =
@@ -110,7 +111,7 @@ test "a tie goes to the earliest undecided cell, and then to the diagonal that r
 }
 
 test "no diagonal is suggested for twins, until another unknown cell allows a third answer" {
-  twins = parse.read_puzzle(model.twins)
+  twins = parse.read_puzzle(samples.twins)
   direction = each(model.directions)
   :solved(solution) = solve(twins, 1, direction) else panic("no pattern was found")
   expect model.all_answers(twins).size == 2 and solution.advice is :none_at_all
@@ -125,7 +126,7 @@ test "no diagonal is suggested for twins, until another unknown cell allows a th
 
 test "a direction changes nothing but the advice" {
   slope = each(Slope.all)
-  for puzzle in model.small_puzzles() + model.measured_puzzles() {
+  for puzzle in samples.small_puzzles() + samples.measured_puzzles() {
     match (solve(puzzle, 5), solve(puzzle, 5, slope)) {
       (:solved(plain), :solved(directed)) => {
         expect directed == Solution { ..plain, advice: directed.advice }
@@ -171,11 +172,11 @@ fn can_choose(puzzle: Puzzle, solution: Solution, direction: Slope?, steps: Int)
 test "a direction loses a report only if choosing the next diagonal is itself too hard" {
   var rng = random.new(2), compared = 0
   for _ in 0..40 {
-    var puzzle = model.random_solvable(edit rng, 5, 6, 30)
+    var puzzle = samples.random_solvable(edit rng, 5, 6, 30)
     :solved(unmeasured) = solve(puzzle, 1) else panic("no pattern was found")
-    model.measure(edit rng, edit puzzle, unmeasured.pattern, 10)
+    samples.measure(edit rng, edit puzzle, unmeasured.pattern, 10)
     puzzle.diagonal_counts[0].count += Int(rng.below(4) == 0)
-    puzzle = model.nine_rows_tall(puzzle)
+    puzzle = samples.nine_rows_tall(puzzle)
 
     steps = fewest_steps(puzzle)
     for direction in model.directions {
@@ -194,18 +195,18 @@ test "a direction loses a report only if choosing the next diagonal is itself to
 
 test "no run-time check fails on larger puzzles" (seed: u64) {
   var rng = random.new(seed)
-  var puzzle = model.larger_solvable(edit rng)
+  var puzzle = samples.larger_solvable(edit rng)
   expect solve(puzzle, Int.max_value(), each(model.directions)) is :solved(_)
 
-  model.raise_two_counts(edit rng, edit puzzle)
+  samples.raise_two_counts(edit rng, edit puzzle)
   _ = solve(puzzle, Int.max_value())
 }
 
 test "running out of steps at any point gives up, and never gives another answer" {
   direction = each(model.directions)
   var gave_up = 0
-  for small in model.measured_puzzles().filter(puzzle => puzzle.unknown_cells().size > 20) {
-    puzzle = model.nine_rows_tall(small)
+  for small in samples.measured_puzzles().filter(puzzle => puzzle.unknown_cells().size > 20) {
+    puzzle = samples.nine_rows_tall(small)
     outcome = solve(puzzle, 5, direction)
     for max_steps in 0..400_000 by 20_000 {
       limited = solve(puzzle, 5, direction, max_steps)
@@ -220,11 +221,11 @@ test "running out of steps at any point gives up, and never gives another answer
 test "with no steps, the first miscount is named, and it's too hard only if there's none" {
   var rng = random.new(7), miscounts = List<Miscount>()
   for _ in 0..300 {
-    var puzzle = model.random_solvable(edit rng, 9, 8 + rng.below(3), 5)
+    var puzzle = samples.random_solvable(edit rng, 9, 8 + rng.below(3), 5)
     :solved(unmeasured) = solve(puzzle, 1) else panic("no pattern was found")
     if unmeasured.marks.sum(marks => marks.count(mark => mark == :undecided)) <= 20 { continue }
 
-    model.measure(edit rng, edit puzzle, unmeasured.pattern, 6)
+    samples.measure(edit rng, edit puzzle, unmeasured.pattern, 6)
     for edit measured in puzzle.diagonal_counts {
       if rng.below(2) == 0 { measured.count = rng.below(9) }
     }
@@ -245,11 +246,11 @@ test "with no steps, the first miscount is named, and it's too hard only if ther
 test "20 undecided cells are never too hard, and nor is a puzzle with no diagonal" {
   direction = each(model.directions)
   corner = [DiagonalCount { diagonal: Diagonal { slope: :leftward, top_column: 0 }, count: 1 }]
-  twenty = model.nine_rows_tall(Puzzle.with_nothing_known([2, 2, 2, 2], [2, 2, 2, 1, 1]))
+  twenty = samples.nine_rows_tall(Puzzle.with_nothing_known([2, 2, 2, 2], [2, 2, 2, 1, 1]))
   expect solve(Puzzle { ..twenty, diagonal_counts: corner }, 5, direction, max_steps: 0)
     is :solved(_)
 
-  twenty_one = model.nine_rows_tall(Puzzle.with_nothing_known([3, 2, 2], [1, 1, 1, 1, 1, 1, 1]))
+  twenty_one = samples.nine_rows_tall(Puzzle.with_nothing_known([3, 2, 2], [1, 1, 1, 1, 1, 1, 1]))
   expect solve(Puzzle { ..twenty_one, diagonal_counts: corner }, 5, direction, max_steps: 0)
     is :too_hard
   expect solve(twenty_one, 5, direction, max_steps: 0) is :solved(_)
@@ -259,9 +260,9 @@ test "a grid of up to 8 by 8 is never too hard, however few steps are allowed" {
   var rng = random.new(8)
   direction = each(model.directions)
   for (height, width) in model.all_cells(8, 8) {
-    var puzzle = model.random_solvable(edit rng, height + 1, width + 1, 10)
+    var puzzle = samples.random_solvable(edit rng, height + 1, width + 1, 10)
     :solved(unmeasured) = solve(puzzle, 1) else panic("no pattern was found")
-    model.measure(edit rng, edit puzzle, unmeasured.pattern, 6)
+    samples.measure(edit rng, edit puzzle, unmeasured.pattern, 6)
     puzzle.diagonal_counts[0].count += Int(rng.below(4) == 0)
     expect solve(puzzle, 1 + rng.below(30), direction, max_steps: 0) is :solved(_) | :blamed(_)
   }
@@ -297,6 +298,6 @@ test "late steps of lessons in one direction take few steps, whichever is asked 
     diagonal r1c3 to r3c1: 2
     diagonal r6c8 to r8c6: 2
     """
-  puzzle = model.nine_rows_tall(parse.read_puzzle(each(down_right, down_left)))
+  puzzle = samples.nine_rows_tall(parse.read_puzzle(each(down_right, down_left)))
   expect solve(puzzle, 5, each(model.directions), default_max_steps / 100) is :solved(_)
 }

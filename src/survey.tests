@@ -1,10 +1,11 @@
 import ./model
 import ./numbering { Numbering }
 import ./pattern { Pattern }
+import ./samples
 
 fn for_each_survey(check: fn(Numbering, Survey, List<Pattern>)) {
   var budget = Budget.unlimited()
-  for puzzle in model.measured_puzzles() {
+  for puzzle in samples.measured_puzzles() {
     answers = model.all_answers(puzzle)
     if answers.is_empty() { continue }
     numbering = Numbering(puzzle)
