@@ -5,6 +5,11 @@ import ./parse
 import ./puzzle { Cell, DiagonalCount }
 import ./samples
 
+fn solution_of(puzzle: Puzzle, max_loops: Int, direction: Slope? = none) -> Solution {
+  :solved(solution) = solve(puzzle, max_loops, direction) else panic("no pattern was found")
+  solution
+}
+
 fn for_each_solvable(direction: Slope?, check: fn(Solution, List<Pattern>)) {
   for puzzle in samples.small_puzzles() {
     if solve(puzzle, Int.max_value(), direction) is :solved(solution) {
@@ -47,11 +52,7 @@ test "each loop leads to another answer, and the loops cover just the undecided 
 test "the first loop is the smallest change to the first undecided cell" {
   for_each_solvable(none, (solution, answers) => {
     moves = only_loop(solution.entries.first() else return)
-    pattern = solution.pattern
-    cells = model.all_cells(pattern.size, pattern[0].size)
-    changes = answers.map(
-      other => cells.filter(((row, column)) => other[row][column] != pattern[row][column])
-    )
+    changes = answers.map(other => model.differences(solution.pattern, other))
     first = changes.flat_map(each => each).min() else panic("there's a loop, but only one answer")
     expect changes.filter(each => each.has(first)).map(each => each.size).min() == 2 * moves.size
   })
@@ -62,7 +63,7 @@ test "on larger puzzles, each loop is a shortest through the first open cell tha
 ) {
   var rng = random.new(seed)
   puzzle = samples.larger_solvable(edit rng)
-  :solved(solution) = solve(puzzle, Int.max_value()) else panic("no pattern was found")
+  solution = solution_of(puzzle, Int.max_value())
   cells = model.all_cells(puzzle.height(), puzzle.width())
   var waiting =
     cells.filter(cell => model.smallest_change(puzzle, solution.pattern, cell) is not none)
@@ -105,22 +106,20 @@ test "the suggested diagonal is a useful one with the most undecided cells, and 
 test "a tie goes to the earliest undecided cell, and then to the diagonal that runs to the right" {
   // Both diagonals through r1c2 have two undecided cells, and no diagonal has more.
   puzzle = parse.read_puzzle("rows: 1 1 1\ncolumns: 1 1 1\n.??\n?.?\n??.")
-  :solved(solution) = solve(puzzle, 1) else panic("no pattern was found")
-  expect solution.advice is :measure(suggested)
+  expect solution_of(puzzle, 1).advice is :measure(suggested)
     and suggested.diagonal == Diagonal { slope: :rightward, top_column: 1 }
 }
 
 test "no diagonal is suggested for twins, until another unknown cell allows a third answer" {
   twins = parse.read_puzzle(samples.twins)
   direction = each(model.directions)
-  :solved(solution) = solve(twins, 1, direction) else panic("no pattern was found")
+  solution = solution_of(twins, 1, direction)
   expect model.all_answers(twins).size == 2 and solution.advice is :none_at_all
 
   for (row, column) in model.all_cells(twins.height(), twins.width()) {
     var looser = copy twins
     looser.known[row][column] = :undecided
-    :solved(loosened) = solve(looser, 1, direction) else panic("no pattern was found")
-    check_advice(loosened, model.all_answers(looser), direction)
+    check_advice(solution_of(looser, 1, direction), model.all_answers(looser), direction)
   }
 }
 
@@ -173,8 +172,8 @@ test "a direction loses a report only if choosing the next diagonal is itself to
   var rng = random.new(2), compared = 0
   for _ in 0..40 {
     var puzzle = samples.random_solvable(edit rng, 5, 6, 30)
-    :solved(unmeasured) = solve(puzzle, 1) else panic("no pattern was found")
-    samples.measure(edit rng, edit puzzle, unmeasured.pattern, 10)
+    hidden = solution_of(puzzle, 1).pattern
+    samples.measure(edit rng, edit puzzle, hidden, 10)
     puzzle.diagonal_counts[0].count += Int(rng.below(4) == 0)
     puzzle = samples.nine_rows_tall(puzzle)
 
@@ -222,7 +221,7 @@ test "with no steps, the first miscount is named, and it's too hard only if ther
   var rng = random.new(7), miscounts = List<Miscount>()
   for _ in 0..300 {
     var puzzle = samples.random_solvable(edit rng, 9, 8 + rng.below(3), 5)
-    :solved(unmeasured) = solve(puzzle, 1) else panic("no pattern was found")
+    unmeasured = solution_of(puzzle, 1)
     if unmeasured.marks.sum(marks => marks.count(mark => mark == :undecided)) <= 20 { continue }
 
     samples.measure(edit rng, edit puzzle, unmeasured.pattern, 6)
@@ -261,8 +260,8 @@ test "a grid of up to 8 by 8 is never too hard, however few steps are allowed" {
   direction = each(model.directions)
   for (height, width) in model.all_cells(8, 8) {
     var puzzle = samples.random_solvable(edit rng, height + 1, width + 1, 10)
-    :solved(unmeasured) = solve(puzzle, 1) else panic("no pattern was found")
-    samples.measure(edit rng, edit puzzle, unmeasured.pattern, 6)
+    hidden = solution_of(puzzle, 1).pattern
+    samples.measure(edit rng, edit puzzle, hidden, 6)
     puzzle.diagonal_counts[0].count += Int(rng.below(4) == 0)
     expect solve(puzzle, 1 + rng.below(30), direction, max_steps: 0) is :solved(_) | :blamed(_)
   }
