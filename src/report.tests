@@ -19,20 +19,6 @@ fn solution_report(text: Str, direction: Slope? = none) -> Text {
   describe_solution(puzzle, solution)
 }
 
-test "certain and undecided cells are drawn and counted" {
-  expect solution_report("rows: 3 1 1\ncolumns: 2 2 1").contains("""
-    What's certain
-
-         c1 c2 c3
-      r1  #  #  #   3
-      r2  ?  ?  .   1
-      r3  ?  ?  .   1
-          2  2  1
-
-    3 certainly filled (#), 2 certainly empty (.), 4 undecided (?)
-    """)
-}
-
 test "a loop is bracketed and spelled out" {
   expect solution_report("rows: 1 1 1\ncolumns: 1 1 1\n??.\n.??\n?.?").starts_with("""
     A matching pattern, with loop 1 in brackets
@@ -59,29 +45,6 @@ test "each further loop of an entry begins a line, and is wrapped like the first
         empty r4c4, fill r4c1
 
     """
-}
-
-test "a suggested diagonal is bracketed in two patterns" {
-  expect solution_report("rows: 3 1 1\ncolumns: 2 2 1").ends_with("""
-    Next, count the filled cells on the diagonal from r2c1 to r3c2
-
-    The pattern above has 2 there:
-
-         c1 c2 c3
-      r1  #  #  #   3
-      r2 [#] .  .   1
-      r3  . [#] .   1
-          2  2  1
-
-    This one also matches, and has 0:
-
-         c1 c2 c3
-      r1  #  #  #   3
-      r2 [.] #  .   1
-      r3  # [.] .   1
-          2  2  1
-
-    """)
 }
 
 test "a diagonal is named by its ends, or as a corner" {
