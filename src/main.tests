@@ -12,6 +12,16 @@ with scenarios
 const golden: [(Str, Str)] = embed "golden/"
 
 const corner = "rows: 2 1\ncolumns: 2 1\n#?\n??\n"
+const lesson = """
+  // Monday's lesson
+  columns: 1 1 2
+  rows: 2 1 1
+
+  # . ?  // shown at the start
+  ? . ?
+  ? ? ?
+
+  """
 const one_loop = "rows: 3 1 1\ncolumns: 2 2 1"
 
 // Each way to give or leave out the option, and what it asks for.
@@ -22,7 +32,7 @@ const direction_options: List<(Text, Slope?)> = [
 ]
 
 fn with_tool(scene: fn()) {
-  scenarios.run(main, autostart: false, files: [("corner", corner)], scene)
+  scenarios.run(main, autostart: false, files: [("corner", corner), ("lesson.txt", lesson)], scene)
 }
 
 fn check_output(arguments: Str, input: Str, expected: CommandResult) {
@@ -59,6 +69,10 @@ test "a puzzle comes from a file or from standard input" {
   })
 }
 
+test "a file may have comments and blank lines, and give its columns first" {
+  check_output("lesson.txt", "", printed("solved/lesson.txt"))
+}
+
 test "the help describes a puzzle and the directions" {
   with_tool(() => {
     help = run_command("--help").stdout
@@ -90,6 +104,12 @@ test "input that can't be read exits with 2" {
 test "part of a diagonal is a mistake" {
   input = "rows: 1 1 1\ncolumns: 1 1 1\ndiagonal r1c1 to r2c2: 1"
   stderr = "shapes: line 3: r1c1 to r2c2 isn't a whole diagonal of the grid\n"
+  check_output("", input, CommandResult { exit_code: 2, stderr })
+}
+
+test "a diagonal that's given twice is a mistake, whichever end comes first" {
+  input = "rows: 1 1 1\ncolumns: 1 1 1\ndiagonal r1c1 to r3c3: 1\ndiagonal r3c3 to r1c1: 1\n"
+  stderr = "shapes: line 4: the diagonal r3c3 to r1c1 is given twice\n"
   check_output("", input, CommandResult { exit_code: 2, stderr })
 }
 
@@ -136,6 +156,26 @@ test "impossible counts exit with 1" {
   with_tool(() => {
     expect run_command("", input: "rows: 1\ncolumns: 0").exit_code == 1
   })
+}
+
+test "a row that has too little room for its count is shown" {
+  input = "rows: 1 3\ncolumns: 2 1 1\n???\n?.?\n"
+  check_output("", input, printed("impossible/no_room.txt", exit_code: 1))
+}
+
+test "a column that has too many known cells is shown" {
+  input = "rows: 1 1 1\ncolumns: 1 1 1\n??#\n???\n??#\n"
+  check_output("", input, printed("impossible/too_many_known.txt", exit_code: 1))
+}
+
+test "totals that differ are shown" {
+  input = "rows: 1 2\ncolumns: 2 1 1\n"
+  check_output("", input, printed("impossible/totals.txt", exit_code: 1))
+}
+
+test "rows and columns that disagree where they cross are shown" {
+  input = "rows: 4 4 1 4 1\ncolumns: 5 4 3 1 1\n"
+  check_output("", input, printed("impossible/crossing.txt", exit_code: 1))
 }
 
 test "rows and columns that conflict by themselves are shown after the list" {
@@ -218,6 +258,14 @@ test "a measured down-left diagonal counts when down-right is asked for" {
 test "a measured down-right diagonal counts when down-left is asked for" {
   input = "rows: 3 1 4 1\ncolumns: 3 1 1 3 1\ndiagonal r1c3 to r3c5: 2"
   check_output("--direction down-left", input, printed("direction/measured_down_right.txt"))
+}
+
+test "when only the other direction helps, the report says so and names a cell" {
+  check_output(
+    "--direction down-right",
+    samples.blind_down_right,
+    printed("direction/only_other_helps.txt"),
+  )
 }
 
 test "when neither direction helps, the report ends as it does with no option" {

@@ -166,25 +166,6 @@ test "totals that differ, either way" {
     .ends_with("\nThe same cells are counted as 2 by columns 1-3, but as 1 by row 1.\n")
 }
 
-test "rows and columns that disagree where they cross" {
-  expect conflict_report("rows: 4 4 1 4 1\ncolumns: 5 4 3 1 1") == """
-    No pattern matches
-
-         c1 c2 c3 c4 c5
-      r1  ?  ?  ?  ?  ?   4
-      r2  ?  ?  ?  ?  ?   4
-      r3 [?][?] ?  ?  ?   1
-      r4  ?  ?  ?  ?  ?   4
-      r5 [?][?] ?  ?  ?   1
-          5  4  3  1  1
-
-    The conflict is in the brackets, where columns 1-2 and rows 3, 5 cross.
-      At least 3 must be filled there for columns 1-2: 9 in all, with room for 6 elsewhere.
-      At most 2 can be filled there for rows 3, 5: 2 in all, with 0 known elsewhere.
-
-    """
-}
-
 test "a known cell elsewhere uses up a count" {
   expect conflict_report("rows: 1 1\ncolumns: 1 1\n?.\n#?")
     .ends_with("At most 0 can be filled there for column 1: 1 in all, with 1 known elsewhere.\n")
