@@ -8,6 +8,7 @@ sys.dont_write_bytecode = True
 from reports import *
 
 SIZE = 1000
+SMALLER_LESSONS = [(5, 5), (6, 8), (8, 7), (3, 8)]
 
 
 def all_diagonals(height, width):
@@ -38,17 +39,18 @@ def check_lesson(hidden, direction=None):
         diagonals.append(named_diagonal(report, len(hidden), len(hidden[0]), direction))
 
 
-def check_too_hard(hidden, lines, direction=None):
-    done = attempt(counts_of(hidden), lines, options_for(direction))
-    assert (done.returncode, done.stdout) == (4, "") and "too hard" in done.stderr
+def check_small_lessons(sizes, direction=None):
+    """A step usually takes a hundredth of the two seconds that it's allowed."""
+    for height, width in sizes:
+        density = random.choice([0.3, 0.5, 0.5, 0.7])
+        hidden = draw(height, width, lambda r, c: random.random() < density)
+        assert check_lesson(hidden, direction) < 2
 
 
 random.seed(1)
 
-# Lessons of up to 8 by 8. A step usually takes a hundredth of the two seconds that it's allowed.
-for height, width in [(8, 8)] * 60 + [(5, 5), (6, 8), (8, 7), (3, 8)] * 5:
-    density = random.choice([0.3, 0.5, 0.5, 0.7])
-    assert check_lesson(draw(height, width, lambda r, c: random.random() < density)) < 2
+# Lessons of up to 8 by 8.
+check_small_lessons([(8, 8)] * 60 + SMALLER_LESSONS * 5)
 
 # The larger sizes that README.md says will work.
 check_lesson(draw(10, 10, coin))
@@ -68,14 +70,12 @@ for (height, width, (rows, columns)), asked in zip(huge_grids, DIRECTIONS):
 # It gives up in time on a deep search, a huge one and a long one. Each of these blocks puts 0 or 2
 # on the diagonal, but the search can't see that an odd count is hopeless.
 for hidden in [draw(100, 100, coin), draw(SIZE, SIZE, coin)]:
-    check_too_hard(hidden, measure(hidden, [[(at, at) for at in range(len(hidden))]]))
+    main_diagonal = [(at, at) for at in range(len(hidden))]
+    check_too_hard(counts_of(hidden), measure(hidden, [main_diagonal]))
 blocks = draw(100, 100, lambda r, c: c // 2 < r // 2 or c == r)
-check_too_hard(blocks, ["diagonal r1c1 to r100c100: 51"])
-check_too_hard(blocks, ["diagonal r1c1 to r100c100: 51"], "down-left")
+for direction in [None, "down-left"]:
+    check_too_hard(counts_of(blocks), ["diagonal r1c1 to r100c100: 51"], options_for(direction))
 
 # Lessons that keep to one direction have the same two seconds.
 for direction in DIRECTIONS:
-    for height, width in [(8, 8)] * 30 + [(5, 5), (6, 8), (8, 7), (3, 8)] * 2:
-        density = random.choice([0.3, 0.5, 0.5, 0.7])
-        hidden = draw(height, width, lambda r, c: random.random() < density)
-        assert check_lesson(hidden, direction) < 2
+    check_small_lessons([(8, 8)] * 30 + SMALLER_LESSONS * 2, direction)

@@ -18,11 +18,7 @@ def draw(height, width, is_filled):
 
 def attempt(counts, further_lines, options=()):
     lines = [name + " ".join(map(str, line)) for name, line in zip(["rows: ", "columns: "], counts)]
-    return attempt_text("\n".join(lines + further_lines), options)
-
-
-def attempt_text(text, options):
-    command = [os.environ["PROGRAM"], *options]
+    command, text = [os.environ["PROGRAM"], *options], "\n".join(lines + further_lines)
     return subprocess.run(command, input=text, capture_output=True, text=True, timeout=SECONDS)
 
 
@@ -31,6 +27,11 @@ def run(counts, further_lines, exit_code, options=()):
     assert (done.returncode, done.stderr) == (exit_code, ""), (done.returncode, done.stderr)
     check_labels(done.stdout, counts)
     return done.stdout
+
+
+def check_too_hard(counts, further_lines, options=()):
+    done = attempt(counts, further_lines, options)
+    assert (done.returncode, done.stdout) == (4, "") and "too hard" in done.stderr
 
 
 def check_labels(report, counts):
