@@ -1,5 +1,5 @@
-// The numbered entries of a puzzle with measured diagonals. One loop may upset a diagonal's count,
-// so the search finds a whole change, which is then split into loops.
+// The numbered entries of a report. With no measured diagonal, each is a shortest loop. Otherwise
+// one loop may upset a diagonal's count, so the search finds a whole change and splits it up.
 import graph { Graph }
 import ./budget { Budget }
 import ./exchanges
@@ -19,8 +19,57 @@ part proofs/entries
 const steps_per_line = 20
 
 // Lists a smallest change to each undecided cell that's in no earlier entry, up to the limit.
-// `pattern` is the survey's winner.
-pub fn find_entries(
+// `settled` comes from `certainty.settle`, so that each of its unknown cells is on some loop, and
+// `paths` is its exchange graph.
+pub fn find_entries(settled: Puzzle, pattern: Pattern, paths: Graph, limit: Int) -> List<Entry> {
+  claim every entry in result { entry.size == 1 and is_loop(settled, pattern, entry[0]) }
+  claim result.size <= max(limit, 0) and has_no_repeats(result)
+  claim result.size >= limit or loops.covers(result, settled.known)
+
+  var entries = List<Entry>(), routes = Routes(settled, paths)
+  var is_waiting = settled.known.map(marks => marks.map(mark => mark == :undecided))
+  cells = settled.unknown_cells()
+  for at, cell in cells {
+    invariant is_waiting.size == settled.height()
+    invariant every flags in is_waiting { flags.size == settled.width() }
+    invariant every row in 0..settled.height() {
+      every column in 0..settled.width() {
+        is_waiting[row][column]
+          == (settled.known[row][column] is :undecided
+            and not any entry in entries { includes(entry, row, column) })
+      }
+    }
+
+    invariant every done in cells[..at] { not is_waiting[done.row][done.column] }
+    invariant has_no_repeats(entries)
+
+    if entries.size >= limit { break }
+    if not is_waiting[cell.row][cell.column] { continue }
+
+    moves = loops.loop_through(settled, pattern, edit routes, cell)
+    cross_off(edit is_waiting, moves)
+    entries.push([moves])
+  }
+
+  entries
+}
+
+fn cross_off(edit is_waiting: List<List<Bool>>, moves: Loop) {
+  claim is_waiting.size == (old is_waiting).size
+  claim every row, flags in old is_waiting {
+    is_waiting[row].size == flags.size and every column, was_waiting in flags {
+      is_waiting[row][column] == (was_waiting and not passes_through(moves, row, column))
+    }
+  }
+
+  for move in moves {
+    is_waiting[move.row][move.emptied] = false
+    is_waiting[move.row][move.filled] = false
+  }
+}
+
+// The same list, for a puzzle with measured diagonals. `pattern` is the survey's winner.
+pub fn find_entries_by_search(
   numbering: Numbering,
   survey: Survey,
   pattern: Pattern,

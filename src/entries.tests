@@ -28,7 +28,7 @@ test "each entry is a smallest change to the first undecided cell that's left" {
     survey = Survey(numbering.all_rules(), numbering.answer_of(winner), edit budget)
 
     var waiting = model.undecided_cells(answers)
-    for entry in find_entries(numbering, survey, winner, Int.max_value(), edit budget) {
+    for entry in find_entries_by_search(numbering, survey, winner, Int.max_value(), edit budget) {
       changed = entry
         .flat_map(moves => moves)
         .flat_map(move => [(move.row, move.emptied), (move.row, move.filled)])

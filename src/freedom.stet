@@ -48,21 +48,27 @@ pub fn check_unknown_cells(puzzle: Puzzle, pattern: Pattern, paths: Graph) -> Bo
   true
 }
 
-type Direction = from_root | to_root
+// Which way a forest's edges are followed.
+type Orientation = from_root | to_root
 
 // Returns each node's root, or none if the forest has an edge that the exchange graph doesn't.
-fn roots_of(puzzle: Puzzle, pattern: Pattern, forest: Forest, direction: Direction) -> List<Int>? {
+fn roots_of(
+  puzzle: Puzzle,
+  pattern: Pattern,
+  forest: Forest,
+  orientation: Orientation,
+) -> List<Int>? {
   claim if result is some(roots) {
-    are_linked(puzzle, pattern, roots, direction, forest.edges.size)
+    are_linked(puzzle, pattern, roots, orientation, forest.edges.size)
   }
 
   var roots = List.filled_by(puzzle.line_count(), node => Int(node))
   for at, (parent, child) in forest.edges {
-    invariant are_linked(puzzle, pattern, roots, direction, at)
+    invariant are_linked(puzzle, pattern, roots, orientation, at)
 
-    (from, to) = if direction is :from_root { (parent, child) } else { (child, parent) }
+    (from, to) = if orientation is :from_root { (parent, child) } else { (child, parent) }
     if not is_exchange(puzzle, pattern, from, to) { return none }
-    prove if direction is :from_root {
+    prove if orientation is :from_root {
       leads_to(puzzle, pattern, roots[parent], child, at + 1)
     } by {
       paths_join(puzzle, pattern, roots[parent], parent, child, at, 1)

@@ -1,5 +1,4 @@
 // Loops of cells that can be exchanged without changing the counts.
-import graph { Graph }
 import ./exchanges
 import ./pattern { Pattern, fits, is_filled, matches, matches_lines }
 import ./puzzle { Cell, Mark, Puzzle }
@@ -127,56 +126,6 @@ pub fn exchange(puzzle: Puzzle, pattern: Pattern, moves: Loop) -> Pattern {
   }
 
   changed
-}
-
-// Lists a shortest loop through each undecided cell that's on no earlier loop, up to the limit.
-// `settled` comes from `certainty.settle`, so that each of its unknown cells is on some loop, and
-// `paths` is its exchange graph.
-pub fn find_loops(settled: Puzzle, pattern: Pattern, paths: Graph, limit: Int) -> List<Entry> {
-  claim every entry in result { entry.size == 1 and is_loop(settled, pattern, entry[0]) }
-  claim result.size <= max(limit, 0) and has_no_repeats(result)
-  claim result.size >= limit or covers(result, settled.known)
-
-  var entries = List<Entry>(), routes = Routes(settled, paths)
-  var is_waiting = settled.known.map(marks => marks.map(mark => mark == :undecided))
-  cells = settled.unknown_cells()
-  for at, cell in cells {
-    invariant is_waiting.size == settled.height()
-    invariant every flags in is_waiting { flags.size == settled.width() }
-    invariant every row in 0..settled.height() {
-      every column in 0..settled.width() {
-        is_waiting[row][column]
-          == (settled.known[row][column] is :undecided
-            and not any entry in entries { includes(entry, row, column) })
-      }
-    }
-
-    invariant every done in cells[..at] { not is_waiting[done.row][done.column] }
-    invariant has_no_repeats(entries)
-
-    if entries.size >= limit { break }
-    if not is_waiting[cell.row][cell.column] { continue }
-
-    moves = loop_through(settled, pattern, edit routes, cell)
-    cross_off(edit is_waiting, moves)
-    entries.push([moves])
-  }
-
-  entries
-}
-
-fn cross_off(edit is_waiting: List<List<Bool>>, moves: Loop) {
-  claim is_waiting.size == (old is_waiting).size
-  claim every row, flags in old is_waiting {
-    is_waiting[row].size == flags.size and every column, was_waiting in flags {
-      is_waiting[row][column] == (was_waiting and not passes_through(moves, row, column))
-    }
-  }
-
-  for move in moves {
-    is_waiting[move.row][move.emptied] = false
-    is_waiting[move.row][move.filled] = false
-  }
 }
 
 // Returns a shortest loop that's made of this cell and one of the routes. There has to be one.

@@ -1,3 +1,5 @@
+import ./entries
+
 const rooks = Puzzle.with_nothing_known([1, 1], [1, 1])
 const falling: Pattern = [[true, false], [false, true]]
 
@@ -7,7 +9,8 @@ const square: Loop = [
 ]
 
 test "two rooks trade columns" {
-  expect find_loops(rooks, falling, exchanges.exchange_graph(rooks, falling), 5) == [[square]]
+  expect entries.find_entries(rooks, falling, exchanges.exchange_graph(rooks, falling), 5)
+    == [[square]]
   expect exchange(rooks, falling, square) == [[false, true], [true, false]]
 }
 

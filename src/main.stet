@@ -19,11 +19,11 @@ import ./solver
 // The diagonal r1c1 to r3c3 runs down-right, and r1c3 to r3c1 runs down-left.
 data Options {
   file: cli.FileOrDash?,  // the puzzle (default: standard input)
-  loops: LoopLimit = 5,   // list at most N loops, or sets of loops that go together
+  loops: EntryLimit = 5,  // list at most N loops, or sets of loops that go together
   direction: Slope?,      // suggest only a diagonal that runs this way: down-right or down-left
 }
 
-type LoopLimit = Int where 1 <= it
+type EntryLimit = Int where 1 <= it
 
 Options is cli.Cli {
   file as "FILE", loops as "--loops N", direction as "--direction WAY"

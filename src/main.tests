@@ -51,11 +51,11 @@ test "from typed text to printed report, the tool agrees with the model" {
   with_tool(() => {
     var rng = random.new(9)
     for puzzle in puzzles[..100] {
-      max_loops = 1 + rng.below(4)
+      max_entries = 1 + rng.below(4)
       result =
-        run_command("--loops {max_loops}{option}", input: writer.write_puzzle(edit rng, puzzle))
+        run_command("--loops {max_entries}{option}", input: writer.write_puzzle(edit rng, puzzle))
       expect result.exit_code == Int(model.all_answers(puzzle).is_empty()) and result.stderr == ""
-      reader.check_report(puzzle, max_loops, direction, result.stdout)
+      reader.check_report(puzzle, max_entries, direction, result.stdout)
     }
   })
 }

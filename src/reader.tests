@@ -96,7 +96,7 @@ fn has_impossible_line(puzzle: Puzzle) -> Bool {
 }
 
 // Checks a whole report, of whichever kind the model says that it should be.
-pub fn check_report(puzzle: Puzzle, max_loops: Int, direction: Slope?, report: Str) {
+pub fn check_report(puzzle: Puzzle, max_entries: Int, direction: Slope?, report: Str) {
   var list = ""
   for measured in puzzle.diagonal_counts {
     list += "  {writer.name_of(model.cells_on(puzzle, measured.diagonal))}: {measured.count}\n"
@@ -106,7 +106,7 @@ pub fn check_report(puzzle: Puzzle, max_loops: Int, direction: Slope?, report: S
   rest = report.strip_prefix(start) else panic("the diagonals aren't listed first in: {report}")
   answers = model.all_answers(puzzle)
   if not answers.is_empty() {
-    check_solution(puzzle, answers, max_loops, direction, rest)
+    check_solution(puzzle, answers, max_entries, direction, rest)
   } else if model.first_unmet(puzzle) is some((position, allowed)) {
     check_blame(puzzle, puzzle.diagonal_counts[position], allowed, rest)
   } else {
@@ -204,7 +204,7 @@ fn check_crossing(puzzle: Puzzle, picture: Picture, reason: Str) {
 fn check_solution(
   puzzle: Puzzle,
   answers: [Pattern],
-  max_loops: Int,
+  max_entries: Int,
   direction: Slope?,
   report: Str,
 ) {
@@ -219,8 +219,8 @@ fn check_solution(
     return
   }
 
-  loops = check_loops(answers, pattern, max_loops, paragraphs[3])
-  expect first.bracketed == loops[0].sorted()
+  entries = check_entries(answers, pattern, max_entries, paragraphs[3])
+  expect first.bracketed == entries[0].sorted()
   check_marks(answers, read_picture(puzzle, paragraphs[5]), paragraphs[6])
   if model.useful_diagonals(answers, direction).is_empty() {
     start = if model.useful_diagonals(answers, none).is_empty() {
@@ -233,7 +233,7 @@ fn check_solution(
 
     name = between(paragraphs[7], "Look at ", " instead, which loop 1 changes.")
     expect paragraphs[7].starts_with(start) and paragraphs.size == 8
-    expect loops[0].has(read_cell(name))
+    expect entries[0].has(read_cell(name))
   } else {
     check_diagonal(puzzle, answers, pattern, direction, paragraphs[7..])
   }
@@ -251,18 +251,18 @@ fn read_cell(name: Str) -> (Int, Int) {
 }
 
 // Follows each entry's steps, and returns the cells that each one changes.
-fn check_loops(
+fn check_entries(
   answers: [Pattern],
   pattern: Pattern,
-  max_loops: Int,
+  max_entries: Int,
   paragraph: Str,
 ) -> List<List<(Int, Int)>> {
   (listed, further) = paragraph.cut_text("\n  Further loops pass through ")
-  var loops = List<List<(Int, Int)>>()
+  var entries = List<List<(Int, Int)>>()
   for at, line in listed.replace(",\n", ", ").replace("\n     together with ", ";").lines() {
-    entry = line.strip_prefix("  {at + 1}. ") else panic("a loop is misnumbered: {line}")
+    entry = line.strip_prefix("  {at + 1}. ") else panic("an entry is misnumbered: {line}")
     first = model.undecided_cells(answers)
-        .first_where(cell => not loops.any(cells => cells.has(cell)))
+        .first_where(cell => not entries.any(cells => cells.has(cell)))
       else panic("an entry is listed after every cell has been covered")
     var changed = copy pattern, cells = List<(Int, Int)>()
     for steps in entry.split(';') {
@@ -278,17 +278,17 @@ fn check_loops(
 
     expect changed != pattern and answers.has(changed)
     expect model.smallest_changes(answers, pattern, first).has(cells.sorted())
-    loops.push(cells)
+    entries.push(cells)
   }
 
-  left_out = model.undecided_cells(answers).count(cell => not loops.any(cells => cells.has(cell)))
+  left_out = model.undecided_cells(answers).count(cell => not entries.any(cells => cells.has(cell)))
   if further is some(rest) {
-    expect left_out > 0 and rest.starts_with("{left_out} more cell") and loops.size == max_loops
+    expect left_out > 0 and rest.starts_with("{left_out} more cell") and entries.size == max_entries
   } else {
-    expect left_out == 0 and loops.size <= max_loops
+    expect left_out == 0 and entries.size <= max_entries
   }
 
-  loops
+  entries
 }
 
 // Each step is in line with the next, along a row and a column by turns, and no line comes up

@@ -4,7 +4,7 @@ import ./conflict { Conflict, Lines, Side }
 import ./diagonal { Diagonal }
 import ./drawing { draw }
 import ./loops { Entry, Loop }
-import ./measurement { Measurement }
+import ./suggestion { Suggestion }
 import ./miscount { Miscount }
 import ./pattern { Pattern }
 import ./puzzle { Cell, DiagonalCount, Mark, Puzzle }
@@ -32,9 +32,9 @@ fn describe_solution(puzzle: Puzzle, solution: Solution) -> Text {
 
   [
     measured + describe_pattern(puzzle, solution),
-    describe_loops(solution),
+    describe_entries(solution),
     describe_marks(puzzle, solution.marks),
-    describe_next_measurement(puzzle, solution),
+    describe_advice(puzzle, solution),
   ].join("\n")
 }
 
@@ -58,7 +58,7 @@ fn describe_pattern(puzzle: Puzzle, solution: Solution) -> Text {
   "A matching pattern, with loop 1 in brackets\n\n{picture}"
 }
 
-fn describe_loops(solution: Solution) -> Text {
+fn describe_entries(solution: Solution) -> Text {
   var text = "Loops, any one of which can be exchanged without changing a count\n\n"
   for at, entry in solution.entries { text += describe_entry("  {at + 1}. ", entry) }
 
@@ -120,9 +120,9 @@ table verdict(mark: Mark) -> Str {
   :undecided => "undecided"
 }
 
-fn describe_next_measurement(puzzle: Puzzle, solution: Solution) -> Text {
+fn describe_advice(puzzle: Puzzle, solution: Solution) -> Text {
   reason = match solution.advice {
-    :measure(measurement) => return describe_diagonal(puzzle, solution.pattern, measurement)
+    :measure(suggestion) => return describe_suggestion(puzzle, solution.pattern, suggestion)
     :none_that_way(slope) =>
       "No {slope} diagonal would help, though one that runs the other way would."
     :none_at_all =>
@@ -133,8 +133,8 @@ fn describe_next_measurement(puzzle: Puzzle, solution: Solution) -> Text {
   "{reason}\nLook at {name_cell(move.row, move.emptied)} instead, which loop 1 changes.\n"
 }
 
-fn describe_diagonal(puzzle: Puzzle, pattern: Pattern, measurement: Measurement) -> Text {
-  Measurement { diagonal, count, other, other_count } = measurement
+fn describe_suggestion(puzzle: Puzzle, pattern: Pattern, suggestion: Suggestion) -> Text {
+  Suggestion { diagonal, count, other, other_count } = suggestion
   first = draw_pattern(puzzle, pattern, (row, column) => diagonal.has(Cell { row, column }))
   second = draw_pattern(puzzle, other, (row, column) => diagonal.has(Cell { row, column }))
   """

@@ -101,8 +101,8 @@ test "with several loops and no diagonal that helps, the cell to look at is stil
   expect report.ends_with("Look at r1c7 instead, which loop 1 changes.\n")
 }
 
-fn small_report(puzzle: Puzzle, max_loops: Int, direction: Slope? = none) -> Text {
-  outcome = solver.solve(puzzle, max_loops, direction)
+fn small_report(puzzle: Puzzle, max_entries: Int, direction: Slope? = none) -> Text {
+  outcome = solver.solve(puzzle, max_entries, direction)
   expect outcome is not :miscounted(_)
   describe(puzzle, outcome) else panic("a small puzzle is too hard")
 }
@@ -116,8 +116,13 @@ test "all that a report says is true of the puzzle's answers, with or without di
   }
 
   for at, puzzle in puzzles {
-    max_loops = 1 + at % 6
-    reader.check_report(puzzle, max_loops, direction, small_report(puzzle, max_loops, direction))
+    max_entries = 1 + at % 6
+    reader.check_report(
+      puzzle,
+      max_entries,
+      direction,
+      small_report(puzzle, max_entries, direction),
+    )
   }
 }
 

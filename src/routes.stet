@@ -10,10 +10,11 @@ pub type Routes {
   paths: read Graph,
   reversed: Graph,
   are_rows_fewer: Bool,
-  searches: Map<(Int, Direction), Search> = Map(),
+  searches: Map<(Int, SearchKind), Search> = Map(),
 }
 
-type Direction = leaving | arriving
+// Whether a search finds the paths that leave its start, or those that arrive there.
+type SearchKind = leaving | arriving
 
 pub fn Routes.new(puzzle: Puzzle, paths: Graph) -> Routes {
   Routes { paths, reversed: paths.reversed(), are_rows_fewer: puzzle.height() <= puzzle.width() }
@@ -35,16 +36,16 @@ pub fn Routes.between(edit self, from: Int, to: Int) -> List<Int>? {
 // A breadth-first search that goes only as far as it's asked to, and can go on from there later.
 type Search {
   start: Int,
-  direction: Direction,
+  kind: SearchKind,
   parents: List<u32?>,    // none until a node is reached
   layer: List<u32> = [],  // the nodes whose edges are still to be followed, the next one last
   next_layer: List<u32>,
 }
 
-fn Search.new(paths: Graph, start: Int, direction: Direction) -> Search {
+fn Search.new(paths: Graph, start: Int, kind: SearchKind) -> Search {
   var parents: List<u32?> = List.filled(paths.node_count, none)
   parents[start] = u32(start)
-  Search { start, direction, parents, next_layer: [u32(start)] }
+  Search { start, kind, parents, next_layer: [u32(start)] }
 }
 
 // Returns the nodes from the goal back to the start, or none if the goal can't be reached.
@@ -73,7 +74,7 @@ fn Search.next_node(edit self) -> u32? {
     swap(edit @layer, edit @next_layer)
 
     // Going against the edges, a node's parent is its next step, so the lowest has to get it first.
-    if @direction is :arriving { @layer.sort() }
+    if @kind is :arriving { @layer.sort() }
     @layer.reverse()
   }
 

@@ -9,7 +9,7 @@ import ./exchanges
 import ./flow
 import ./freedom { can_differ }
 import ./loops { Entry }
-import ./measurement { Advice }
+import ./suggestion { Advice }
 import ./miscount { Miscount }
 import ./numbering { Numbering }
 import ./pattern { Pattern, is_filled, matches, matches_lines }
@@ -49,7 +49,7 @@ const steps_per_cell = 1000
 // With a `direction`, only a diagonal of that slope is suggested.
 pub fn solve(
   puzzle: Puzzle,
-  max_loops: Int,
+  max_entries: Int,
   direction: Slope? = none,
   max_steps: Int = default_max_steps,
 ) -> Outcome uses nothing {
@@ -86,17 +86,17 @@ pub fn solve(
     }
   }
 
-  // The list of loops has no repeats, and stops only at its limit or when no cell is left out.
+  // The list of entries has no repeats, and stops only at its limit or when no cell is left out.
   claim if result is :solved(solution) {
-    solution.entries.size <= max(max_loops, 0)
+    solution.entries.size <= max(max_entries, 0)
       and loops.has_no_repeats(solution.entries)
-      and (solution.entries.size >= max_loops or loops.covers(solution.entries, solution.marks))
+      and (solution.entries.size >= max_entries or loops.covers(solution.entries, solution.marks))
   }
 
   // The suggested diagonal runs the way that was asked, and tells two matching patterns apart.
   claim if result is :solved(solution) and solution.advice is :measure(suggested) {
     (direction is none or direction == suggested.diagonal.slope)
-      and measurement.tells_apart(puzzle, solution.pattern, suggested)
+      and suggestion.tells_apart(puzzle, solution.pattern, suggested)
   }
 
   // It's said that no diagonal would help only if none would, whichever way it runs.
@@ -121,7 +121,7 @@ pub fn solve(
       line == suggested.diagonal
         or not line.runs(direction)
         or diagonal.is_fixed(puzzle, solution.pattern, line)
-        or measurement.is_preferred(undecided, suggested.diagonal, line)
+        or suggestion.is_preferred(undecided, suggested.diagonal, line)
     }
   }
 
@@ -173,7 +173,7 @@ pub fn solve(
   settled = certainty.settle(puzzle, pattern)
   if not puzzle.diagonal_counts.is_empty() {
     spec before = settled
-    outcome = solve_measured(settled, pattern, max_loops, direction, max_steps) catch _ {
+    outcome = solve_measured(settled, pattern, max_entries, direction, max_steps) catch _ {
       return :miscounted(miscount.find_miscount(puzzle) else return :too_hard)
     }
 
@@ -196,7 +196,7 @@ pub fn solve(
     panic("an undecided cell is on no cycle")
   }
 
-  listed = loops.find_loops(settled, pattern, paths, max_loops)
+  listed = entries.find_entries(settled, pattern, paths, max_entries)
   prove every entry in listed {
     loops.is_entry(puzzle, pattern, entry) and loops.can_exchange(puzzle, pattern, entry)
   } by {
@@ -207,7 +207,7 @@ pub fn solve(
     pattern,
     marks: settled.known,
     entries: listed,
-    advice: measurement.suggest(settled, pattern, paths, direction),
+    advice: suggestion.suggest(settled, pattern, paths, direction),
   })
 }
 
@@ -215,12 +215,12 @@ pub fn solve(
 fn solve_measured(
   take settled: Puzzle,
   start: Pattern,
-  max_loops: Int,
+  max_entries: Int,
   direction: Slope?,
   max_steps: Int,
 ) -> Outcome {
   proved require matches_lines(settled, start)
-  claim if succeeds { is_right(old settled, max_loops, direction, result) }
+  claim if succeeds { is_right(old settled, max_entries, direction, result) }
   claim if (old settled).height() <= 8 and (old settled).width() <= 8 { succeeds }
   claim if (old settled).known.sum(marks => marks.count(mark => mark == :undecided)) <= 20 {
     succeeds
@@ -244,15 +244,15 @@ fn solve_measured(
   undecided = Puzzle { ..numbering.puzzle, known: marks }.unknown_cells()
   proof the_survey_holds_for_patterns(numbering, survey, pattern, marks)
   prove every line: Diagonal {
-    if measurement.count_on(undecided, line) <= 0 {
+    if suggestion.count_on(undecided, line) <= 0 {
       diagonal.is_fixed(numbering.puzzle, pattern, line)
     }
   } by {
     certain_cells_fix_the_count(numbering.puzzle, pattern, marks, undecided, line)
   }
 
-  listed = entries.find_entries(numbering, survey, pattern, max_loops, edit budget)
-  prove if listed.size < max_loops { loops.covers(listed, marks) } by {
+  listed = entries.find_entries_by_search(numbering, survey, pattern, max_entries, edit budget)
+  prove if listed.size < max_entries { loops.covers(listed, marks) } by {
     numbered_cells_cover_the_grid(numbering, survey.marks, marks, listed)
   }
 
@@ -261,7 +261,7 @@ fn solve_measured(
   budget = copy full_budget
   :solved(Solution {
     entries: listed,
-    advice: measurement.suggest_by_search(
+    advice: suggestion.suggest_by_search(
       numbering,
       survey,
       pattern,

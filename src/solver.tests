@@ -5,8 +5,8 @@ import ./parse
 import ./puzzle { Cell, DiagonalCount }
 import ./samples
 
-fn solution_of(puzzle: Puzzle, max_loops: Int, direction: Slope? = none) -> Solution {
-  :solved(solution) = solve(puzzle, max_loops, direction) else panic("no pattern was found")
+fn solution_of(puzzle: Puzzle, max_entries: Int, direction: Slope? = none) -> Solution {
+  :solved(solution) = solve(puzzle, max_entries, direction) else panic("no pattern was found")
   solution
 }
 
@@ -154,7 +154,7 @@ fn can_choose(puzzle: Puzzle, solution: Solution, direction: Slope?, steps: Int)
   var unlimited = Budget.unlimited(), budget = Budget.of(steps)
   survey = Survey(numbering.all_rules(), numbering.answer_of(solution.pattern), edit unlimited)
   undecided = Puzzle { ..puzzle, known: solution.marks }.unknown_cells()
-  _ = measurement.suggest_by_search(
+  _ = suggestion.suggest_by_search(
     numbering,
     survey,
     solution.pattern,

@@ -27,11 +27,11 @@ spec fn are_linked(
   puzzle: Puzzle,
   pattern: Pattern,
   roots: [Int],
-  direction: Direction,
+  orientation: Orientation,
   steps: Int,
 ) -> Bool {
   roots.size == puzzle.height() + puzzle.width() and every node, root in roots {
-    match direction {
+    match orientation {
       :from_root => leads_to(puzzle, pattern, root, node, steps)
       :to_root => leads_to(puzzle, pattern, node, root, steps)
     }

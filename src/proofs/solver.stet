@@ -1,10 +1,10 @@
 part of solver
 
 // All that `solve` claims, for a puzzle whose rows, columns and known cells don't conflict.
-spec fn is_right(puzzle: Puzzle, max_loops: Int, direction: Slope?, outcome: Outcome) -> Bool {
+spec fn is_right(puzzle: Puzzle, max_entries: Int, direction: Slope?, outcome: Outcome) -> Bool {
   match outcome {
     :solved(solution) => is_surveyed(puzzle, solution.pattern, solution.marks)
-      and are_entries_right(puzzle, max_loops, solution)
+      and are_entries_right(puzzle, max_entries, solution)
       and is_suggestion_right(puzzle, direction, solution)
     :blamed(found) => blame.is_fair(puzzle, found)
       and every other: Pattern { not matches(puzzle, other) }
@@ -31,10 +31,10 @@ spec fn is_surveyed(puzzle: Puzzle, pattern: Pattern, marks: [List<Mark>]) -> Bo
     }
 }
 
-spec fn are_entries_right(puzzle: Puzzle, max_loops: Int, solution: Solution) -> Bool {
-  solution.entries.size <= max(max_loops, 0)
+spec fn are_entries_right(puzzle: Puzzle, max_entries: Int, solution: Solution) -> Bool {
+  solution.entries.size <= max(max_entries, 0)
     and loops.has_no_repeats(solution.entries)
-    and (solution.entries.size >= max_loops or loops.covers(solution.entries, solution.marks))
+    and (solution.entries.size >= max_entries or loops.covers(solution.entries, solution.marks))
     and every entry in solution.entries {
       loops.is_entry(puzzle, solution.pattern, entry)
         and loops.can_exchange(puzzle, solution.pattern, entry)
@@ -43,7 +43,7 @@ spec fn are_entries_right(puzzle: Puzzle, max_loops: Int, solution: Solution) ->
 
 spec fn is_suggestion_right(puzzle: Puzzle, direction: Slope?, solution: Solution) -> Bool {
   is_sized(puzzle, solution.marks)
-    and measurement.is_right_advice(
+    and suggestion.is_right_advice(
       puzzle,
       solution.pattern,
       Puzzle { ..puzzle, known: solution.marks }.undecided_cells(),
@@ -123,7 +123,7 @@ proof fn certain_cells_fix_the_count(
   undecided: [Cell],
   line: Diagonal,
 ) {
-  require is_surveyed(puzzle, pattern, marks), measurement.count_on(undecided, line) <= 0
+  require is_surveyed(puzzle, pattern, marks), suggestion.count_on(undecided, line) <= 0
   require every row, row_marks in marks {
     every column, mark in row_marks {
       if mark is :undecided { undecided.has(Cell { row, column }) }

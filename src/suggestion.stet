@@ -18,16 +18,17 @@ import ./puzzle { Cell, Puzzle }
 import ./routes { Routes }
 import ./survey { Survey }
 
-// The diagonal has `count` filled cells in the first pattern, and `other_count` in `other`.
-pub data Measurement { diagonal: Diagonal, count: Int, other: Pattern, other_count: Int }
+// A diagonal to measure next. It has `count` filled cells in the first pattern, and `other_count`
+// in `other`.
+pub data Suggestion { diagonal: Diagonal, count: Int, other: Pattern, other_count: Int }
 
 pub type Advice =
-  | measure(Measurement)
+  | measure(Suggestion)
   | none_that_way(Slope)  // no diagonal of this slope would help, though one of the other would
   | none_at_all           // no diagonal of either slope would help
 
 // What to say of the first diagonal in `rank_diagonals` whose count can vary.
-fn Advice.of(take first: Measurement, direction: Slope?) -> Advice {
+fn Advice.of(take first: Suggestion, direction: Slope?) -> Advice {
   if direction is some(slope) and slope != first.diagonal.slope { return :none_that_way(slope) }
   :measure(first)
 }
@@ -58,8 +59,8 @@ pub spec fn is_right_advice(
   }
 }
 
-pub spec fn tells_apart(puzzle: Puzzle, pattern: Pattern, measurement: Measurement) -> Bool {
-  Measurement { diagonal, count, other, other_count } = measurement
+pub spec fn tells_apart(puzzle: Puzzle, pattern: Pattern, suggestion: Suggestion) -> Bool {
+  Suggestion { diagonal, count, other, other_count } = suggestion
   matches(puzzle, other)
     and count == filled_on(pattern, diagonal)
     and other_count == filled_on(other, diagonal)
@@ -122,7 +123,7 @@ pub fn suggest(settled: Puzzle, pattern: Pattern, paths: Graph, direction: Slope
     count = count_filled(pattern, diagonal)
     other_count = count_filled(other, diagonal)
     if count == other_count { panic("a loop with one cell off its level keeps the count") }
-    return Advice.of(Measurement { diagonal, count, other, other_count }, direction)
+    return Advice.of(Suggestion { diagonal, count, other, other_count }, direction)
   }
 
   :none_at_all
@@ -156,7 +157,7 @@ pub fn suggest_by_search(
     if survey.with_other_count(cells, edit budget) is some(answer) {
       other = numbering.pattern_of(answer)
       (count, other_count) = (count_filled(pattern, diagonal), count_filled(other, diagonal))
-      return Advice.of(Measurement { diagonal, count, other, other_count }, direction)
+      return Advice.of(Suggestion { diagonal, count, other, other_count }, direction)
     }
 
     prove every other: Pattern {
