@@ -1,3 +1,5 @@
+import ./puzzle { list_undecided_cells }
+
 test "a diagonal is counted from edge to edge, on a grid that isn't square" {
   pattern: Pattern = [[true, true, false], [true, false, true]]
   expect List.filled_by(4, at => count_filled(pattern, Diagonal {
@@ -23,7 +25,8 @@ test "a diagonal lists just the cells that it holds, even if it misses the grid"
   for top_column in -5..8 {
     for slope in Slope.all {
       diagonal = Diagonal { slope, top_column }
-      expect diagonal.cells_in(puzzle) == puzzle.unknown_cells().filter(cell => diagonal.has(cell))
+      expect diagonal.cells_in(puzzle)
+        == list_undecided_cells(puzzle.known).filter(cell => diagonal.has(cell))
     }
   }
 }

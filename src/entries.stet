@@ -8,7 +8,7 @@ import ./loops {
 }
 import ./numbering { Numbering }
 import ./pattern { Pattern, is_filled, matches }
-import ./puzzle { Cell, Puzzle }
+import ./puzzle { Cell, Puzzle, list_undecided_cells }
 import ./routes { Routes }
 import ./rules { Answer, obeys }
 import ./survey { Survey }
@@ -19,7 +19,7 @@ part proofs/entries
 const steps_per_line = 20
 
 // Lists a smallest change to each undecided cell that's in no earlier entry, up to the limit.
-// `settled` comes from `certainty.settle`, so that each of its unknown cells is on some loop, and
+// `settled` comes from `certainty.settle`, so that each of its undecided cells is on some loop, and
 // `paths` is its exchange graph.
 pub fn find_entries(settled: Puzzle, pattern: Pattern, paths: Graph, limit: Int) -> List<Entry> {
   claim every entry in result { entry.size == 1 and is_loop(settled, pattern, entry[0]) }
@@ -28,7 +28,7 @@ pub fn find_entries(settled: Puzzle, pattern: Pattern, paths: Graph, limit: Int)
 
   var entries = List<Entry>(), routes = Routes(settled, paths)
   var is_waiting = settled.known.map(marks => marks.map(mark => mark == :undecided))
-  cells = settled.unknown_cells()
+  cells = list_undecided_cells(settled.known)
   for at, cell in cells {
     invariant is_waiting.size == settled.height()
     invariant every flags in is_waiting { flags.size == settled.width() }

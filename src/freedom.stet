@@ -17,9 +17,9 @@ pub spec fn can_differ(puzzle: Puzzle, pattern: Pattern, row: Int, column: Int) 
   }
 }
 
-// Returns whether every one of the puzzle's unknown cells can differ from this pattern. `paths` is
-// their exchange graph.
-pub fn check_unknown_cells(puzzle: Puzzle, pattern: Pattern, paths: Graph) -> Bool {
+// Returns whether every one of the puzzle's undecided cells can differ from this pattern. `paths`
+// is their exchange graph.
+pub fn check_undecided_cells(puzzle: Puzzle, pattern: Pattern, paths: Graph) -> Bool {
   proved require matches_lines(puzzle, pattern), puzzle.diagonal_counts.is_empty()
   claim if result {
     every row in 0..puzzle.height() {

@@ -1,11 +1,12 @@
 import ./model
+import ./puzzle { list_undecided_cells }
 import ./samples
 
 fn passes(puzzle: Puzzle, pattern: Pattern) -> Bool {
-  check_unknown_cells(puzzle, pattern, exchanges.exchange_graph(puzzle, pattern))
+  check_undecided_cells(puzzle, pattern, exchanges.exchange_graph(puzzle, pattern))
 }
 
-test "the check passes exactly when every unknown cell can differ" {
+test "the check passes exactly when every undecided cell can differ" {
   var verdicts = List<Bool>()
   for puzzle in samples.small_puzzles() {
     answers = model.all_answers(puzzle)
@@ -14,7 +15,8 @@ test "the check passes exactly when every unknown cell can differ" {
     expect passes(Puzzle { ..puzzle, known: marks }, pattern)
 
     verdict = passes(puzzle, pattern)
-    expect verdict == puzzle.unknown_cells().all(cell => marks[cell.row][cell.column] == :undecided)
+    expect verdict
+      == list_undecided_cells(puzzle.known).all(cell => marks[cell.row][cell.column] == :undecided)
     verdicts.push(verdict)
   }
 

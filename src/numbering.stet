@@ -2,7 +2,7 @@
 // search then costs the same however large the rest of the grid is.
 import ./diagonal { Diagonal, Slope, filled_on }
 import ./pattern { Pattern, filled_in, fits, is_filled, matches, matches_lines, meets }
-import ./puzzle { Cell, DiagonalCount, Mark, Puzzle, are_in_order }
+import ./puzzle { Cell, DiagonalCount, Mark, Puzzle, are_in_order, list_undecided_cells }
 import ./rules { Answer, Rule, filled_among, obeys }
 
 part proofs/numbering
@@ -79,7 +79,7 @@ pub spec fn Numbering.is_grid_of(self, grid: [List<Mark>], marks: [Mark]) -> Boo
 pub fn Numbering.new(take puzzle: Puzzle) -> Numbering {
   claim result.puzzle == old puzzle
 
-  cells = puzzle.unknown_cells()
+  cells = list_undecided_cells(puzzle.known)
   var numbers = Map<Cell, Int>()
   for number, cell in cells { numbers[cell] = number }
 

@@ -58,39 +58,45 @@ pub spec fn Puzzle.has_mark(self, row: Int, column: Int, mark: Mark) -> Bool {
   0 <= row < @height() and 0 <= column < @width() and @known[row][column] == mark
 }
 
-// In reading order.
-pub spec fn Puzzle.undecided_cells(self) -> [Cell] { @undecided_above(@height()) }
+// In reading order. The marks are a puzzle's known cells, or a solution's certain ones.
+pub spec fn undecided_cells(marks: [List<Mark>]) -> [Cell] { undecided_above(marks, marks.size) }
 
-spec fn Puzzle.undecided_above(self, end: Int) -> [Cell] {
-  range_list(0, end).flat_map(row => @undecided_left_of(row, @width()))
+spec fn undecided_above(marks: [List<Mark>], end: Int) -> [Cell] {
+  range_list(0, end).flat_map(row => undecided_left_of(marks, row, width_at(marks, row)))
 }
 
-spec fn Puzzle.undecided_left_of(self, row: Int, end: Int) -> [Cell] {
-  range_list(0, end).flat_map(column => if @has_mark(row, column, :undecided) {
-    [Cell { row, column }]
-  } else {
-    []
-  })
+spec fn width_at(marks: [List<Mark>], row: Int) -> Int {
+  if 0 <= row < marks.size { marks[row].size } else { 0 }
 }
 
-pub fn Puzzle.unknown_cells(self) -> List<Cell> {
-  claim result == @undecided_cells() and are_in_order(result)
-  claim every cell in result { @has_mark(cell.row, cell.column, :undecided) }
-  claim every row in 0..@height() {
-    every column in 0..@width() {
-      if @has_mark(row, column, :undecided) { result.has(Cell { row, column }) }
+spec fn undecided_left_of(marks: [List<Mark>], row: Int, end: Int) -> [Cell] {
+  range_list(0, end)
+    .flat_map(column => if is_undecided(marks, row, column) { [Cell { row, column }] } else { [] })
+}
+
+pub spec fn is_undecided(marks: [List<Mark>], row: Int, column: Int) -> Bool {
+  0 <= row < marks.size and 0 <= column < marks[row].size and marks[row][column] is :undecided
+}
+
+pub fn list_undecided_cells(marks: [List<Mark>]) -> List<Cell> {
+  claim result == undecided_cells(marks) and are_in_order(result)
+  claim every cell in result { is_undecided(marks, cell.row, cell.column) }
+  claim every row in 0..marks.size {
+    every column in 0..marks[row].size {
+      if is_undecided(marks, row, column) { result.has(Cell { row, column }) }
     }
   }
 
   var cells = List<Cell>()
-  for row in 0..@height() {
-    invariant cells == @undecided_above(row)
+  for row in 0..marks.size {
+    invariant cells == undecided_above(marks, row)
     invariant are_in_order(cells) and every cell in cells { cell.row < row }
 
-    for column in 0..@width() {
+    for column in 0..marks[row].size {
+      invariant cells == undecided_above(marks, row) + undecided_left_of(marks, row, column)
       invariant are_in_order(cells) and every cell in cells { cell.is_before(Cell { row, column }) }
 
-      if @known[row][column] is :undecided { cells.push(Cell { row, column }) }
+      if marks[row][column] is :undecided { cells.push(Cell { row, column }) }
     }
   }
 

@@ -13,7 +13,7 @@ import ./suggestion { Advice }
 import ./miscount { Miscount }
 import ./numbering { Numbering }
 import ./pattern { Pattern, is_filled, matches, matches_lines }
-import ./puzzle { Cell, Mark, Puzzle }
+import ./puzzle { Cell, Mark, Puzzle, list_undecided_cells, undecided_cells }
 import ./rules { Answer, Rule, obeys }
 import ./search
 import ./survey { Survey }
@@ -116,7 +116,7 @@ pub fn solve(
   // Of the diagonals that run the way that was asked and whose count can vary, no other has more
   // undecided cells, or as many and wins the tie.
   claim if result is :solved(solution) and solution.advice is :measure(suggested) {
-    undecided = Puzzle { ..puzzle, known: solution.marks }.undecided_cells()
+    undecided = undecided_cells(solution.marks)
     every line: Diagonal {
       line == suggested.diagonal
         or not line.runs(direction)
@@ -192,7 +192,7 @@ pub fn solve(
   }
 
   paths = exchanges.exchange_graph(settled, pattern)
-  if not freedom.check_unknown_cells(settled, pattern, paths) {
+  if not freedom.check_undecided_cells(settled, pattern, paths) {
     panic("an undecided cell is on no cycle")
   }
 
@@ -241,7 +241,7 @@ fn solve_measured(
   survey = Survey(rules, answer, edit budget)
   pattern = numbering.pattern_of(survey.winner)
   marks = numbering.grid_of(survey.marks)
-  undecided = Puzzle { ..numbering.puzzle, known: marks }.unknown_cells()
+  undecided = list_undecided_cells(marks)
   proof the_survey_holds_for_patterns(numbering, survey, pattern, marks)
   prove every line: Diagonal {
     if suggestion.count_on(undecided, line) <= 0 {

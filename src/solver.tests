@@ -153,7 +153,7 @@ fn can_choose(puzzle: Puzzle, solution: Solution, direction: Slope?, steps: Int)
   numbering = Numbering(certainty.settle(puzzle, solution.pattern))
   var unlimited = Budget.unlimited(), budget = Budget.of(steps)
   survey = Survey(numbering.all_rules(), numbering.answer_of(solution.pattern), edit unlimited)
-  undecided = Puzzle { ..puzzle, known: solution.marks }.unknown_cells()
+  undecided = list_undecided_cells(solution.marks)
   _ = suggestion.suggest_by_search(
     numbering,
     survey,
@@ -204,7 +204,8 @@ test "no run-time check fails on larger puzzles" (seed: u64) {
 test "running out of steps at any point gives up, and never gives another answer" {
   direction = each(model.directions)
   var gave_up = 0
-  for small in samples.measured_puzzles().filter(puzzle => puzzle.unknown_cells().size > 20) {
+  for small in samples.measured_puzzles()
+      .filter(puzzle => list_undecided_cells(puzzle.known).size > 20) {
     puzzle = samples.nine_rows_tall(small)
     outcome = solve(puzzle, 5, direction)
     for max_steps in 0..400_000 by 20_000 {

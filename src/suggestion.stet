@@ -14,7 +14,7 @@ import ./forest { Forest }
 import ./loops { Loop }
 import ./numbering { Numbering }
 import ./pattern { Pattern, matches, matches_lines }
-import ./puzzle { Cell, Puzzle }
+import ./puzzle { Cell, Puzzle, list_undecided_cells, undecided_cells }
 import ./routes { Routes }
 import ./survey { Survey }
 
@@ -89,13 +89,13 @@ pub spec fn is_preferred(cells: [Cell], one: Diagonal, other: Diagonal) -> Bool 
 }
 
 // Of the diagonals that run in this direction and whose count can vary, picks the one with the most
-// undecided cells. `settled` comes from `certainty.settle`, so that each of its unknown cells is on
-// some loop, and `paths` is its exchange graph.
+// undecided cells. `settled` comes from `certainty.settle`, so that each of its undecided cells is
+// on some loop, and `paths` is its exchange graph.
 pub fn suggest(settled: Puzzle, pattern: Pattern, paths: Graph, direction: Slope?) -> Advice {
   proved require matches_lines(settled, pattern), settled.diagonal_counts.is_empty()
-  claim is_right_advice(settled, pattern, settled.undecided_cells(), direction, result)
+  claim is_right_advice(settled, pattern, undecided_cells(settled.known), direction, result)
 
-  undecided = settled.unknown_cells()
+  undecided = list_undecided_cells(settled.known)
   forest = Forest.spanning(paths)
   candidates = rank_diagonals(undecided, direction)
   prove every diagonal: Diagonal {
@@ -249,7 +249,7 @@ fn changing_loop(
     (from, edge) => levels.agree_at(settled, exchanges.cell_of(settled, from, edge.target))
   )
   leads_back = agreeing.ancestors(forest.is_root)
-  cell = settled.unknown_cells().first_where(cell => {
+  cell = list_undecided_cells(settled.known).first_where(cell => {
     not levels.agree_at(settled, cell) and leads_back[exchanges.edge_of(settled, pattern, cell).1]
   }) else panic("no cell that's off its level leads back to a root")
 

@@ -46,7 +46,7 @@ spec fn is_suggestion_right(puzzle: Puzzle, direction: Slope?, solution: Solutio
     and suggestion.is_right_advice(
       puzzle,
       solution.pattern,
-      Puzzle { ..puzzle, known: solution.marks }.undecided_cells(),
+      undecided_cells(solution.marks),
       direction,
       solution.advice,
     )
