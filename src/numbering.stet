@@ -28,6 +28,9 @@ pub type Numbering {
     }
   }
 
+// The numbers of a line's undecided cells, and how many of its other cells are filled.
+pub data NumberedLine { numbers: List<Int>, known_filled: Int }
+
 // The pattern has the puzzle's known cells, and the answer has the rest of it.
 pub spec fn Numbering.stands_for(self, answer: [Bool], pattern: Pattern) -> Bool {
   fits(@puzzle, pattern)
@@ -41,6 +44,17 @@ pub spec fn Numbering.stands_for(self, answer: [Bool], pattern: Pattern) -> Bool
           != if is_filled(pattern, row, column) { Mark.empty } else { Mark.filled }
       }
     }
+}
+
+// Counting along the numbered line in an answer gives its pattern's `filled`.
+pub spec fn Numbering.counts_as(self, line: NumberedLine, filled: fn(Pattern) -> Int) -> Bool {
+  every answer: Answer {
+    every pattern: Pattern {
+      if @stands_for(answer, pattern) {
+        line.known_filled + filled_among(answer, line.numbers) == filled(pattern)
+      }
+    }
+  }
 }
 
 // An answer is as far from the rule's count as its pattern's `filled` is from `count`.
@@ -181,18 +195,31 @@ fn hint_of(diagonal: Diagonal) -> Int { hint_per_cell + diagonal.top_column }
 fn Numbering.rule_for(self, line: [Cell], count: Int, hint: Int) -> Rule {
   claim @measures(result, count, pattern => filled_in(pattern, line))
 
-  var rule = Rule { cells: [], count, hint }
-  for at, cell in line {
-    invariant @measures(rule, count, pattern => filled_in(pattern, line[..at]))
+  NumberedLine { numbers, known_filled } = take @number_line(line)
+  Rule { cells: numbers, count: count - known_filled, hint }
+}
+
+pub fn Numbering.number_diagonal(self, diagonal: Diagonal) -> NumberedLine {
+  claim @counts_as(result, pattern => filled_on(pattern, diagonal))
+
+  @number_line(diagonal.cells_in(@puzzle))
+}
+
+fn Numbering.number_line(self, cells: [Cell]) -> NumberedLine {
+  claim @counts_as(result, pattern => filled_in(pattern, cells))
+
+  var line = NumberedLine { numbers: [], known_filled: 0 }
+  for at, cell in cells {
+    invariant @counts_as(line, pattern => filled_in(pattern, cells[..at]))
 
     match @puzzle.known[cell.row][cell.column] {
-      :filled => rule.count -= 1
+      :filled => line.known_filled += 1
       :empty => {}
-      :undecided => rule.cells.push(@numbers[cell])
+      :undecided => line.numbers.push(@numbers[cell])
     }
   }
 
-  rule
+  line
 }
 
 // Leaves out a rule that says nothing, as nearly all do in a large grid with few undecided cells.

@@ -153,7 +153,7 @@ pub fn suggest_by_search(
   }
 
   for diagonal in rank_diagonals(undecided, direction) {
-    cells = numbering.diagonal_rule(diagonal, 0).cells
+    cells = numbering.number_diagonal(diagonal).numbers
     if survey.with_other_count(cells, edit budget) is some(answer) {
       other = numbering.pattern_of(answer)
       (count, other_count) = (count_filled(pattern, diagonal), count_filled(other, diagonal))

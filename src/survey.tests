@@ -40,8 +40,8 @@ test "another count is found for a diagonal exactly when an answer has one" {
     var budget = Budget.unlimited()
     (winner, useful) = (model.winner_of(answers), model.useful_diagonals(answers, none))
     for cells in model.all_diagonals(winner.size, winner[0].size) {
-      rule = numbering.diagonal_rule(model.diagonal_of(numbering.puzzle, cells), 0)
-      found = survey.with_other_count(rule.cells, edit budget)
+      line = numbering.number_diagonal(model.diagonal_of(numbering.puzzle, cells))
+      found = survey.with_other_count(line.numbers, edit budget)
       expect (found is not none) == useful.has(cells)
 
       other = numbering.pattern_of(found else continue)
