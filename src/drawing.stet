@@ -1,11 +1,7 @@
 // Draws a grid, with the names of its lines at the left and top, and their counts opposite.
-import ./puzzle { Mark, Puzzle }
+import ./puzzle { Cell, Mark, Puzzle }
 
-pub fn draw(
-  puzzle: Puzzle,
-  mark_at: fn(Int, Int) -> Mark,
-  is_bracketed: fn(Int, Int) -> Bool,
-) -> Text {
+pub fn draw(puzzle: Puzzle, mark_at: fn(Cell) -> Mark, is_bracketed: fn(Cell) -> Bool) -> Text {
   names = List.filled_by(puzzle.width(), column => "c{column + 1} ")
   counts = puzzle.column_counts.map(count => "{count} ")
   var layout = Layout { margin: "r{puzzle.height()} ".size, cell_width: "[#]".size }
@@ -14,8 +10,9 @@ pub fn draw(
   var text = layout.line("", names, "")
   for row, count in puzzle.row_counts {
     cells = List.filled_by(puzzle.width(), column => {
-      symbol = mark_at(row, column).symbol
-      if is_bracketed(row, column) { "[{symbol}]" } else { "{symbol} " }
+      cell = Cell { row, column }
+      symbol = mark_at(cell).symbol
+      if is_bracketed(cell) { "[{symbol}]" } else { "{symbol} " }
     })
 
     text += layout.line("r{row + 1} ", cells, "{count}")
@@ -35,7 +32,7 @@ fn Layout.line(self, name: Str, cells: [Text], count: Str) -> Text {
 
 test "columns stay aligned when names and counts have several digits" {
   puzzle = Puzzle.with_nothing_known(List.filled(10, 1), [100, 0])
-  lines = draw(puzzle, (_, _) => :empty, (row, _) => row == 9).lines().map(line => "{line}")
+  lines = draw(puzzle, _ => :empty, cell => cell.row == 9).lines().map(line => "{line}")
   expect lines[0] == "       c1  c2"
   expect lines[9] == "   r9   .   .   1"
   expect lines[10] == "  r10  [.] [.]  1"

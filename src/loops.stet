@@ -9,12 +9,15 @@ part proofs/loops
 // Moves one of a row's filled cells to another column.
 pub data Move { row: Int, emptied: Int, filled: Int }
 
+pub fn Move.emptied_cell(self) -> Cell { Cell { row: @row, column: @emptied } }
+pub fn Move.filled_cell(self) -> Cell { Cell { row: @row, column: @filled } }
+
 pub fn Move.changes(self, cell: Cell) -> Bool {
   @row == cell.row and (@emptied == cell.column or @filled == cell.column)
 }
 
 pub fn Move.is_among(self, cells: [Cell]) -> Bool {
-  cells.has(Cell { row: @row, column: @emptied }) and cells.has(Cell { row: @row, column: @filled })
+  cells.has(@emptied_cell()) and cells.has(@filled_cell())
 }
 
 // Each move empties a cell in the column that the move before it filled, and the first follows the

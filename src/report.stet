@@ -26,7 +26,7 @@ pub fn describe(puzzle: Puzzle, outcome: Outcome) -> Text? uses nothing {
 fn describe_solution(puzzle: Puzzle, solution: Solution) -> Text {
   measured = describe_measured(puzzle)
   if count_marks(solution.marks, :undecided) == 0 {
-    picture = draw_pattern(puzzle, solution.pattern, (_, _) => false)
+    picture = draw_pattern(puzzle, solution.pattern, _ => false)
     return "{measured}The only matching pattern\n\n{picture}\nEvery cell is certain, so there's nothing left to measure.\n"
   }
 
@@ -48,13 +48,17 @@ fn describe_measured(puzzle: Puzzle) -> Text {
   "Measured diagonals\n\n{lines.join("")}\n"
 }
 
-fn draw_pattern(puzzle: Puzzle, pattern: Pattern, is_bracketed: fn(Int, Int) -> Bool) -> Text {
-  draw(puzzle, (row, column) => Mark.of(pattern[row][column]), is_bracketed)
+fn draw_pattern(puzzle: Puzzle, pattern: Pattern, is_bracketed: fn(Cell) -> Bool) -> Text {
+  draw(puzzle, cell => Mark.of(pattern[cell.row][cell.column]), is_bracketed)
+}
+
+fn draw_marks(puzzle: Puzzle, marks: [List<Mark>], is_bracketed: fn(Cell) -> Bool) -> Text {
+  draw(puzzle, cell => marks[cell.row][cell.column], is_bracketed)
 }
 
 fn describe_pattern(puzzle: Puzzle, solution: Solution) -> Text {
   first_entry = cells_on(solution.entries[..1])
-  picture = draw_pattern(puzzle, solution.pattern, (row, column) => first_entry.has((row, column)))
+  picture = draw_pattern(puzzle, solution.pattern, cell => first_entry.has(cell))
   "A matching pattern, with loop 1 in brackets\n\n{picture}"
 }
 
@@ -83,32 +87,36 @@ fn describe_entry(number: Str, entry: Entry) -> Text {
 
 fn describe_loop(moves: Loop, indent: Str) -> Text {
   steps = moves.map(
-    move => "empty {name_cell(move.row, move.emptied)}, fill {name_cell(move.row, move.filled)}"
+    move => "empty {name_cell(move.emptied_cell())}, fill {name_cell(move.filled_cell())}"
   )
   steps.chunks(moves_per_line).map(chunk => chunk.join(", ")).join(",\n{indent}") + "\n"
 }
 
-fn cells_on(entries: [Entry]) -> Set<(Int, Int)> {
-  var cells = Set<(Int, Int)>()
+fn cells_on(entries: [Entry]) -> Set<Cell> {
+  var cells = Set<Cell>()
   for entry in entries {
     for moves in entry {
-      for move in moves {
-        cells.extend([(move.row, move.emptied), (move.row, move.filled)])
-      }
+      for move in moves { cells.extend([move.emptied_cell(), move.filled_cell()]) }
     }
   }
 
   cells
 }
 
-fn name_cell(row: Int, column: Int) -> Text { "r{row + 1}c{column + 1}" }
+// The cell that's named first when the entry is spelled out.
+fn first_cell_of(entry: Entry) -> Cell {
+  first_loop = entry[0]
+  first_loop[0].emptied_cell()
+}
+
+fn name_cell(cell: Cell) -> Text { "r{cell.row + 1}c{cell.column + 1}" }
 
 fn count_marks(marks: [List<Mark>], wanted: Mark) -> Int {
   marks.sum(row => row.count(mark => mark == wanted))
 }
 
 fn describe_marks(puzzle: Puzzle, marks: [List<Mark>]) -> Text {
-  picture = draw(puzzle, (row, column) => marks[row][column], (_, _) => false)
+  picture = draw_marks(puzzle, marks, _ => false)
   key = Mark.all.map(mark => "{count_marks(marks, mark)} {verdict(mark)} ({mark.symbol})")
 
   "What's certain\n\n{picture}\n{key.join(", ")}\n"
@@ -129,24 +137,26 @@ fn describe_advice(puzzle: Puzzle, solution: Solution) -> Text {
       "No diagonal count would help, since all the matching patterns agree on every one."
   }
 
-  move = solution.entries[0][0][0]
-  "{reason}\nLook at {name_cell(move.row, move.emptied)} instead, which loop 1 changes.\n"
+  cell = first_cell_of(solution.entries[0])
+  "{reason}\nLook at {name_cell(cell)} instead, which loop 1 changes.\n"
 }
 
 fn describe_suggestion(puzzle: Puzzle, pattern: Pattern, suggestion: Suggestion) -> Text {
   Suggestion { diagonal, count, other, other_count } = suggestion
-  first = draw_pattern(puzzle, pattern, (row, column) => diagonal.has(Cell { row, column }))
-  second = draw_pattern(puzzle, other, (row, column) => diagonal.has(Cell { row, column }))
   """
     Next, count the filled cells on {name_diagonal(puzzle, diagonal)}
 
     The pattern above has {count} there:
 
-    {first}
+    {draw_diagonal(puzzle, pattern, diagonal)}
     This one also matches, and has {other_count}:
 
-    {second}
+    {draw_diagonal(puzzle, other, diagonal)}
     """
+}
+
+fn draw_diagonal(puzzle: Puzzle, pattern: Pattern, diagonal: Diagonal) -> Text {
+  draw_pattern(puzzle, pattern, cell => diagonal.has(cell))
 }
 
 fn name_diagonal(puzzle: Puzzle, diagonal: Diagonal) -> Text {
@@ -159,8 +169,8 @@ fn name_diagonal(puzzle: Puzzle, diagonal: Diagonal) -> Text {
 fn name_ends(puzzle: Puzzle, diagonal: Diagonal) -> Text {
   cells = diagonal.cells_in(puzzle)
   (top, bottom) = (cells[0], cells[cells.size - 1])
-  if top == bottom { return name_cell(top.row, top.column) }
-  "{name_cell(top.row, top.column)} to {name_cell(bottom.row, bottom.column)}"
+  if top == bottom { return name_cell(top) }
+  "{name_cell(top)} to {name_cell(bottom)}"
 }
 
 fn describe_blame(puzzle: Puzzle, blame: Blame) -> Text {
@@ -176,21 +186,30 @@ fn describe_blame(puzzle: Puzzle, blame: Blame) -> Text {
 
 fn describe_miscount(puzzle: Puzzle, miscount: Miscount) -> Text {
   measured = puzzle.diagonal_counts[miscount.position]
-  reason = if measured.count > miscount.room {
-    "it has room for only {miscount.room}"
-  } else {
-    "it already has {miscount.known} known to be filled"
-  }
-
-  describe_unmet(puzzle, measured, reason)
+  describe_unmet(puzzle, measured, explain_misfit(measured.count, miscount.known, miscount.room))
 }
 
 fn describe_unmet(puzzle: Puzzle, measured: DiagonalCount, reason: Str) -> Text {
+  name = "diagonal {name_ends(puzzle, measured.diagonal)}"
   describe_no_match(
     puzzle,
-    (row, column) => measured.diagonal.has(Cell { row, column }),
-    "The count of diagonal {name_ends(puzzle, measured.diagonal)} is {measured.count}, but {reason}.",
+    cell => measured.diagonal.has(cell),
+    reject_count(name, measured.count, reason),
   )
+}
+
+// This and `explain_misfit` serve a row, a column and a diagonal, so that they all read alike.
+fn reject_count(name: Str, count: Int, reason: Str) -> Text {
+  "The count of {name} is {count}, but {reason}."
+}
+
+// The count is either more than the cells that could be filled, or fewer than those that must be.
+fn explain_misfit(count: Int, known: Int, room: Int) -> Text {
+  if count > room {
+    "it has room for only {room}"
+  } else {
+    "it already has {known} known to be filled"
+  }
 }
 
 fn describe_conflict(puzzle: Puzzle, conflict: Conflict) -> Text {
@@ -205,23 +224,28 @@ fn describe_conflict(puzzle: Puzzle, conflict: Conflict) -> Text {
     explain_crossing(conflict)
   }
 
-  describe_no_match(puzzle, (row, column) => {
-    if is_one_line { rows[row] or columns[column] } else { rows[row] and columns[column] }
+  describe_no_match(puzzle, cell => {
+    (is_in_row, is_in_column) = (rows[cell.row], columns[cell.column])
+    if is_one_line { is_in_row or is_in_column } else { is_in_row and is_in_column }
   }, reason)
 }
 
-fn describe_no_match(puzzle: Puzzle, is_bracketed: fn(Int, Int) -> Bool, reason: Str) -> Text {
-  picture = draw(puzzle, (row, column) => puzzle.known[row][column], is_bracketed)
+fn describe_no_match(puzzle: Puzzle, is_bracketed: fn(Cell) -> Bool, reason: Str) -> Text {
+  picture = draw_marks(puzzle, puzzle.known, is_bracketed)
   "{describe_measured(puzzle)}No pattern matches\n\n{picture}\n{reason}\n"
 }
 
+// One line crosses nothing, so all of its cells are tallied as being elsewhere.
 fn explain_one_line(conflict: Conflict) -> Text {
   Conflict { lines, wanting, need, limit } = conflict
-  if flags_on(lines, wanting).has(true) {
-    "The count of {name_lines(lines, wanting)} is {need.total}, but it has room for only {need.room_elsewhere}."
+  (side, tally) = if flags_on(lines, wanting).has(true) {
+    (wanting, need)
   } else {
-    "The count of {name_lines(lines, wanting.other())} is {limit.total}, but it already has {limit.known_elsewhere} known to be filled."
+    (wanting.other(), limit)
   }
+
+  reason = explain_misfit(tally.total, tally.known_elsewhere, tally.room_elsewhere)
+  reject_count(name_lines(lines, side), tally.total, reason)
 }
 
 fn explain_totals(conflict: Conflict) -> Text {
