@@ -4,11 +4,12 @@ import ./conflict { Conflict, Lines, Side }
 import ./diagonal { Diagonal }
 import ./drawing { draw }
 import ./loops { Entry, Loop }
-import ./suggestion { Suggestion }
 import ./miscount { Miscount }
 import ./pattern { Pattern }
 import ./puzzle { Cell, DiagonalCount, Mark, Puzzle }
-import ./solver { Outcome, Solution }
+import ./solution { Solution }
+import ./solver { Outcome }
+import ./suggestion { Suggestion }
 
 const moves_per_line = 3
 

@@ -9,23 +9,20 @@ import ./exchanges
 import ./flow
 import ./freedom { can_differ }
 import ./loops { Entry }
-import ./suggestion { Advice }
 import ./miscount { Miscount }
 import ./numbering { Numbering }
 import ./pattern { Pattern, is_filled, matches, matches_lines }
 import ./puzzle { Cell, Mark, Puzzle, list_undecided_cells, undecided_cells }
 import ./rules { Answer, Rule, obeys }
 import ./search
+import ./solution {
+  Solution, agrees_where_certain, are_marks_right, beats_every_other, can_all_exchange,
+  is_right_solution, never_loses,
+}
+import ./suggestion
 import ./survey { Survey }
 
 part proofs/solver
-
-pub data Solution {
-  pattern: Pattern,
-  marks: List<List<Mark>>,  // whether each cell is certainly filled, certainly empty or undecided
-  entries: List<Entry>,     // each applies to `pattern` by itself
-  advice: Advice,           // which diagonal to count next
-}
 
 pub type Outcome =
   | solved(Solution)
@@ -171,25 +168,37 @@ pub fn solve(
   }
 
   settled = certainty.settle(puzzle, pattern)
-  if not puzzle.diagonal_counts.is_empty() {
-    spec before = settled
-    outcome = solve_measured(settled, pattern, max_entries, direction, max_steps) catch _ {
+  spec before = settled
+  outcome: Outcome = if puzzle.diagonal_counts.is_empty() {
+    :solved(solve_unmeasured(settled, pattern, max_entries, direction))
+  } else {
+    solve_measured(settled, pattern, max_entries, direction, max_steps) catch _ {
       return :miscounted(miscount.find_miscount(puzzle) else return :too_hard)
     }
-
-    prove if outcome is :solved(solution) {
-      every entry in solution.entries {
-        loops.is_entry(puzzle, solution.pattern, entry)
-          and loops.can_exchange(puzzle, solution.pattern, entry)
-      }
-    } by {
-      if outcome is :solved(found) {
-        entries_carry_over(puzzle, before, found.pattern, found.entries)
-      }
-    }
-
-    return outcome
   }
+
+  prove if outcome is :solved(solution) {
+    can_all_exchange(puzzle, solution.pattern, solution.entries)
+  } by {
+    if outcome is :solved(found) {
+      entries_carry_over(puzzle, before, found.pattern, found.entries)
+    }
+  }
+
+  outcome
+}
+
+// With no measured diagonal, the exchange graph tells all, and nothing needs a search. `settled`
+// comes from `certainty.settle`.
+fn solve_unmeasured(
+  take settled: Puzzle,
+  take pattern: Pattern,
+  max_entries: Int,
+  direction: Slope?,
+) -> Solution {
+  proved require matches_lines(settled, pattern), settled.diagonal_counts.is_empty()
+  claim is_right_solution(old settled, max_entries, direction, result)
+  claim every entry in result.entries { entry.size == 1 }
 
   paths = exchanges.exchange_graph(settled, pattern)
   if not freedom.check_undecided_cells(settled, pattern, paths) {
@@ -198,17 +207,13 @@ pub fn solve(
 
   listed = entries.find_entries(settled, pattern, paths, max_entries)
   prove every entry in listed {
-    loops.is_entry(puzzle, pattern, entry) and loops.can_exchange(puzzle, pattern, entry)
+    loops.is_entry(settled, pattern, entry) and loops.can_exchange(settled, pattern, entry)
   } by {
-    loops.one_loop_is_enough(puzzle, pattern, entry)
+    loops.one_loop_is_enough(settled, pattern, entry)
   }
 
-  :solved(Solution {
-    pattern,
-    marks: settled.known,
-    entries: listed,
-    advice: suggestion.suggest(settled, pattern, paths, direction),
-  })
+  advice = suggestion.suggest(settled, pattern, paths, direction)
+  Solution { pattern, marks: take settled.known, entries: listed, advice }
 }
 
 // `settled` comes from `certainty.settle`, and `start` matches all of it but its diagonals.
@@ -220,7 +225,16 @@ fn solve_measured(
   max_steps: Int,
 ) -> Outcome {
   proved require matches_lines(settled, start)
-  claim if succeeds { is_right(old settled, max_entries, direction, result) }
+  claim if succeeds {
+    match result {
+      :solved(solution) => is_right_solution(old settled, max_entries, direction, solution)
+        and beats_every_other(old settled, solution.pattern)
+      :blamed(found) => blame.is_fair(old settled, found)
+        and every other: Pattern { not matches(old settled, other) }
+      :impossible(_) | :miscounted(_) | :too_hard => false
+    }
+  }
+
   claim if (old settled).height() <= 8 and (old settled).width() <= 8 { succeeds }
   claim if (old settled).known.sum(marks => marks.count(mark => mark == :undecided)) <= 20 {
     succeeds
@@ -272,31 +286,4 @@ fn solve_measured(
     pattern,
     marks,
   })
-}
-
-// Wherever only the other pattern is filled, the two have already differed at an earlier cell.
-pub spec fn never_loses(puzzle: Puzzle, pattern: Pattern, other: Pattern) -> Bool {
-  every row in 0..puzzle.height() {
-    every column in 0..puzzle.width() {
-      if is_filled(other, row, column) and not is_filled(pattern, row, column) {
-        any earlier: Cell {
-          earlier.is_before(Cell { row, column })
-            and is_filled(other, earlier.row, earlier.column)
-              != is_filled(pattern, earlier.row, earlier.column)
-        }
-      }
-    }
-  }
-}
-
-pub spec fn agrees_where_certain(pattern: Pattern, marks: [List<Mark>]) -> Bool {
-  every row, row_marks in marks {
-    every column, mark in row_marks {
-      match mark {
-        :filled => is_filled(pattern, row, column)
-        :empty => not is_filled(pattern, row, column)
-        :undecided => true
-      }
-    }
-  }
 }

@@ -1,57 +1,5 @@
 part of solver
 
-// All that `solve` claims, for a puzzle whose rows, columns and known cells don't conflict.
-spec fn is_right(puzzle: Puzzle, max_entries: Int, direction: Slope?, outcome: Outcome) -> Bool {
-  match outcome {
-    :solved(solution) => is_surveyed(puzzle, solution.pattern, solution.marks)
-      and are_entries_right(puzzle, max_entries, solution)
-      and is_suggestion_right(puzzle, direction, solution)
-    :blamed(found) => blame.is_fair(puzzle, found)
-      and every other: Pattern { not matches(puzzle, other) }
-    :impossible(_) | :miscounted(_) | :too_hard => false
-  }
-}
-
-spec fn is_sized(puzzle: Puzzle, marks: [List<Mark>]) -> Bool {
-  marks.size == puzzle.height() and every row in marks { row.size == puzzle.width() }
-}
-
-spec fn is_surveyed(puzzle: Puzzle, pattern: Pattern, marks: [List<Mark>]) -> Bool {
-  matches(puzzle, pattern)
-    and is_sized(puzzle, marks)
-    and (every other: Pattern {
-      if matches(puzzle, other) {
-        agrees_where_certain(other, marks) and never_loses(puzzle, pattern, other)
-      }
-    })
-    and every row, row_marks in marks {
-      every column, mark in row_marks {
-        if mark is :undecided { can_differ(puzzle, pattern, row, column) }
-      }
-    }
-}
-
-spec fn are_entries_right(puzzle: Puzzle, max_entries: Int, solution: Solution) -> Bool {
-  solution.entries.size <= max(max_entries, 0)
-    and loops.has_no_repeats(solution.entries)
-    and (solution.entries.size >= max_entries or loops.covers(solution.entries, solution.marks))
-    and every entry in solution.entries {
-      loops.is_entry(puzzle, solution.pattern, entry)
-        and loops.can_exchange(puzzle, solution.pattern, entry)
-    }
-}
-
-spec fn is_suggestion_right(puzzle: Puzzle, direction: Slope?, solution: Solution) -> Bool {
-  is_sized(puzzle, solution.marks)
-    and suggestion.is_right_advice(
-      puzzle,
-      solution.pattern,
-      undecided_cells(solution.marks),
-      direction,
-      solution.advice,
-    )
-}
-
 proof fn the_survey_holds_for_patterns(
   numbering: Numbering,
   survey: Survey,
@@ -64,7 +12,7 @@ proof fn the_survey_holds_for_patterns(
   require numbering.stands_for(survey.winner, pattern)
   require numbering.is_grid_of(marks, survey.marks)
 
-  claim is_surveyed(puzzle, pattern, marks)
+  claim are_marks_right(puzzle, pattern, marks) and beats_every_other(puzzle, pattern)
 
   prove every other: Pattern {
     if matches(puzzle, other) {
@@ -123,7 +71,7 @@ proof fn certain_cells_fix_the_count(
   undecided: [Cell],
   line: Diagonal,
 ) {
-  require is_surveyed(puzzle, pattern, marks), suggestion.count_on(undecided, line) <= 0
+  require are_marks_right(puzzle, pattern, marks), suggestion.count_on(undecided, line) <= 0
   require every row, row_marks in marks {
     every column, mark in row_marks {
       if mark is :undecided { undecided.has(Cell { row, column }) }
@@ -169,10 +117,7 @@ proof fn entries_carry_over(puzzle: Puzzle, settled: Puzzle, pattern: Pattern, l
     }
   }
 
-  require every entry in listed {
-    loops.is_entry(settled, pattern, entry) and loops.can_exchange(settled, pattern, entry)
-  }
+  require can_all_exchange(settled, pattern, listed)
 
-  claim every entry in listed { loops.is_entry(puzzle, pattern, entry) }
-  claim every entry in listed { loops.can_exchange(puzzle, pattern, entry) }
+  claim can_all_exchange(puzzle, pattern, listed)
 }
