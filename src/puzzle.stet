@@ -15,6 +15,10 @@ pub fn Mark.of(is_filled: Bool) -> Mark {
   if is_filled { :filled } else { :empty }
 }
 
+pub fn count_marks(marks: [List<Mark>], wanted: Mark) -> Int {
+  marks.sum(row => row.count(mark => mark == wanted))
+}
+
 // Rows and columns are numbered from 0 in the code, and from 1 for the user.
 pub data Cell { row: Int, column: Int }
 

@@ -6,7 +6,7 @@ import ./drawing { draw }
 import ./loops { Entry, Loop }
 import ./miscount { Miscount }
 import ./pattern { Pattern }
-import ./puzzle { Cell, DiagonalCount, Mark, Puzzle }
+import ./puzzle { Cell, DiagonalCount, Mark, Puzzle, count_marks }
 import ./solution { Solution }
 import ./solver { Outcome }
 import ./suggestion { Suggestion }
@@ -111,10 +111,6 @@ fn first_cell_of(entry: Entry) -> Cell {
 }
 
 fn name_cell(cell: Cell) -> Text { "r{cell.row + 1}c{cell.column + 1}" }
-
-fn count_marks(marks: [List<Mark>], wanted: Mark) -> Int {
-  marks.sum(row => row.count(mark => mark == wanted))
-}
 
 fn describe_marks(puzzle: Puzzle, marks: [List<Mark>]) -> Text {
   picture = draw_marks(puzzle, marks, _ => false)

@@ -6,21 +6,18 @@ import ./conflict { Conflict }
 import ./diagonal { Diagonal, Slope }
 import ./entries
 import ./exchanges
+import ./findings
 import ./flow
 import ./freedom { can_differ }
 import ./loops { Entry }
 import ./miscount { Miscount }
-import ./numbering { Numbering }
-import ./pattern { Pattern, is_filled, matches, matches_lines }
-import ./puzzle { Cell, Mark, Puzzle, list_undecided_cells, undecided_cells }
-import ./rules { Answer, Rule, obeys }
-import ./search
+import ./pattern { Pattern, matches, matches_lines }
+import ./puzzle { Puzzle, undecided_cells }
 import ./solution {
-  Solution, agrees_where_certain, are_marks_right, beats_every_other, can_all_exchange,
-  is_right_solution, never_loses,
+  Solution, agrees_where_certain, beats_every_other, can_all_exchange, is_right_solution,
+  never_loses,
 }
 import ./suggestion
-import ./survey { Survey }
 
 part proofs/solver
 
@@ -34,14 +31,6 @@ pub type Outcome =
 // The command has to give up within about ten seconds, even if it takes this many steps to choose a
 // diagonal and as many for the rest. README.md has the times that this gives.
 const default_max_steps = 6_000_000_000
-
-// A puzzle is never too hard if it has no more rows or columns than this, or if its rows, columns
-// and known cells leave this few cells undecided.
-const always_answered_lines = 8
-const always_answered_cells = 20
-
-// What it costs to number one undecided cell. It's set high to limit the memory that they take.
-const steps_per_cell = 1000
 
 // With a `direction`, only a diagonal of that slope is suggested.
 pub fn solve(
@@ -240,50 +229,15 @@ fn solve_measured(
     succeeds
   }
 
-  size = settled.known.sum(marks => marks.count(mark => mark == :undecided))
-  is_small =
-    size <= always_answered_cells or max(settled.height(), settled.width()) <= always_answered_lines
-  full_budget = if is_small { Budget.unlimited() } else { Budget.of(max_steps) }
-  var budget = copy full_budget
-  budget.spend(steps_per_cell * size)
-
-  numbering = Numbering(settled)
-  rules = numbering.all_rules()
-  answer = search.find(rules, List.filled(numbering.cells.size, Mark.undecided), edit budget)
-    else return :blamed(blame.find_blame(numbering, start, edit budget))
-
-  survey = Survey(rules, answer, edit budget)
-  pattern = numbering.pattern_of(survey.winner)
-  marks = numbering.grid_of(survey.marks)
-  undecided = list_undecided_cells(marks)
-  proof the_survey_holds_for_patterns(numbering, survey, pattern, marks)
-  prove every line: Diagonal {
-    if suggestion.count_on(undecided, line) <= 0 {
-      diagonal.is_fixed(numbering.puzzle, pattern, line)
-    }
-  } by {
-    certain_cells_fix_the_count(numbering.puzzle, pattern, marks, undecided, line)
+  // Only the advice depends on the direction. It has a budget of its own, so that the direction
+  // costs a report only if choosing the diagonal is itself too hard.
+  var budget = Budget.for_puzzle(settled, max_steps), advice_budget = copy budget
+  found = match take findings.investigate(settled, start, edit budget) {
+    :found(all_found) => all_found
+    :blamed(culprit) => return :blamed(culprit)
   }
 
-  listed = entries.find_entries_by_search(numbering, survey, pattern, max_entries, edit budget)
-  prove if listed.size < max_entries { loops.covers(listed, marks) } by {
-    numbered_cells_cover_the_grid(numbering, survey.marks, marks, listed)
-  }
-
-  // Only this last search depends on the direction. It starts afresh, so that the direction costs a
-  // report only if choosing the diagonal is itself too hard.
-  budget = copy full_budget
-  :solved(Solution {
-    entries: listed,
-    advice: suggestion.suggest_by_search(
-      numbering,
-      survey,
-      pattern,
-      undecided,
-      direction,
-      edit budget,
-    ),
-    pattern,
-    marks,
-  })
+  listed = found.list_entries(max_entries, edit budget)
+  advice = found.advise(direction, edit advice_budget)
+  :solved(found.into_solution(listed, advice))
 }

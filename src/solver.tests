@@ -2,7 +2,7 @@
 import random
 import ./model { filled_among }
 import ./parse
-import ./puzzle { Cell, DiagonalCount }
+import ./puzzle { Cell, DiagonalCount, count_marks }
 import ./samples
 
 fn solution_of(puzzle: Puzzle, max_entries: Int, direction: Slope? = none) -> Solution {
@@ -150,21 +150,11 @@ fn fewest_steps(puzzle: Puzzle) -> Int {
 
 // `solution` is the puzzle's own, for any direction.
 fn can_choose(puzzle: Puzzle, solution: Solution, direction: Slope?, steps: Int) -> Bool {
-  numbering = Numbering(certainty.settle(puzzle, solution.pattern))
+  settled = certainty.settle(puzzle, solution.pattern)
   var unlimited = Budget.unlimited(), budget = Budget.of(steps)
-  survey = Survey(numbering.all_rules(), numbering.answer_of(solution.pattern), edit unlimited)
-  undecided = list_undecided_cells(solution.marks)
-  _ = suggestion.suggest_by_search(
-    numbering,
-    survey,
-    solution.pattern,
-    undecided,
-    direction,
-    edit budget,
-  ) catch _ {
-    return false
-  }
-
+  :found(found) = findings.investigate(settled, solution.pattern, edit unlimited)
+    else panic("no pattern was found")
+  _ = found.advise(direction, edit budget) catch _ { return false }
   true
 }
 
@@ -205,7 +195,7 @@ test "running out of steps at any point gives up, and never gives another answer
   direction = each(model.directions)
   var gave_up = 0
   for small in samples.measured_puzzles()
-      .filter(puzzle => list_undecided_cells(puzzle.known).size > 20) {
+      .filter(puzzle => count_marks(puzzle.known, :undecided) > 20) {
     puzzle = samples.nine_rows_tall(small)
     outcome = solve(puzzle, 5, direction)
     for max_steps in 0..400_000 by 20_000 {
@@ -223,7 +213,7 @@ test "with no steps, the first miscount is named, and it's too hard only if ther
   for _ in 0..300 {
     var puzzle = samples.random_solvable(edit rng, 9, 8 + rng.below(3), 5)
     unmeasured = solution_of(puzzle, 1)
-    if unmeasured.marks.sum(marks => marks.count(mark => mark == :undecided)) <= 20 { continue }
+    if count_marks(unmeasured.marks, :undecided) <= 20 { continue }
 
     samples.measure(edit rng, edit puzzle, unmeasured.pattern, 6)
     for edit measured in puzzle.diagonal_counts {
