@@ -3,10 +3,8 @@
 // Give each rule a weight, and let a cell weigh the sum of its rules' weights. The counts then fix
 // the total weight of the filled cells. If even the heaviest choice of cells falls short of that,
 // there's no answer. Any weights make a sound argument, so `tune` only affects the speed.
-import ./budget { Budget }
 import ./puzzle { Mark }
 import ./rules { Answer, Rule, agrees, filled_among, is_set, obeys }
-import ./totals { Totals }
 
 part proofs/balance
 
@@ -20,13 +18,6 @@ const rounds = 4
 
 // What `tune` and `rules_out` cost together, in passes over the rules.
 pub const passes = 2 * rounds + 2
-
-// The hints are given up on past this many runs of totals, since more cost more than they save.
-const max_runs = 2000
-
-// What `hints_rule_out` costs to add a cell to one run. Weighing the cells isn't counted, since
-// it's done at most once for each `tune`, and takes much less.
-const steps_per_run = 10
 
 // Raises the weight of each rule whose cells are too empty, and lowers it if they're too full. If
 // not even partly filled cells can obey the rules, the weights drift toward some that show it.
@@ -76,41 +67,8 @@ pub fn rules_out(rules: [Rule], marks: [Mark], weights: [Int]) -> Bool {
   heaviest < weigh_counts(rules, weights)
 }
 
-// Returns true if, with the rules' hints as weights, no choice of cells has exactly the right
-// total.
-//
-// Once most diagonals of one slope are measured, the rest lie in two far corners, and many totals
-// fall in the gaps between those. Partly filled cells could reach them, so `tune` can't show it.
-pub fn hints_rule_out(rules: [Rule], marks: [Mark], edit budget: Budget) -> Bool {
-  claim if result {
-    every answer: Answer { not (obeys(answer, rules) and agrees(answer, marks)) }
-  }
-
-  if rules.all(rule => rule.hint == 0) { return false }
-
-  hints = rules.map(rule => rule.hint)
-  cell_weights = weigh_cells(rules, hints, marks.size)
-  var known = 0, totals = Totals()
-  for cell, weight in cell_weights {
-    invariant every answer: Answer {
-      if agrees(answer, marks) {
-        totals.includes(weight_by_cells(answer, cell_weights, cell) - known)
-      }
-    }
-
-    if marks[cell] is :filled { known += weight }
-    if marks[cell] is :undecided and weight != 0 {
-      if totals.run_count() > max_runs { return false }
-      if not budget.spend_spare(steps_per_run * totals.run_count()) { return false }
-      totals = totals.with_weight(weight)
-    }
-  }
-
-  not totals.has(weigh_counts(rules, hints) - known)
-}
-
 // The total weight of the filled cells, in any answer that obeys the rules.
-fn weigh_counts(rules: [Rule], weights: [Int]) -> Int {
+pub fn weigh_counts(rules: [Rule], weights: [Int]) -> Int {
   claim every answer: Answer {
     if obeys(answer, rules) {
       result == weight_by_rules(answer, rules, weights, rules.size)
@@ -123,7 +81,7 @@ fn weigh_counts(rules: [Rule], weights: [Int]) -> Int {
   needed
 }
 
-fn weigh_cells(rules: [Rule], weights: [Int], size: Size) -> List<Int> {
+pub fn weigh_cells(rules: [Rule], weights: [Int], size: Size) -> List<Int> {
   claim result.size == size
   claim every answer: Answer {
     weight_by_cells(answer, result, size) == weight_by_rules(answer, rules, weights, rules.size)
@@ -167,13 +125,4 @@ test "weights show that a whole has to hold as many as its halves" {
   var weights = List.filled(3, 0)
   _ = tune(rules, marks, [2, 2, 4], edit weights)
   expect rules_out(rules, marks, weights) == (whole != 2)
-}
-
-test "hints show a total that falls in a gap" {
-  // The cells weigh 1, 1 and 4, so they can't add up to 3.
-  count = each(0..=6)
-  rules = [Rule { cells: [0, 1, 2, 2, 2, 2], count, hint: 1 }]
-  var budget = Budget.unlimited()
-  expect hints_rule_out(rules, List.filled(3, Mark.undecided), edit budget) == (count == 3)
-  expect hints_rule_out(rules, [:empty, :undecided, :filled], edit budget) == not (4 <= count <= 5)
 }

@@ -1,23 +1,18 @@
 // Numbers the cells that a puzzle leaves undecided, and turns its counts into rules about them. A
 // search then costs the same however large the rest of the grid is.
-import ./diagonal { Diagonal, Slope, filled_on }
+import ./checksum { Checksum, Line }
+import ./diagonal { Diagonal, filled_on }
 import ./pattern { Pattern, filled_in, fits, is_filled, matches, matches_lines, meets }
 import ./puzzle { Cell, DiagonalCount, Mark, Puzzle, are_in_order, list_undecided_cells }
 import ./rules { Answer, Rule, filled_among, obeys }
 
 part proofs/numbering
 
-// Any number is sound. A large one makes a total show how many cells are filled, as well as where.
-const hint_per_cell = 1000
-
-// More cells than this can reach nearly any total, so hints would only waste steps.
-const max_hinted_cells = 20
-
 pub type Numbering {
   pub readonly puzzle: Puzzle,
   pub readonly cells: List<Cell>,  // by number, which is in reading order
   numbers: Map<Cell, Int>,
-  hinted: Slope?,  // the slope that the rules' hints are for, if they have any
+  checksum: Checksum,
 }
   claim are_in_order(@cells)
   claim every cell in @cells { @puzzle.has_mark(cell.row, cell.column, :undecided) }
@@ -97,17 +92,8 @@ pub fn Numbering.new(take puzzle: Puzzle) -> Numbering {
   var numbers = Map<Cell, Int>()
   for number, cell in cells { numbers[cell] = number }
 
-  hinted = nearly_measured_slope(puzzle, cells)
-  Numbering { puzzle, cells, numbers, hinted }
-}
-
-// Returns the slope whose measured diagonals leave out the fewest of these cells, if that's few.
-fn nearly_measured_slope(puzzle: Puzzle, cells: [Cell]) -> Slope? {
-  measured = Set.of(puzzle.diagonal_counts.map(each_one => each_one.diagonal))
-  left_out =
-    Slope.all.map(slope => cells.count(cell => not measured.has(Diagonal.through(cell, slope))))
-  best = try left_out.find_min_by(count => count)
-  if left_out[best] <= max_hinted_cells { Slope.all[best] } else { none }
+  checksum = Checksum(puzzle, cells)
+  Numbering { puzzle, cells, numbers, checksum }
 }
 
 pub fn Numbering.answer_of(self, pattern: Pattern) -> Answer {
@@ -169,34 +155,26 @@ pub fn Numbering.all_rules(self) -> List<Rule> {
 fn Numbering.row_rule(self, row: Int, count: Int) -> Rule {
   claim @measures(result, count, pattern => filled_in_row(pattern, row, @puzzle.width()))
 
-  line = List.filled_by(@puzzle.width(), column => Cell { row, column })
-  @rule_for(line, count, @hinted.map(slope => hint_of(Diagonal.through(line[0], slope))) else 0)
+  @rule_for(:row(row), List.filled_by(@puzzle.width(), column => Cell { row, column }), count)
 }
 
 fn Numbering.column_rule(self, column: Int, count: Int) -> Rule {
   claim @measures(result, count, pattern => filled_in_column(pattern, column, @puzzle.height()))
 
-  line = List.filled_by(@puzzle.height(), row => Cell { row, column })
-  @rule_for(line, count, if @hinted is none { 0 } else { column })
+  @rule_for(:column(column), List.filled_by(@puzzle.height(), row => Cell { row, column }), count)
 }
 
 pub fn Numbering.diagonal_rule(self, diagonal: Diagonal, count: Int) -> Rule {
   claim @measures(result, count, pattern => filled_on(pattern, diagonal))
 
-  hint = if @hinted == diagonal.slope { -hint_of(diagonal) } else { 0 }
-  @rule_for(diagonal.cells_in(@puzzle), count, hint)
+  @rule_for(:diagonal(diagonal), diagonal.cells_in(@puzzle), count)
 }
 
-// The hints of a cell's row and column add up to this for its diagonal of the hinted slope, and
-// measuring that diagonal cancels them. So only the cells of the diagonals that are left
-// have any weight, and the counts fix their total.
-fn hint_of(diagonal: Diagonal) -> Int { hint_per_cell + diagonal.top_column }
+fn Numbering.rule_for(self, line: Line, cells: [Cell], count: Int) -> Rule {
+  claim @measures(result, count, pattern => filled_in(pattern, cells))
 
-fn Numbering.rule_for(self, line: [Cell], count: Int, hint: Int) -> Rule {
-  claim @measures(result, count, pattern => filled_in(pattern, line))
-
-  NumberedLine { numbers, known_filled } = take @number_line(line)
-  Rule { cells: numbers, count: count - known_filled, hint }
+  NumberedLine { numbers, known_filled } = take @number_line(cells)
+  Rule { cells: numbers, count: count - known_filled, checksum_weight: @checksum.weight_of(line) }
 }
 
 pub fn Numbering.number_diagonal(self, diagonal: Diagonal) -> NumberedLine {

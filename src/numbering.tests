@@ -21,6 +21,6 @@ test "known cells are taken off a count, and a line that they complete has no ru
     known: [[:filled, :empty, :empty], [:empty, :undecided, :filled]],
   })
 
-  expect numbering.line_rules()
-    == [Rule { cells: [0], count: 1, hint: 999 }, Rule { cells: [0], count: 1, hint: 1 }]
+  expect numbering.line_rules().map(rule => Rule { cells: rule.cells, count: rule.count })
+    == [Rule { cells: [0], count: 1 }, Rule { cells: [0], count: 1 }]
 }

@@ -5,9 +5,8 @@ import ./puzzle { Mark }
 
 part proofs/rules
 
-// Exactly `count` of these cells are filled. The hint is a weight for `balance.hints_rule_out`, and
-// has no bearing on which answers obey the rule.
-pub data Rule { cells: List<Int>, count: Int, hint: Int = 0 }
+// Exactly `count` of these cells are filled. The weight has no bearing on which answers obey it.
+pub data Rule { cells: List<Int>, count: Int, checksum_weight: Int = 0 }
 
 // Whether each cell is filled, by its number.
 pub type Answer = List<Bool>

@@ -1,6 +1,7 @@
 // Finds an answer that obeys a list of rules, or that there's none, by trying each cell both ways.
 import ./balance
 import ./budget { Budget }
+import ./checksum
 import ./puzzle { Mark }
 import ./rules { Answer, Rule, agrees, filled_among, mark_forced, obeys, steps_per_pass, tally }
 
@@ -68,9 +69,9 @@ fn explore(
   marks[cell] = Mark.of(leanings[cell])
   if explore(rules, copy marks, copy weights, edit budget) is some(answer) { return answer }
 
-  // Trying the hints only after a wrong choice costs an easy search nothing.
+  // Trying the checksum only after a wrong choice costs an easy search nothing.
   marks[cell] = Mark.of(not leanings[cell])
-  if balance.hints_rule_out(rules, marks, edit budget) { return none }
+  if checksum.rules_out(rules, marks, edit budget.checksum_allowance) { return none }
   explore(rules, marks, weights, edit budget)
 }
 

@@ -56,14 +56,14 @@ test "twelve rooks don't fit in eleven columns, and it doesn't take trying each 
   expect find(rules, List.filled(12 * 11, Mark.undecided), edit budget) is none
 }
 
-test "hints never change which answer is found" {
+test "the checksum never changes which answer is found" {
   var rng = random.new(4), budget = Budget.unlimited()
   for _ in 0..1000 {
     size = rng.below(25)
     rules = random_rules(edit rng, size)
-    hinted = rules.map(rule => Rule { ..rule, hint: rng.below(41) - 20 })
+    weighted = rules.map(rule => Rule { ..rule, checksum_weight: rng.below(41) - 20 })
     marks = List.filled(size, Mark.undecided)
-    expect find(hinted, marks, edit budget) == find(rules, marks, edit budget)
+    expect find(weighted, marks, edit budget) == find(rules, marks, edit budget)
   }
 }
 
@@ -73,7 +73,7 @@ fn is_settled_within(rules: [Rule], marks: [Mark], steps: Int) -> Bool {
   true
 }
 
-test "hints never make a search run out of steps" {
+test "the checksum never makes a search run out of steps" {
   var rng = random.new(5)
   for _ in 0..300 {
     size = rng.below(25)
@@ -82,7 +82,7 @@ test "hints never make a search run out of steps" {
     var steps = 100
     while not is_settled_within(rules, marks, steps) { steps += steps / 10 }
 
-    hinted = rules.map(rule => Rule { ..rule, hint: rng.below(41) - 20 })
-    expect is_settled_within(hinted, marks, steps)
+    weighted = rules.map(rule => Rule { ..rule, checksum_weight: rng.below(41) - 20 })
+    expect is_settled_within(weighted, marks, steps)
   }
 }

@@ -258,7 +258,7 @@ test "a grid of up to 8 by 8 is never too hard, however few steps are allowed" {
   }
 }
 
-// Without the rules' hints, the first of these is too hard, and the second nearly so.
+// Without the checksum, the first of these is too hard, and the second nearly so.
 test "late steps of lessons in one direction take few steps, whichever is asked for next" {
   down_right = """
     rows: 6 4 4 4 4 5 4 4

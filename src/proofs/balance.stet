@@ -5,12 +5,12 @@ spec fn if_set(answer: [Bool], cell_weights: [Int], cell: Int) -> Int {
 }
 
 // The weight of an answer's filled cells, before `end`.
-spec fn weight_by_cells(answer: [Bool], cell_weights: [Int], end: Int) -> Int {
+pub spec fn weight_by_cells(answer: [Bool], cell_weights: [Int], end: Int) -> Int {
   range_list(0, end).sum(cell => if_set(answer, cell_weights, cell))
 }
 
 // The same weight, added up over the rules before `end`.
-spec fn weight_by_rules(answer: [Bool], rules: [Rule], weights: [Int], end: Int) -> Int {
+pub spec fn weight_by_rules(answer: [Bool], rules: [Rule], weights: [Int], end: Int) -> Int {
   decreases end
 
   if not (0 < end <= min(rules.size, weights.size)) { return 0 }
