@@ -44,10 +44,6 @@ None.
   feed, U+0085, U+2028 or U+2029.
 - Any of Unicode's spaces, such as a no-break one, serves as a space.
 - A count that's more than its line or diagonal can hold is a conflict, and not a mistake in the
-  input. A count that's negative, or above 2^63 - 1, is a mistake.
-- A puzzle has at least one row and one column. One whose cells and lines number more than 2^30 is
-  refused, since the graph library can't hold it. At about 60 bytes a cell, or 200 in a very narrow
-  grid, memory usually runs out before that. The program then exits with 102 if it's refused the
-  memory, but the system may instead kill it with no message.
+  input. A count that's negative, or above README.md's limit, is a mistake.
 - If the reader of the report goes away, as with `| head`, the command ends quietly with exit code
   141.
