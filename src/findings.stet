@@ -71,9 +71,7 @@ pub fn Findings.list_entries(self, max_entries: Int, edit budget: Budget) -> Lis
   }
 
   listed = entries.find_entries_by_search(@numbering, @survey, @pattern, max_entries, edit budget)
-  prove if listed.size < max_entries { loops.covers(listed, @marks) } by {
-    numbered_cells_cover_the_grid(@numbering, @survey.marks, @marks, listed)
-  }
+  prove if listed.size < max_entries { loops.covers(listed, @marks) }
 
   listed
 }

@@ -92,17 +92,3 @@ proof fn certain_cells_fix_the_count(
     )
   }
 }
-
-proof fn numbered_cells_cover_the_grid(
-  numbering: Numbering,
-  marks: [Mark],
-  grid: [List<Mark>],
-  listed: [Entry],
-) {
-  require numbering.is_grid_of(grid, marks)
-  require every number, cell in numbering.cells {
-    marks[number] != :undecided or entries.is_listed(listed, cell)
-  }
-
-  claim loops.covers(listed, grid)
-}
