@@ -27,8 +27,8 @@ None.
 ## Other rules
 - Diagonals run at 45 degrees, from edge to edge without wrapping. A corner cell is a diagonal by
   itself. The top right and bottom left ones are down-right, and the other two are down-left.
-- `r1c3 to r1c3` is the same diagonal as `r1c3`. The report lists the measured diagonals in the order
-  given, upper end first.
+- `r1c3 to r1c3` is the same diagonal as `r1c3`. The report lists the measured diagonals in the
+  order given, upper end first.
 - Each numbered entry is a smallest set of cells whose exchange gives another matching pattern, and
   which includes the first undecided cell that's in no earlier entry. Entries may overlap, so each
   applies by itself to the first pattern.

@@ -251,9 +251,9 @@ solving and wording use no clock, random numbers or files.
 
 ### Only tested
 
-Most tests compare the program with a slow list of every matching pattern. They do that for 1,500
-puzzles of up to 20 cells, and for 1,500 of up to 25 cells with measured diagonals. They show these
-things, which aren't proved:
+The things below are only tested. Many of the tests compare the program with a slow list of every
+matching pattern, for 1,500 puzzles of up to 20 cells, and for 1,500 of up to 25 cells with measured
+diagonals.
 
 - The checks that are made on every run pass. This is also tried on random puzzles of up to 16 by
   16.
